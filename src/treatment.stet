@@ -1,0 +1,104 @@
+// Finds the stretch of readings that a cold treatment rests on.
+import json { Json }
+
+pub type Celsius = Decimal(2) where -100 <= it <= 100
+pub type Probe = Int where 1 <= it <= 8
+pub type Hours = Int where 1 <= it <= 8_760
+pub type GapMinutes = Int where 5 <= it <= 1_440
+
+pub data Reading is Json { at: Moment, probe: Probe, celsius: Celsius }
+
+// Each of `probes` has to stay below `below_celsius` for `hours` on end, with no more than
+// `max_gap_minutes` from one of its readings to the next.
+pub data Terms is Json {
+  below_celsius: Celsius,
+  hours: Hours,
+  max_gap_minutes: GapMinutes,
+  probes: List<Probe>,
+} where 1 <= probes.size <= 8, "needs 1 to 8 probes"
+
+pub fn Terms.length(self) -> Duration { 1h * @hours }
+
+pub fn Terms.max_gap(self) -> Duration { 1m * @max_gap_minutes }
+
+// `loading` is the wait for a probe's first reading.
+pub type Cause = loading | warm | gap
+
+// A time for which one probe's readings don't show that the fruit was cold.
+pub data Break is Json { probe: Probe, cause: Cause, from: Moment, until: Moment }
+
+pub data Stretch {
+  // The start of the first stretch that's long enough, or that new readings could make so.
+  start: Moment,
+  // Every required probe has reported up to this time. It may be before `start`.
+  heard_until: Moment,
+  // The break that kept the stretch from starting any sooner.
+  follows: Break?,
+}
+
+// The readings may be in any order, and may repeat or contradict each other.
+pub fn find_stretch(terms: Terms, loaded_at: Moment, readings: [Reading]) -> Stretch {
+  var breaks = List<Break>(), heard_until: Moment? = none
+  for probe in terms.probes {
+    (found, last_heard) = breaks_of(terms, loaded_at, readings, probe)
+    breaks.extend(found)
+    heard_until = min(heard_until else last_heard, last_heard)
+  }
+
+  follows = last_break_before_room(breaks.sorted_by(each => each.from), loaded_at, terms.length())
+  Stretch {
+    start: follows?.until else loaded_at,
+    heard_until: heard_until else panic("terms have a probe"),
+    follows,
+  }
+}
+
+// When the treatment was completed, or none if the readings don't show that it has been.
+pub fn Stretch.completed_at(self, terms: Terms) -> Moment? {
+  if @heard_until - @start >= terms.length() { @start + terms.length() } else { none }
+}
+
+// Returns one probe's breaks, and the time of its last reading, or `loaded_at` if it has none.
+// Silence after that reading isn't a break, since its readings may only be late.
+fn breaks_of(
+  terms: Terms,
+  loaded_at: Moment,
+  readings: [Reading],
+  probe: Probe,
+) -> (List<Break>, Moment) {
+  own = readings.filter(reading => reading.probe == probe and reading.at >= loaded_at)
+  times = own.map(reading => reading.at).sorted()
+  warm = own.filter(reading => reading.celsius >= terms.below_celsius)
+  warm_times = Set.of(warm.map(reading => reading.at))
+
+  var breaks = List<Break>(), from = loaded_at
+  for index, until in times {
+    cause: Cause? = if warm_times.has(from) or warm_times.has(until) {
+      :warm
+    } else if index == 0 {
+      :loading
+    } else if until - from > terms.max_gap() {
+      :gap
+    } else {
+      none
+    }
+
+    if from < until and cause is some(why) { breaks.push(Break { probe, cause: why, from, until }) }
+    from = until
+  }
+
+  (breaks, from)
+}
+
+// Finds the first time that's free of breaks for `length`, and returns the break that ends there,
+// or none if that time is `loaded_at`. The breaks are sorted by their starts, and may overlap.
+fn last_break_before_room(breaks: [Break], loaded_at: Moment, length: Duration) -> Break? {
+  var latest: Break? = none
+  for each in breaks {
+    start = latest?.until else loaded_at
+    if each.from - start >= length { break }
+    if each.until > start { latest = each }
+  }
+
+  latest
+}
