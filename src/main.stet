@@ -8,11 +8,13 @@ import server/config
 import server/http
 import server/saved_state
 import ./access
+import ./orders
 import ./state { database }
 import ./voyages
 
 fn add_routes(edit router: http.Router<Text>) {
   voyages.add_routes(edit router)
+  orders.add_routes(edit router)
   router.health("/healthz", () => true)
 }
 

@@ -1,5 +1,6 @@
 // What planners enter. A value that breaks a `where` here is refused as it's read.
 import json { Json }
+import ./treatment { Celsius, Terms }
 
 pub type Name = Text where 1 <= it.char_count() <= 100
 
@@ -11,3 +12,53 @@ pub type PlannedTime = Moment where year_2000 <= it < year_3000, "must be in the
 
 // One ship's passage to one port. All of its orders share the arrival time.
 pub data Voyage is Json { vessel: Name, port: Name, arrives_at: PlannedTime }
+
+// Only capitals are accepted, so that a container has one spelling.
+pub type ContainerNumber = Text where is_container_number(it), "must be 4 capitals and 7 digits"
+
+fn is_container_number(text: Str) -> Bool {
+  text.size == 11
+    and text.bytes[..4].all(byte => byte is 'A'..='Z')
+    and text.bytes[4..].all(byte => byte.is_digit())
+}
+
+pub data Temperatures is Json {
+  damage_limit_celsius: Celsius,
+  treatment_celsius: Celsius,
+  holding_celsius: Celsius,
+}
+  where damage_limit_celsius <= treatment_celsius and damage_limit_celsius <= holding_celsius,
+    "can't be below the damage limit"
+
+// A time when the container is planned to be unplugged.
+pub data Transfer is Json { from: PlannedTime, until: PlannedTime }
+  where from < until, "must end after it starts"
+
+pub type Transfers = List<Transfer> where it.size <= 100, "can't be more than 100"
+
+// One cargo in one container. It's open until it has an `unloaded_at`.
+pub data Order is Json {
+  container: ContainerNumber,
+  voyage: Name,
+  cargo: Name,
+  terms: Terms,
+  temperatures: Temperatures,
+  loaded_at: PlannedTime,
+  unloaded_at: PlannedTime? = none,
+  connection_leaves_at: PlannedTime? = none,
+  transfers: Transfers = [],
+}
+  where temperatures.treatment_celsius < terms.below_celsius,
+    "treatment_celsius must be less than below_celsius",
+    loaded_at <= (unloaded_at else loaded_at), "unloaded_at can't be before loaded_at"
+
+pub fn Order.is_open(self) -> Bool { @unloaded_at is none }
+
+// Whether the two cargoes would be aboard at the same moment.
+pub fn Order.overlaps(self, other: Order) -> Bool {
+  not (@ends_before(other) or other.ends_before(self))
+}
+
+fn Order.ends_before(self, other: Order) -> Bool {
+  @unloaded_at is some(end) and end < other.loaded_at
+}

@@ -20,3 +20,23 @@ pub fn put_voyage(id: Str, arrives_at: Moment) -> Reply {
   voyage = json.object().put("vessel", "Cape Flora").put("port", "USPHL")
   planner().put("/voyages/{id}", voyage.put("arrives_at", arrives_at).finish())
 }
+
+// Probes 1 and 2 have to stay below 1.11 °C for four hours. The order is on voyage CF12.
+pub fn order_json(container: Str, loaded_at: Moment) -> Text {
+  terms = `"terms":{"below_celsius":1.11,"hours":4,"max_gap_minutes":60,"probes":[1,2]}`
+  temperatures =
+    `"temperatures":{"damage_limit_celsius":-1,"treatment_celsius":0.5,"holding_celsius":4}`
+  cargo = "\"container\":\"{container}\",\"voyage\":\"CF12\",\"cargo\":\"oranges\""
+  "\{{cargo},{terms},{temperatures},\"loaded_at\":\"{loaded_at}\"}"
+}
+
+// Returns the new order's path.
+pub fn add_order(container: Str, loaded_at: Moment) -> Text {
+  reply = planner().post("/orders", order_json(container, loaded_at))
+  expect reply.status() == 201
+  "/orders/{reply.text_at("id")}"
+}
+
+pub fn set_time(order: Str, field: Str, time: Moment) -> Reply {
+  planner().patch(order, json.object().put(field, time).finish())
+}

@@ -2,19 +2,46 @@
 import server/saved_state { Tx }
 import server/store
 import ./access
-import ./plan { Voyage }
+import ./plan { Order, Voyage }
 
-pub type State { pub voyages: store.Table<Text, Voyage> = store.Table() }
+pub type State {
+  pub voyages: store.Table<Text, Voyage> = store.Table(),
+  pub orders: store.Table<Text, Order, store.InMemory, OrderIndexes> = store.Table(),
+}
+
 pub State is store.Tables
 
 pub const database = saved_state.Database<State>.new()
 
+pub data OrderIndexes { container: store.Index<Text> }
+
+OrderIndexes is store.Indexes<Text, Order> {
+  fn add_keys(edit self, _id: Text, order: Order) { @container.add(order.container) }
+}
+
+// Whether an order other than `id` has this order's container for some of the same time.
+pub fn State.is_double_booked(self, id: Str, order: Order) -> Bool {
+  others = @orders.all_with_key(it => it.container, order.container).to_list()
+  others.any(((other_id, other)) => other_id != id and other.overlaps(order))
+}
+
 pub State is saved_state.Stored {
   fn rules(before: State, after: State, edit tx: Tx) {
     // A new table won't compile until it's listed here.
-    State { voyages } = after
+    State { voyages, orders } = after
 
     plans_untouched = voyages.all_changes(before.voyages, (_, _, _) => false)
+      and orders.all_changes(before.orders, (_, _, _) => false)
     tx.guard_rule("only planners change plans", tx.role == access.planner_role or plans_untouched)
+
+    voyages_exist = orders.all_new_values(before.orders, it => it.voyage, id => voyages.has(id))
+      and voyages.all_changes(before.voyages, (id, _, _) => voyages.has(id))
+    tx.guard_rule("an order's voyage exists", voyages_exist)
+
+    one_at_a_time = orders.all_changes(before.orders, (id, _, saved) => {
+      not (saved is some(order) and after.is_double_booked(id, order))
+    })
+
+    tx.guard_rule("a container carries one order at a time", one_at_a_time)
   }
 }
