@@ -8,6 +8,7 @@ import server/config
 import server/http
 import server/saved_state
 import ./access
+import ./container_keys
 import ./orders
 import ./state { database }
 import ./voyages
@@ -15,6 +16,7 @@ import ./voyages
 fn add_routes(edit router: http.Router<Text>) {
   voyages.add_routes(edit router)
   orders.add_routes(edit router)
+  container_keys.add_routes(edit router)
   router.health("/healthz", () => true)
 }
 
@@ -26,7 +28,7 @@ fn main() {
   http_config = http.Config {
     max_body: 65_536,
     staff_role: access.planner_role,
-    logged_params: ["id"],
+    logged_params: ["id", "number"],
   }
 
   // Check the settings first, since opening the data may upgrade it, and that can't be undone.

@@ -40,3 +40,8 @@ pub fn add_order(container: Str, loaded_at: Moment) -> Text {
 pub fn set_time(order: Str, field: Str, time: Moment) -> Reply {
   planner().patch(order, json.object().put(field, time).finish())
 }
+
+// Issues the container a key, and returns a client that uses it.
+pub fn container(number: Str) -> TestClient {
+  as_user(number).with_login(planner().post("/containers/{number}/key", ""), token_at: "key")
+}

@@ -1,12 +1,17 @@
 // The stored data, and the rules that every change to it has to pass.
+import error
 import server/saved_state { Tx }
 import server/store
 import ./access
 import ./plan { Order, Voyage }
 
+pub data ContainerKey { hash: Text }
+
 pub type State {
   pub voyages: store.Table<Text, Voyage> = store.Table(),
   pub orders: store.Table<Text, Order, store.InMemory, OrderIndexes> = store.Table(),
+  // By container number.
+  pub keys: store.Table<Text, ContainerKey, store.InMemory, KeyIndexes> = store.Table(),
 }
 
 pub State is store.Tables
@@ -19,6 +24,17 @@ OrderIndexes is store.Indexes<Text, Order> {
   fn add_keys(edit self, _id: Text, order: Order) { @container.add(order.container) }
 }
 
+pub data KeyIndexes { hash: store.Index<Text> }
+
+KeyIndexes is store.Indexes<Text, ContainerKey> {
+  fn add_keys(edit self, _number: Text, key: ContainerKey) { @hash.add_unique(key.hash) }
+}
+
+pub fn State.container_with_key(self, hash: Str) -> Text? {
+  (number, _) = try @keys.find(it => it.hash, hash)
+  number
+}
+
 // Whether an order other than `id` has this order's container for some of the same time.
 pub fn State.is_double_booked(self, id: Str, order: Order) -> Bool {
   others = @orders.all_with_key(it => it.container, order.container).to_list()
@@ -26,12 +42,19 @@ pub fn State.is_double_booked(self, id: Str, order: Order) -> Bool {
 }
 
 pub State is saved_state.Stored {
+  // A key may be revoked while a request that used it is still running.
+  fn check_caller(self, user: saved_state.AppUser, _now: Moment) {
+    hash = user.key_hash else return
+    if @container_with_key(hash) is none { fail error.new(401, code: "key_revoked") }
+  }
+
   fn rules(before: State, after: State, edit tx: Tx) {
     // A new table won't compile until it's listed here.
-    State { voyages, orders } = after
+    State { voyages, orders, keys } = after
 
     plans_untouched = voyages.all_changes(before.voyages, (_, _, _) => false)
       and orders.all_changes(before.orders, (_, _, _) => false)
+      and keys.all_changes(before.keys, (_, _, _) => false)
     tx.guard_rule("only planners change plans", tx.role == access.planner_role or plans_untouched)
 
     voyages_exist = orders.all_new_values(before.orders, it => it.voyage, id => voyages.has(id))
