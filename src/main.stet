@@ -7,9 +7,11 @@ import system
 import server/config
 import server/http
 import server/saved_state
+import server/saved_state_disk
 import ./access
 import ./container_keys
 import ./orders
+import ./readings
 import ./state { database }
 import ./voyages
 
@@ -17,6 +19,7 @@ fn add_routes(edit router: http.Router<Text>) {
   voyages.add_routes(edit router)
   orders.add_routes(edit router)
   container_keys.add_routes(edit router)
+  readings.add_routes(edit router)
   router.health("/healthz", () => true)
 }
 
@@ -33,7 +36,7 @@ fn main() {
 
   // Check the settings first, since opening the data may upgrade it, and that can't be undone.
   http_config.validate(host)
-  with saved_state.Store = database.open() {
+  with saved_state.Store = saved_state_disk.open(database) {
     cores.each(config.core_count(port), _ => {
       http.serve(
         host,

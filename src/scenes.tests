@@ -2,6 +2,7 @@
 import json
 import server/scenarios { Reply, TestClient, as_user }
 import ./main
+import ./treatment { Celsius, Probe, Reading }
 
 const planner_token = "a-planner-token-for-tests"
 
@@ -44,4 +45,21 @@ pub fn set_time(order: Str, field: Str, time: Moment) -> Reply {
 // Issues the container a key, and returns a client that uses it.
 pub fn container(number: Str) -> TestClient {
   as_user(number).with_login(planner().post("/containers/{number}/key", ""), token_at: "key")
+}
+
+// A reading from probes 1 and 2 at each hour from `first` to `last`.
+pub fn hourly(first: Int, last: Int, celsius: Celsius) -> List<Reading> {
+  var readings = List<Reading>()
+  for count in first..=last {
+    for probe in 1..=2 { readings.push(Reading { at: hour(count), probe, celsius }) }
+  }
+
+  readings
+}
+
+pub fn upload(sender: TestClient, readings: List<Reading>) -> Reply {
+  sender.post(
+    "/containers/{sender.name}/readings",
+    json.object().put("readings", readings).finish(),
+  )
 }

@@ -3,6 +3,7 @@ import error
 import server/saved_state { Tx }
 import server/store
 import ./access
+import ./logbook { Logbook }
 import ./plan { Order, Voyage }
 
 pub data ContainerKey { hash: Text }
@@ -12,6 +13,7 @@ pub type State {
   pub orders: store.Table<Text, Order, store.InMemory, OrderIndexes> = store.Table(),
   // By container number.
   pub keys: store.Table<Text, ContainerKey, store.InMemory, KeyIndexes> = store.Table(),
+  pub logbook: Logbook = store.Table(),
 }
 
 pub State is store.Tables
@@ -50,7 +52,7 @@ pub State is saved_state.Stored {
 
   fn rules(before: State, after: State, edit tx: Tx) {
     // A new table won't compile until it's listed here.
-    State { voyages, orders, keys } = after
+    State { voyages, orders, keys, logbook: days } = after
 
     plans_untouched = voyages.all_changes(before.voyages, (_, _, _) => false)
       and orders.all_changes(before.orders, (_, _, _) => false)
@@ -66,5 +68,18 @@ pub State is saved_state.Stored {
     })
 
     tx.guard_rule("a container carries one order at a time", one_at_a_time)
+
+    own_readings = days.all_changes(before.logbook, ((number, _), _, _) => {
+      access.is_container(tx.user_id, tx.role, number)
+    })
+
+    tx.guard_rule("only a container adds to its readings", own_readings)
+
+    none_lost = days.all_changes(before.logbook, (_, old_day, new_day) => {
+      earlier = old_day else return true
+      new_day is some(day) and day.includes(earlier)
+    })
+
+    tx.guard_rule("a reading is never lost or changed", none_lost)
   }
 }

@@ -1,0 +1,43 @@
+// The routes for uploading probe readings, and for looking at them.
+import error
+import json { Json }
+import time
+import server/http { Request, Response }
+import server/verbs { Verbs }
+import ./access { Planner, ThisContainer }
+import ./logbook
+import ./plan { ContainerNumber }
+import ./state { database }
+import ./treatment { Reading }
+
+const max_clock_error = 5m
+
+pub fn add_routes(edit router: http.Router<Text>) {
+  router.with(http.Options { max_body: 2_000_000, cpu: 2s }, group => {
+    group.write("POST /containers/:number/readings", receive)
+  })
+
+  router.read("GET /containers/:number/readings/:date", show_day)
+}
+
+type Readings = List<Reading> where it.size <= 10_000, "can't be more than 10,000"
+data Batch is Json { readings: Readings }
+data Receipt is Json { received: Int, added: Int }
+
+// A batch is saved whole or not at all. Keeping the rest of a bad one could drop just the warm
+// reading, and leave a stretch that looks unbroken.
+fn receive(container: ThisContainer, request: Request, batch: Batch) -> Response {
+  database.write(request, container.caller, (state, tx) => {
+    latest = tx.now + max_clock_error
+    if batch.readings.find_where(reading => reading.at > latest) is some(index) {
+      fail error.new(422, "readings[{index}] is dated in the future.", code: "future_reading")
+    }
+
+    added = logbook.record(edit state.logbook, container.number, batch.readings)
+    http.json_of(200, Receipt { received: batch.readings.size, added })
+  })
+}
+
+fn show_day(_: Planner, request: Request, number: ContainerNumber, date: time.Date) -> Batch {
+  database.read(request, state => Batch { readings: logbook.on_date(state.logbook, number, date) })
+}

@@ -1,0 +1,76 @@
+import tasks
+import server/scenarios { Reply, power_loss, start }
+import ./scenes { container, hour, hourly, planner, upload, with_server }
+
+with scenarios
+
+const box = "ABCU0000001"
+
+// The day that a scene starts on. Its first hour is hour(-9).
+fn today() -> Reply { planner().get("/containers/{box}/readings/2027-03-01") }
+
+test "readings are filed by day and in order, and a repeat adds nothing" {
+  with_server(() => {
+    sender = container(box)
+    expect upload(sender, hourly(-2, -1, 0).reversed()).int_at("added") == 4
+    receipt = upload(sender, hourly(-10, -1, 0) + hourly(-3, -3, 0))
+    expect receipt.int_at("received") == 22 and receipt.int_at("added") == 16
+    expect today().json_at("readings") == json.encode(hourly(-9, -1, 0))
+    expect planner().get("/containers/{box}/readings/2027-02-28").int_at("readings.size") == 2
+  })
+}
+
+test "a cold reading doesn't replace a warm one" {
+  with_server(() => {
+    sender = container(box)
+    _ = upload(sender, hourly(-1, -1, 9))
+    expect upload(sender, hourly(-1, -1, 0)).int_at("added") == 2
+    expect today().int_at("readings.size") == 4
+  })
+}
+
+test "a batch with a reading from the future is refused whole" {
+  with_server(() => {
+    sender = container(box)
+    refused = upload(sender, hourly(0, 1, 0))
+    expect refused.status() == 422 and refused.contains("readings[2]")
+    expect today().int_at("readings.size") == 0
+    expect upload(sender, [Reading { at: hour(0) + 4m, probe: 1, celsius: 0 }]).status() == 200
+  })
+}
+
+test "a batch that overfills a day is refused whole" {
+  with_server(() => {
+    sender = container(box)
+    full = List.filled_by(5_000, i => Reading { at: hour(-24) + 1s * i, probe: 3, celsius: 0 })
+    expect upload(sender, full).int_at("added") == 5_000
+    expect upload(sender, hourly(-1, -1, 0) + [Reading { ..full[0], probe: 4 }]).status() == 409
+    expect today().int_at("readings.size") == 0
+    expect upload(sender, [full[0]]).int_at("added") == 0
+  })
+}
+
+test "neither another container nor a planner can upload a container's readings" {
+  with_server(() => {
+    for sender in [container("ABCU0000002"), planner()] {
+      expect sender.post("/containers/{box}/readings", `{"readings":[]}`).status() == 403
+    }
+  })
+}
+
+test "whatever fails, batches that were sent together and acknowledged are all kept" {
+  with_server(() => {
+    sender = container(box)
+    replies = simulate(() => tasks.map_index(3, i => upload(sender, hourly(-i, -i, 0))))
+    power_loss()
+    start([])
+
+    // A batch is kept whole or not at all, and sending it again fills in whatever was lost.
+    for i, reply in replies {
+      added = upload(sender, hourly(-i, -i, 0)).int_at("added")
+      expect added == 0 or (added == 2 and reply.end is not :status(200))
+    }
+
+    expect today().json_at("readings") == json.encode(hourly(-2, 0, 0))
+  })
+}
