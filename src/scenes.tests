@@ -2,7 +2,8 @@
 import json
 import server/scenarios { Reply, TestClient, as_user }
 import ./main
-import ./treatment { Celsius, Probe, Reading }
+import ./plan { Order }
+import ./treatment { Celsius, Reading }
 
 const planner_token = "a-planner-token-for-tests"
 
@@ -30,6 +31,8 @@ pub fn order_json(container: Str, loaded_at: Moment) -> Text {
   cargo = "\"container\":\"{container}\",\"voyage\":\"CF12\",\"cargo\":\"oranges\""
   "\{{cargo},{terms},{temperatures},\"loaded_at\":\"{loaded_at}\"}"
 }
+
+pub fn sample_order() -> Order { json.decode<Order>(order_json("ABCU0000001", hour(0))) }
 
 // Returns the new order's path.
 pub fn add_order(container: Str, loaded_at: Moment) -> Text {

@@ -1,0 +1,55 @@
+import ./scenes { hour, hourly, sample_order }
+
+fn ship(arrival_hour: Int) -> Voyage {
+  Voyage { vessel: "Cape Flora", port: "USPHL", arrives_at: hour(arrival_hour) }
+}
+
+test "a running stretch is on track if it ends by the arrival" {
+  progress = assess(sample_order(), hourly(0, 2, 0), hour(3))
+  expect progress.phase == :running and progress.earliest_completion == hour(4)
+  expect progress.for_port(ship(4)) == :on_track and progress.for_port(ship(3)) == :will_miss
+}
+
+test "a warm spell puts the completion back" {
+  warm = hourly(0, 1, 0) + hourly(2, 3, 5)
+  waiting = assess(sample_order(), warm, hour(3))
+  expect waiting.phase == :waiting and waiting.earliest_completion == hour(7)
+  expect assess(sample_order(), warm + hourly(4, 5, 0), hour(5)).earliest_completion == hour(8)
+}
+
+test "a silent container is unconfirmed, unless it has time to start over" {
+  progress = assess(sample_order(), hourly(0, 1, 0), hour(3))
+  expect progress.earliest_completion == hour(4) and progress.cautious_completion == hour(7)
+  expect progress.for_port(ship(6)) == :unconfirmed and progress.for_port(ship(7)) == :on_track
+  expect assess(sample_order(), hourly(0, 1, 0), hour(500)).phase == :running
+}
+
+test "an order that isn't loaded yet counts from its loading" {
+  progress = assess(sample_order(), hourly(-9, -3, 0), hour(-3))
+  expect progress.phase == :waiting and progress.cautious_completion == hour(4)
+}
+
+test "a treatment that ends on the quay misses the port, but may make the connection" {
+  progress = assess(sample_order(), hourly(0, 4, 0), hour(50))
+  expect progress.phase == :complete and progress.for_port(ship(3)) == :will_miss
+  expect progress.for_connection(ship(3), hour(4)) == :on_track
+  expect progress.for_connection(ship(2), hour(3)) == :will_miss
+}
+
+test "a late ship misses the connection, even with treated fruit" {
+  progress = assess(sample_order(), hourly(0, 4, 0), hour(5))
+  expect progress.for_port(ship(9)) == :on_track
+  expect progress.for_connection(ship(9), hour(8)) == :will_miss
+}
+
+test "readings from after unloading, or from a clock that's ahead, don't complete a treatment" {
+  unloaded = assess(Order { ..sample_order(), unloaded_at: hour(3) }, hourly(0, 9, 0), hour(9))
+  expect unloaded.phase == :failed and unloaded.for_port(ship(100)) == :will_miss
+  expect assess(sample_order(), hourly(0, 4, 0), hour(4) - 1m).phase == :running
+}
+
+test "late readings can still complete an order that has been unloaded" {
+  order = Order { ..sample_order(), unloaded_at: hour(4) }
+  expect assess(order, hourly(0, 3, 0), hour(4)).for_port(ship(100)) == :unconfirmed
+  expect assess(order, hourly(0, 4, 0), hour(9)).for_port(ship(100)) == :on_track
+}
