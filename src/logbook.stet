@@ -44,6 +44,18 @@ pub fn on_date(logbook: Logbook, container: Str, date: time.Date) -> List<Readin
   logbook.get((container, date))?.readings else []
 }
 
+// All the readings of the days that `from` and `until` are in, and of the days between them.
+pub fn spanning(logbook: Logbook, container: Str, from: Moment, until: Moment) -> List<Reading> {
+  var readings = List<Reading>()
+  for row in logbook.all()
+      .from((container, time.date(from)))
+      .through((container, time.date(until))) {
+    readings.extend(row.value().readings)
+  }
+
+  readings
+}
+
 pub fn Day.includes(self, earlier: Day) -> Bool {
   Set.of(@readings).has_all(Set.of(earlier.readings))
 }

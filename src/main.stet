@@ -12,6 +12,7 @@ import ./access
 import ./container_keys
 import ./orders
 import ./readings
+import ./reports
 import ./state { database }
 import ./voyages
 
@@ -20,6 +21,7 @@ fn add_routes(edit router: http.Router<Text>) {
   orders.add_routes(edit router)
   container_keys.add_routes(edit router)
   readings.add_routes(edit router)
+  reports.add_routes(edit router)
   router.health("/healthz", () => true)
 }
 

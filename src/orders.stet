@@ -10,7 +10,6 @@ import ./state { database, State }
 pub fn add_routes(edit router: http.Router<Text>) {
   // allow(mass-assignment): a planner sets every field of an order.
   router.write("POST /orders", create)
-  router.read("GET /orders/:id", show)
   router.write("PATCH /orders/:id", amend)
   router.write("DELETE /orders/:id", cancel)
 }
@@ -23,10 +22,6 @@ fn create(planner: Planner, request: Request, order: Order) -> Response {
     save(edit state, id, order, tx.now)
     http.json_of(201, SavedOrder { id, order })
   })
-}
-
-fn show(_: Planner, request: Request, id: Str) -> SavedOrder {
-  database.read(request, state => SavedOrder { id, order: error.found(state.orders.get(id)) })
 }
 
 fn amend(planner: Planner, request: Request, id: Str, patch: http.Patch<Order>) -> Response {

@@ -5,6 +5,8 @@ import server/store
 import ./access
 import ./logbook { Logbook }
 import ./plan { Order, Voyage }
+import ./progress
+import ./treatment { Reading }
 
 pub data ContainerKey { hash: Text }
 
@@ -41,6 +43,12 @@ pub fn State.container_with_key(self, hash: Str) -> Text? {
 pub fn State.is_double_booked(self, id: Str, order: Order) -> Bool {
   others = @orders.all_with_key(it => it.container, order.container).to_list()
   others.any(((other_id, other)) => other_id != id and other.overlaps(order))
+}
+
+// Every reading that counts for the order, and perhaps some from its first and last days that
+// don't.
+pub fn State.readings_for(self, order: Order, now: Moment) -> List<Reading> {
+  logbook.spanning(@logbook, order.container, order.loaded_at, progress.counts_until(order, now))
 }
 
 pub State is saved_state.Stored {
