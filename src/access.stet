@@ -48,3 +48,21 @@ pub ThisContainer is verbs.Caller<Text> {
     ThisContainer { caller: by, number: given.number }
   }
 }
+
+pub check ThisContainerOrPlanner {}
+
+pub ThisContainerOrPlanner is verbs.Caller<Text> {
+  checks = ["this container or a planner"]
+
+  fn admit(
+    take by: http.SignedIn<Text>,
+    given: InPath,
+    edit _tx: verbs.NoDatabase,
+  ) -> ThisContainerOrPlanner {
+    if by.role != planner_role and not is_container(by.id, by.role, given.number) {
+      fail error.forbidden()
+    }
+
+    ThisContainerOrPlanner {}
+  }
+}

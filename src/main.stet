@@ -10,6 +10,7 @@ import server/saved_state
 import server/saved_state_disk
 import ./access
 import ./container_keys
+import ./instruction
 import ./orders
 import ./readings
 import ./reports
@@ -22,6 +23,7 @@ fn add_routes(edit router: http.Router<Text>) {
   container_keys.add_routes(edit router)
   readings.add_routes(edit router)
   reports.add_routes(edit router)
+  instruction.add_routes(edit router)
   router.health("/healthz", () => true)
 }
 

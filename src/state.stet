@@ -39,6 +39,11 @@ pub fn State.container_with_key(self, hash: Str) -> Text? {
   number
 }
 
+// There's at most one, since two open orders would overlap.
+pub fn State.open_order(self, container: Str) -> Order? {
+  @orders.all_with_key(it => it.container, container).values().first_where(it => it.is_open())
+}
+
 // Whether an order other than `id` has this order's container for some of the same time.
 pub fn State.is_double_booked(self, id: Str, order: Order) -> Bool {
   others = @orders.all_with_key(it => it.container, order.container).to_list()
