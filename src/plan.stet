@@ -52,7 +52,11 @@ pub data Order is Json {
     "treatment_celsius must be less than below_celsius",
     loaded_at <= (unloaded_at else loaded_at), "unloaded_at can't be before loaded_at"
 
-pub fn Order.is_open(self) -> Bool { @unloaded_at is none }
+pub type Status = open | unloaded
+
+pub fn Order.status(self) -> Status {
+  if @unloaded_at is none { :open } else { :unloaded }
+}
 
 // Whether the two cargoes would be aboard at the same moment.
 pub fn Order.overlaps(self, other: Order) -> Bool {

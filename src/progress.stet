@@ -38,7 +38,7 @@ pub fn assess(order: Order, readings: [Reading], now: Moment) -> Progress {
   is_up_to_date = now - stretch.heard_until <= terms.max_gap()
   cautious: Moment? = match phase {
     :complete => earliest
-    _ if not order.is_open() => none
+    _ if order.status() is :unloaded => none
     :running if is_up_to_date => earliest
     else => max(earliest, now + terms.length())
   }

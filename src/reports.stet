@@ -5,13 +5,16 @@ import json { Json }
 import server/http { Request }
 import server/verbs { Verbs }
 import ./access { Planner }
-import ./plan { Order }
+import ./plan { ContainerNumber, Name, Order, Status }
 import ./progress { Outlook, Phase }
 import ./state { database, State }
 import ./treatment { Break, Reading }
 
 pub fn add_routes(edit router: http.Router<Text>) {
-  router.with(http.Options { cpu: 5s }, group => group.read("GET /orders/:id", show))
+  router.with(http.Options { cpu: 5s }, group => {
+    group.read("GET /orders", list)
+    group.read("GET /orders/:id", show)
+  })
 }
 
 data StretchView { from: Moment, until: Moment }
@@ -37,6 +40,67 @@ fn show(_: Planner, request: Request, id: Str) -> Report {
     order = error.found(state.orders.get(id))
     report(state, id, order, state.readings_for(order, now), now)
   })
+}
+
+type PageSize = Int where 1 <= it <= 1_000
+
+data Search is http.Query {
+  voyage: Name? = none,
+  container: ContainerNumber? = none,
+  status: Status = :open,
+  outlook: List<Outlook> = [],  // An order matches if its port or its connection has one of these.
+  after: Text = "",
+  limit: PageSize = 100,
+}
+
+data Page { orders: List<Report>, next: Text? }
+Page is Json { writes_null = true }
+
+// A page ends early once this many readings have been judged, so that a search that matches little
+// can't run for long. That's about 1,000 containers on a month's voyage.
+const readings_per_page = 2_000_000
+
+fn list(_: Planner, request: Request, search: Search) -> Page {
+  now = Clock.now()
+  database.read(request, state => find_page(state, search, now, readings_per_page))
+}
+
+fn find_page(state: State, search: Search, now: Moment, max_readings: Int) -> Page {
+  candidates = if search.container is some(number) {
+    state.orders.all_with_key(it => it.container, number)
+  } else if search.voyage is some(voyage) {
+    state.orders.all_with_key(it => it.voyage, voyage)
+  } else {
+    state.orders.all_with_key(it => it.status, search.status.name)
+  }
+
+  var orders = List<Report>(), judged = 0, last_id: Text? = none
+  for row in candidates.after(search.after) {
+    (id, order) = (row.key(), row.value())
+    if not search.covers(order) { continue }
+    if orders.size == search.limit or judged >= max_readings {
+      return Page { orders, next: last_id }
+    }
+
+    readings = state.readings_for(order, now)
+    found = report(state, id, order, readings, now)
+    if search.wants(found) { orders.push(found) }
+    judged += readings.size
+    last_id = id
+  }
+
+  Page { orders, next: none }
+}
+
+fn Search.covers(self, order: Order) -> Bool {
+  order.status() == @status
+    and (@voyage is none or @voyage == order.voyage)
+    and (@container is none or @container == order.container)
+}
+
+fn Search.wants(self, found: Report) -> Bool {
+  @outlook.is_empty()
+    or @outlook.any(outlook => outlook == found.port or outlook == found.connection)
 }
 
 fn report(state: State, id: Str, order: Order, readings: [Reading], now: Moment) -> Report {

@@ -22,10 +22,18 @@ pub State is store.Tables
 
 pub const database = saved_state.Database<State>.new()
 
-pub data OrderIndexes { container: store.Index<Text> }
+pub data OrderIndexes {
+  container: store.Index<Text>,
+  voyage: store.Index<Text>,
+  status: store.Index<Text>,
+}
 
 OrderIndexes is store.Indexes<Text, Order> {
-  fn add_keys(edit self, _id: Text, order: Order) { @container.add(order.container) }
+  fn add_keys(edit self, _id: Text, order: Order) {
+    @container.add(order.container)
+    @voyage.add(order.voyage)
+    @status.add(order.status().name)
+  }
 }
 
 pub data KeyIndexes { hash: store.Index<Text> }
@@ -41,7 +49,10 @@ pub fn State.container_with_key(self, hash: Str) -> Text? {
 
 // There's at most one, since two open orders would overlap.
 pub fn State.open_order(self, container: Str) -> Order? {
-  @orders.all_with_key(it => it.container, container).values().first_where(it => it.is_open())
+  @orders
+    .all_with_key(it => it.container, container)
+    .values()
+    .first_where(it => it.status() is :open)
 }
 
 // Whether an order other than `id` has this order's container for some of the same time.

@@ -1,4 +1,5 @@
 // The planners' routes for voyages.
+import error
 import server/http { Request, Response }
 import server/verbs { Verbs }
 import ./access { Planner }
@@ -8,6 +9,7 @@ import ./state { database }
 pub fn add_routes(edit router: http.Router<Text>) {
   // allow(mass-assignment): a planner sets every field of a voyage.
   router.write("PUT /voyages/:id", save)
+  router.read("GET /voyages/:id", show)
 }
 
 // Enters a voyage, or replaces it, as when the ship is delayed.
@@ -17,4 +19,8 @@ fn save(planner: Planner, request: Request, id: Name, voyage: Voyage) -> Respons
     state.voyages.put(id, voyage)
     http.json_of(status, voyage)
   })
+}
+
+fn show(_: Planner, request: Request, id: Str) -> Voyage {
+  error.found(database.read(request, state => state.voyages.get(id)))
 }

@@ -8,6 +8,7 @@ test "a voyage survives a crash, and can be replaced" {
     expect put_voyage("CF12", hour(100)).status() == 201
     kill()
     start([])
+    expect planner().get("/voyages/CF12").text_at("arrives_at") == "{hour(100)}"
     delayed = put_voyage("CF12", hour(120))
     expect delayed.status() == 200 and delayed.text_at("arrives_at") == "2027-03-06T09:00:00.000Z"
   })
