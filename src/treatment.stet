@@ -1,5 +1,6 @@
 // Finds the stretch of readings that a cold treatment rests on.
 import json { Json }
+import ./treatment_spec { could_qualify, is_broken, is_cold, is_unheard }
 
 pub type Celsius = Decimal(2) where -100 <= it <= 100
 pub type Probe = Int where 1 <= it <= 8
@@ -38,8 +39,38 @@ pub data Stretch {
 
 // The readings may be in any order, and may repeat or contradict each other.
 pub fn find_stretch(terms: Terms, loaded_at: Moment, readings: [Reading]) -> Stretch {
+  claim could_qualify(terms, loaded_at, readings, result.start)
+  claim every start: Moment {
+    if could_qualify(terms, loaded_at, readings, start) { result.start <= start }
+  }
+
+  claim result.heard_until >= loaded_at
+  claim every time: Moment {
+    if time >= loaded_at {
+      (time >= result.heard_until)
+        == any probe in terms.probes { is_unheard(readings, probe, time) }
+    }
+  }
+
   var breaks = List<Break>(), heard_until: Moment? = none
-  for probe in terms.probes {
+  for done, probe in terms.probes {
+    invariant (heard_until is none) == (done == 0)
+    invariant if heard_until is some(heard) { heard >= loaded_at }
+    invariant every time: Moment {
+      if time >= loaded_at {
+        (heard_until is some(heard) and time >= heard)
+          == any each in terms.probes[..done] { is_unheard(readings, each, time) }
+      }
+    }
+
+    invariant every each in breaks { each.from < each.until }
+    invariant every time: Moment {
+      if time >= loaded_at {
+        is_in_break(breaks, time)
+          == any each in terms.probes[..done] { is_broken(terms, loaded_at, readings, each, time) }
+      }
+    }
+
     (found, last_heard) = breaks_of(terms, loaded_at, readings, probe)
     breaks.extend(found)
     heard_until = min(heard_until else last_heard, last_heard)
@@ -66,6 +97,18 @@ fn breaks_of(
   readings: [Reading],
   probe: Probe,
 ) -> (List<Break>, Moment) {
+  claim result.1 >= loaded_at
+  claim every each in result.0 { each.from < each.until }
+  claim every time: Moment {
+    if time >= loaded_at { (time >= result.1) == is_unheard(readings, probe, time) }
+  }
+
+  claim every time: Moment {
+    if time >= loaded_at {
+      is_in_break(result.0, time) == is_broken(terms, loaded_at, readings, probe, time)
+    }
+  }
+
   own = readings.filter(reading => reading.probe == probe and reading.at >= loaded_at)
   times = own.map(reading => reading.at).sorted()
   warm = own.filter(reading => reading.celsius >= terms.below_celsius)
@@ -73,6 +116,14 @@ fn breaks_of(
 
   var breaks = List<Break>(), from = loaded_at
   for index, until in times {
+    invariant from == if index == 0 { loaded_at } else { times[index - 1] }
+    invariant every each in breaks { each.from < each.until <= from }
+    invariant every time: Moment {
+      if loaded_at <= time < from {
+        is_in_break(breaks, time) == not is_cold(terms, loaded_at, readings, probe, time)
+      }
+    }
+
     cause: Cause? = if warm_times.has(from) or warm_times.has(until) {
       :warm
     } else if index == 0 {
@@ -81,6 +132,27 @@ fn breaks_of(
       :gap
     } else {
       none
+    }
+
+    // No reading lies between two neighbors, so they alone decide whether that time was cold.
+    prove every reading in own { reading.at <= from or reading.at >= until }
+    prove any reading in own { reading.at == until }
+    prove if index > 0 {
+      any reading in own { reading.at == from }
+    }
+
+    prove every reading in own {
+      if reading.celsius >= terms.below_celsius { warm_times.has(reading.at) }
+    }
+
+    prove every time: Moment {
+      if from <= time < until and cause is none { is_cold(terms, loaded_at, readings, probe, time) }
+    }
+
+    prove every time: Moment {
+      if from <= time < until and cause is not none {
+        not is_cold(terms, loaded_at, readings, probe, time)
+      }
     }
 
     if from < until and cause is some(why) { breaks.push(Break { probe, cause: why, from, until }) }
@@ -93,12 +165,37 @@ fn breaks_of(
 // Finds the first time that's free of breaks for `length`, and returns the break that ends there,
 // or none if that time is `loaded_at`. The breaks are sorted by their starts, and may overlap.
 fn last_break_before_room(breaks: [Break], loaded_at: Moment, length: Duration) -> Break? {
+  proved require every i in 0..breaks.size {
+    every j in i..breaks.size { breaks[i].from <= breaks[j].from }
+  }
+
+  proved require every each in breaks { each.from < each.until }
+  proved require length > 0s
+  claim has_room(breaks, loaded_at, result?.until else loaded_at, length)
+  claim every start: Moment {
+    if has_room(breaks, loaded_at, start, length) { (result?.until else loaded_at) <= start }
+  }
+
   var latest: Break? = none
-  for each in breaks {
+  for done, each in breaks {
+    invariant (latest?.until else loaded_at) >= loaded_at
+    invariant every earlier in breaks[..done] { earlier.until <= (latest?.until else loaded_at) }
+    invariant every other: Moment {
+      if has_room(breaks, loaded_at, other, length) { (latest?.until else loaded_at) <= other }
+    }
+
     start = latest?.until else loaded_at
     if each.from - start >= length { break }
     if each.until > start { latest = each }
   }
 
   latest
+}
+
+spec fn is_in_break(breaks: [Break], time: Moment) -> Bool {
+  any each in breaks { each.from <= time < each.until }
+}
+
+spec fn has_room(breaks: [Break], loaded_at: Moment, start: Moment, length: Duration) -> Bool {
+  loaded_at <= start and every each in breaks { each.until <= start or each.from - start >= length }
 }

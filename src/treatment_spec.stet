@@ -1,0 +1,70 @@
+// What it means for fruit to have been treated. Only claims use this, and it calls none of the code
+// that it judges. It only asks which readings exist, so their order can't matter.
+import ./treatment { Reading, Terms }
+
+// Every required probe is cold for the whole of the agreed time from `start`.
+pub spec fn qualifies(terms: Terms, loaded_at: Moment, readings: [Reading], start: Moment) -> Bool {
+  loaded_at <= start and every time: Moment {
+    if is_during(terms, start, time) {
+      every probe in terms.probes { is_cold(terms, loaded_at, readings, probe, time) }
+    }
+  }
+}
+
+// The same, except that a probe is given the benefit of the doubt after its last reading.
+pub spec fn could_qualify(
+  terms: Terms,
+  loaded_at: Moment,
+  readings: [Reading],
+  start: Moment,
+) -> Bool {
+  loaded_at <= start and every time: Moment {
+    if is_during(terms, start, time) {
+      every probe in terms.probes { not is_broken(terms, loaded_at, readings, probe, time) }
+    }
+  }
+}
+
+pub spec fn is_during(terms: Terms, start: Moment, time: Moment) -> Bool {
+  start <= time and time - start < 1h * terms.hours
+}
+
+// `time` is between two of the probe's readings that are close enough together, and neither they
+// nor any between them is warm.
+pub spec fn is_cold(
+  terms: Terms,
+  loaded_at: Moment,
+  readings: [Reading],
+  probe: Int,
+  time: Moment,
+) -> Bool {
+  any earlier in readings {
+    any later in readings {
+      earlier.probe == probe
+        and later.probe == probe
+        and loaded_at <= earlier.at <= time < later.at
+        and later.at - earlier.at <= 1m * terms.max_gap_minutes
+        and every reading in readings {
+          if reading.probe == probe and earlier.at <= reading.at <= later.at {
+            reading.celsius < terms.below_celsius
+          }
+        }
+    }
+  }
+}
+
+pub spec fn is_unheard(readings: [Reading], probe: Int, time: Moment) -> Bool {
+  every reading in readings {
+    if reading.probe == probe { reading.at <= time }
+  }
+}
+
+pub spec fn is_broken(
+  terms: Terms,
+  loaded_at: Moment,
+  readings: [Reading],
+  probe: Int,
+  time: Moment,
+) -> Bool {
+  not is_cold(terms, loaded_at, readings, probe, time) and not is_unheard(readings, probe, time)
+}
