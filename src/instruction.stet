@@ -8,6 +8,7 @@ import ./plan { ContainerNumber, Order, Transfer }
 import ./progress
 import ./state { database }
 import ./treatment { Celsius, Reading }
+import ./treatment_spec
 
 pub fn add_routes(edit router: http.Router<Text>) {
   router.with(
@@ -37,6 +38,13 @@ fn show(_: ThisContainerOrPlanner, request: Request, number: ContainerNumber) ->
 }
 
 fn for_order(order: Order, readings: [Reading], now: Moment) -> Instruction {
+  claim result.setpoint_celsius >= order.temperatures.damage_limit_celsius
+  claim if treatment_spec.is_treated(order, readings, now) {
+    result.mode is not :treatment and result.setpoint_celsius == order.temperatures.holding_celsius
+  } else {
+    result.mode is not :holding and result.setpoint_celsius < order.terms.below_celsius
+  }
+
   is_treated = progress.assess(order, readings, now).phase is :complete
   transfers = order.transfers.filter(transfer => now < transfer.until)
   is_unplugged = transfers.any(transfer => transfer.from <= now)

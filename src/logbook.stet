@@ -34,6 +34,10 @@ pub fn record(edit logbook: Logbook, container: Str, batch: [Reading]) -> Int {
 }
 
 fn merged(known: [Reading], arrivals: [Reading]) -> List<Reading> {
+  claim every reading: Reading {
+    result.has(reading) == (known.has(reading) or arrivals.has(reading))
+  }
+
   var readings = known + arrivals
   readings.sort_by(reading => (reading.at, reading.probe, reading.celsius))
   readings.dedup()

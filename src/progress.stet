@@ -1,6 +1,8 @@
 // How far an order's treatment has got, and whether it will be done in time.
 import ./plan { Order, Voyage }
 import ./treatment { Reading, Stretch }
+import ./treatment_lemmas as lemmas
+import ./treatment_spec { counted, is_found, is_treated, qualifies }
 
 // `waiting` has no stretch under way, and `failed` was unloaded too soon for one to finish.
 pub type Phase = waiting | running | complete | failed
@@ -19,9 +21,47 @@ pub data Progress {
 pub fn counts_until(order: Order, now: Moment) -> Moment { min(order.unloaded_at else now, now) }
 
 pub fn assess(order: Order, readings: [Reading], now: Moment) -> Progress {
+  claim (result.phase is :complete) == is_treated(order, readings, now)
+  claim if result.phase is :complete {
+    qualifies(order.terms, order.loaded_at, counted(order, readings, now), result.stretch.start)
+  }
+
+  // The forecast is the end of the first stretch that the readings so far don't rule out.
+  claim is_found(order.terms, order.loaded_at, counted(order, readings, now), result.stretch)
+  claim match result.earliest_completion {
+    some(done) => done == result.stretch.start + 1h * order.terms.hours
+    none => order.unloaded_at is some(end) and end < result.stretch.start + 1h * order.terms.hours
+  }
+
+  claim if result.cautious_completion is some(cautious) {
+    result.earliest_completion is some(earliest) and earliest <= cautious
+  }
+
+  // Fruit is never passed before the agreed time has gone by with it aboard.
+  claim if result.phase is :complete {
+    now - order.loaded_at >= 1h * order.terms.hours
+      and (order.unloaded_at else now) - order.loaded_at >= 1h * order.terms.hours
+  }
+
   terms = order.terms
   cutoff = counts_until(order, now)
-  stretch = treatment.find_stretch(terms, order.loaded_at, readings.filter(it => it.at <= cutoff))
+  aboard = readings.filter(reading => reading.at <= cutoff)
+  stretch = treatment.find_stretch(terms, order.loaded_at, aboard)
+  prove aboard == counted(order, readings, now)
+  prove every start: Moment {
+    if qualifies(terms, order.loaded_at, aboard, start) {
+      stretch.heard_until - stretch.start >= 1h * terms.hours
+    }
+  } by {
+    lemmas.heard_if_any_qualifies(terms, order.loaded_at, aboard, stretch, start)
+  }
+
+  prove if stretch.heard_until - stretch.start >= 1h * terms.hours {
+    qualifies(terms, order.loaded_at, aboard, stretch.start)
+  } by {
+    lemmas.qualifies_once_heard(terms, order.loaded_at, aboard, stretch)
+  }
+
   earliest = stretch.start + terms.length()
   is_running = stretch.heard_until > stretch.start
 
@@ -49,6 +89,47 @@ pub fn assess(order: Order, readings: [Reading], now: Moment) -> Progress {
     earliest_completion: if phase is :failed { none } else { earliest },
     cautious_completion: cautious,
   }
+}
+
+// Fruit is never passed on a stretch that has a warm reading in it, even at one of its ends.
+pub proof fn warm_fruit_never_passes(
+  order: Order,
+  readings: [Reading],
+  now: Moment,
+  reading: Reading,
+) {
+  require assess(order, readings, now).phase is :complete
+  require counted(order, readings, now).has(reading), order.terms.probes.has(reading.probe)
+  require 0s <= reading.at - assess(order, readings, now).stretch.start <= 1h * order.terms.hours
+
+  claim reading.celsius < order.terms.below_celsius
+
+  start = assess(order, readings, now).stretch.start
+  lemmas.nothing_warm_inside(
+    order.terms,
+    order.loaded_at,
+    counted(order, readings, now),
+    start,
+    reading,
+  )
+}
+
+pub proof fn order_and_repeats_are_ignored(
+  order: Order,
+  one: [Reading],
+  other: [Reading],
+  now: Moment,
+) {
+  require lemmas.have_same_readings(one, other)
+
+  claim assess(order, one, now).phase == assess(order, other, now).phase
+  claim assess(order, one, now).earliest_completion == assess(order, other, now).earliest_completion
+  claim assess(order, one, now).cautious_completion == assess(order, other, now).cautious_completion
+
+  (first, second) = (counted(order, one, now), counted(order, other, now))
+  (in_first, in_second) = (assess(order, one, now).stretch, assess(order, other, now).stretch)
+  lemmas.found_no_later(order.terms, order.loaded_at, first, second, in_first, in_second)
+  lemmas.found_no_later(order.terms, order.loaded_at, second, first, in_second, in_first)
 }
 
 // `unconfirmed` only makes it if readings that haven't been uploaded yet turn out to be cold.

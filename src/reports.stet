@@ -9,6 +9,7 @@ import ./plan { ContainerNumber, Name, Order, Status }
 import ./progress { Outlook, Phase }
 import ./state { database, State }
 import ./treatment { Break, Reading }
+import ./treatment_spec
 
 pub fn add_routes(edit router: http.Router<Text>) {
   router.with(http.Options { cpu: 5s }, group => {
@@ -104,6 +105,21 @@ fn Search.wants(self, found: Report) -> Bool {
 }
 
 fn report(state: State, id: Str, order: Order, readings: [Reading], now: Moment) -> Report {
+  claim (result.phase is :complete) == treatment_spec.is_treated(order, readings, now)
+  claim (result.completed_at is not none) == (result.phase is :complete)
+  claim if result.phase is :complete { result.completed_at == result.earliest_completion }
+  claim result.earliest_completion == progress.assess(order, readings, now).earliest_completion
+  claim state.voyages.row(order.voyage)?.arrives_at == result.arrives_at
+  claim (result.port is not :will_miss)
+    == (result.earliest_completion is some(done) and done <= result.arrives_at)
+  claim if order.connection_leaves_at is some(leaves_at) {
+    result.connection is some(outlook)
+      and (outlook is not :will_miss)
+        == (result.arrives_at <= leaves_at
+          and result.earliest_completion is some(done)
+          and done <= leaves_at)
+  }
+
   voyage = state.voyages.get(order.voyage) else panic("an order's voyage exists")
   assessed = progress.assess(order, readings, now)
   stretch = assessed.stretch

@@ -1,6 +1,6 @@
 // Finds the stretch of readings that a cold treatment rests on.
 import json { Json }
-import ./treatment_spec { could_qualify, is_broken, is_cold, is_unheard }
+import ./treatment_spec { is_broken, is_cold, is_found, is_unheard }
 
 pub type Celsius = Decimal(2) where -100 <= it <= 100
 pub type Probe = Int where 1 <= it <= 8
@@ -39,18 +39,7 @@ pub data Stretch {
 
 // The readings may be in any order, and may repeat or contradict each other.
 pub fn find_stretch(terms: Terms, loaded_at: Moment, readings: [Reading]) -> Stretch {
-  claim could_qualify(terms, loaded_at, readings, result.start)
-  claim every start: Moment {
-    if could_qualify(terms, loaded_at, readings, start) { result.start <= start }
-  }
-
-  claim result.heard_until >= loaded_at
-  claim every time: Moment {
-    if time >= loaded_at {
-      (time >= result.heard_until)
-        == any probe in terms.probes { is_unheard(readings, probe, time) }
-    }
-  }
+  claim is_found(terms, loaded_at, readings, result)
 
   var breaks = List<Break>(), heard_until: Moment? = none
   for done, probe in terms.probes {

@@ -1,6 +1,18 @@
 // What it means for fruit to have been treated. Only claims use this, and it calls none of the code
 // that it judges. It only asks which readings exist, so their order can't matter.
-import ./treatment { Reading, Terms }
+import ./plan { Order }
+import ./treatment { Reading, Stretch, Terms }
+
+pub spec fn is_treated(order: Order, readings: [Reading], now: Moment) -> Bool {
+  any start: Moment {
+    qualifies(order.terms, order.loaded_at, counted(order, readings, now), start)
+  }
+}
+
+// The readings that aren't dated in the future, or after the cargo was unloaded.
+pub spec fn counted(order: Order, readings: [Reading], now: Moment) -> [Reading] {
+  readings.filter(reading => reading.at <= now and reading.at <= (order.unloaded_at else now))
+}
 
 // Every required probe is cold for the whole of the agreed time from `start`.
 pub spec fn qualifies(terms: Terms, loaded_at: Moment, readings: [Reading], start: Moment) -> Bool {
@@ -23,6 +35,26 @@ pub spec fn could_qualify(
       every probe in terms.probes { not is_broken(terms, loaded_at, readings, probe, time) }
     }
   }
+}
+
+// `stretch` has the first start that could qualify, and the first time when some probe is unheard.
+pub spec fn is_found(
+  terms: Terms,
+  loaded_at: Moment,
+  readings: [Reading],
+  stretch: Stretch,
+) -> Bool {
+  could_qualify(terms, loaded_at, readings, stretch.start)
+    and (every start: Moment {
+      if could_qualify(terms, loaded_at, readings, start) { stretch.start <= start }
+    })
+    and stretch.heard_until >= loaded_at
+    and every time: Moment {
+      if time >= loaded_at {
+        (time >= stretch.heard_until)
+          == any probe in terms.probes { is_unheard(readings, probe, time) }
+      }
+    }
 }
 
 pub spec fn is_during(terms: Terms, start: Moment, time: Moment) -> Bool {
