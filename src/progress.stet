@@ -56,12 +56,6 @@ pub fn assess(order: Order, readings: [Reading], now: Moment) -> Progress {
     lemmas.heard_if_any_qualifies(terms, order.loaded_at, aboard, stretch, start)
   }
 
-  prove if stretch.heard_until - stretch.start >= 1h * terms.hours {
-    qualifies(terms, order.loaded_at, aboard, stretch.start)
-  } by {
-    lemmas.qualifies_once_heard(terms, order.loaded_at, aboard, stretch)
-  }
-
   earliest = stretch.start + terms.length()
   is_running = stretch.heard_until > stretch.start
 

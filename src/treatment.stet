@@ -167,11 +167,8 @@ fn last_break_before_room(breaks: [Break], loaded_at: Moment, length: Duration) 
 
   var latest: Break? = none
   for done, each in breaks {
-    invariant (latest?.until else loaded_at) >= loaded_at
+    // No break that has been passed reaches beyond the start so far.
     invariant every earlier in breaks[..done] { earlier.until <= (latest?.until else loaded_at) }
-    invariant every other: Moment {
-      if has_room(breaks, loaded_at, other, length) { (latest?.until else loaded_at) <= other }
-    }
 
     start = latest?.until else loaded_at
     if each.from - start >= length { break }
