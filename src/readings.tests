@@ -74,3 +74,16 @@ test "whatever fails, batches that were sent together and acknowledged are all k
     expect today().json_at("readings") == json.encode(hourly(-2, 0, 0))
   })
 }
+
+test "readings from a clock that was reset are kept, and survive a restart" {
+  with_server(() => {
+    sender = container(box)
+    for at in ["0000-01-01T00:00:00+23:00", "1969-12-31T23:59:59.999999Z"] {
+      batch = `{"readings":[{"at":"TIME","probe":1,"celsius":0}]}`.replace("TIME", at)
+      expect sender.post("/containers/{box}/readings", batch).int_at("added") == 1
+      power_loss()
+      start([])
+      expect sender.post("/containers/{box}/readings", batch).int_at("added") == 0
+    }
+  })
+}

@@ -1,0 +1,49 @@
+// These tests find every route by themselves, including any that are added later.
+import json
+import server/access_test { Customer }
+import server/request_search
+import server/scenarios
+import ./scenes {
+  add_order, container, hour, hourly, order_json, planner, put_voyage, set_time, upload,
+  with_server,
+}
+
+with scenarios
+
+// Containers are what's kept apart, and planners serve them all.
+fn set_up_container(name: Str) -> Customer {
+  index = access_test.names.find_where(each => each == name) else panic("it's one of the names")
+  number = "ABCU000000{index}"
+  _ = put_voyage("CF12", hour(100))
+  _ = planner().get("/voyages/CF12")
+  earlier =
+    order_json(number, hour(-20)).replace(`"cargo"`, "\"unloaded_at\":\"{hour(-15)}\",\"cargo\"")
+  _ = set_time(
+    "/orders/{planner().post("/orders", earlier).text_at("id")}",
+    "unloaded_at",
+    hour(-10),
+  )
+  order = add_order(number, hour(-5))
+  _ = planner().patch(order, json.object().put("cargo", "{name}'s oranges").finish())
+  sender = container(number)
+  _ = upload(sender, hourly(-5, -1, 0))
+  _ = sender.get("/containers/{number}/instruction")
+  _ = planner().get("/containers/{number}/readings/2027-03-01")
+
+  Customer {
+    people: [sender],
+    staff: [planner()],
+    staff_only: [
+      "/voyages/*", "/orders/*", "/containers/:number/key", "/containers/:number/readings/:date",
+    ],
+  }
+}
+
+test "each route keeps containers apart, and out of the planners' work" {
+  set_time_limit(5m)
+  access_test.run(with_server, set_up_container)
+}
+
+test "no sequence of requests breaks a rule" (seed: request_search.Seed) {
+  request_search.run(with_server, seed, set_up_container)
+}
