@@ -47,3 +47,12 @@ test "each route keeps containers apart, and out of the planners' work" {
 test "no sequence of requests breaks a rule" (seed: request_search.Seed) {
   request_search.run(with_server, seed, set_up_container)
 }
+
+// The test above can't repeat this request, since a container can only be booked once.
+test "a container can't enter its own order" {
+  with_server(() => {
+    _ = put_voyage("CF12", hour(100))
+    expect container("ABCU0000001").post("/orders", order_json("ABCU0000001", hour(0))).status()
+      == 403
+  })
+}

@@ -1,0 +1,82 @@
+// Runs the built server on real sockets and files, with the largest batches and the longest
+// treatment that it takes: a year of eight probes, at the shortest interval that it asks for.
+import exec
+import json { Json }
+import settings
+import web
+
+data Reading is Json { at: Moment, probe: Int, celsius: Int }
+data Batch is Json { readings: List<Reading> }
+data Receipt is Json { added: Int }
+data Saved is Json { id: Text }
+data Issued is Json { key: Text }
+data Report is Json { completed_at: Moment? }
+data Page is Json { orders: List<Report> }
+data Instruction is Json { mode: Text }
+
+const planner_token = "a-planner-token-for-tests"
+const loaded_at = Moment.from_seconds(1_704_067_200)
+const batch_size = 10_000
+const batch_count = 169
+
+const voyage = `{"vessel":"Cape Flora","port":"USPHL","arrives_at":"2025-01-05T00:00:00Z"}`
+
+const order = """
+  \{"container":"ABCU0000001","voyage":"CF12","cargo":"oranges","loaded_at":"2024-01-01T00:00:00Z",
+  "terms":\{"below_celsius":1.11,"hours":8760,"max_gap_minutes":5,"probes":[1,2,3,4,5,6,7,8]},
+  "temperatures":\{"damage_limit_celsius":-1,"treatment_celsius":0,"holding_celsius":4}}
+  """
+
+// Starts the server, and waits until it says that it's ready.
+fn start() -> exec.Child {
+  program = settings.program("PROGRAM") else panic("PROGRAM isn't set")
+  options = exec.Start {
+    output: :pipe,
+    error: :inherit,
+    env: [exec.Variable { name: "PLANNER_TOKENS", value: "pat:{planner_token}" }],
+    overrides: exec.any_environment(),
+  }
+
+  :started(server) = exec.start(program, options) else panic("the server didn't start")
+  if Exec.stream(server, :output)?.next() is none { panic("the server didn't start") }
+  server
+}
+
+fn batch(number: Int) -> Batch {
+  first = number * batch_size
+  Batch {
+    readings: List.filled_by(batch_size, i => {
+      Reading { at: loaded_at + 150s * ((first + i) / 8), probe: 1 + (first + i) % 8, celsius: 0 }
+    }),
+  }
+}
+
+fn main() {
+  url = settings.url("URL") else panic("URL isn't set")
+  var server = start()
+  planner = web.Client { site: web.site(url), auth: web.bearer_from_secret(planner_token, url) }
+  _ = planner.request("/voyages/CF12", web.Request { method: "PUT", body: :json(voyage) })
+  id = planner.post_json<Saved>("/orders", order).id
+  key = planner.post_json<Issued>("/containers/ABCU0000001/key", "\{}").key
+
+  unit = web.Client { site: web.site(url), auth: web.bearer_from_secret(copy key, url) }
+  for number in reverse 0..batch_count {
+    receipt =
+      unit.post_json<Receipt>("/containers/ABCU0000001/readings", json.encode(batch(number)))
+    if receipt.added != batch_size { panic("a batch wasn't all added") }
+  }
+
+  // The readings are really on the disk.
+  _ = exec.stop(server, :kill, 0s)
+  server = start()
+  report = planner.get_json<Report>("/orders/{id}")
+  if report.completed_at != loaded_at + 8_760h { panic("the completion is wrong") }
+  if planner.get_json<Page>("/orders?outlook=on_track").orders != [report] {
+    panic("it isn't listed")
+  }
+
+  instruction = unit.get_json<Instruction>("/containers/ABCU0000001/instruction")
+  if instruction.mode != "holding" { panic("it isn't told to hold") }
+
+  if exec.stop(server, :term, 10s) is not :exited(0) { panic("the server didn't stop cleanly") }
+}
