@@ -4,6 +4,7 @@
 - **Does a reading exactly at the agreed temperature qualify?** The spec says "below", so it doesn't. For a protocol that says "1.11 °C or below", enter 1.12.
 - **What is a connection?** It's taken to be the onward ship, train or truck that leaves from the voyage's port. To make it, the ship has to be in and the treatment complete. A change of ship on the way is entered as an unplugged transfer.
 - **Is a completed treatment final?** No. A late warm reading from inside the stretch takes it back, or the verdict would depend on the order of uploads. By then the container may have warmed up to its holding temperature, and has to start over.
+- **Should a reading below the damage limit raise an alarm, or be distrusted?** The spec only limits instructions, so such a reading counts as cold, even if it comes from a faulty probe.
 
 ## Rules that must always hold
 1. Fruit counts as treated only after one unbroken stretch of the agreed length, in which every required probe was below the agreed temperature, with no gap over the agreed limit.
@@ -13,3 +14,21 @@
 5. A reading that was acknowledged is never lost or changed.
 6. Only planners change voyages and orders, and only a container itself adds to its readings.
 7. A container carries one order at a time, so one cargo's readings never count for another.
+
+## Other rules
+- A gap is measured for each probe, from one reading to the next, and one of exactly the limit is allowed. Probes needn't report at the same moments.
+- A stretch starts at a cold reading, and needs one from each probe at or after its end.
+- If two readings have the same probe and time, both are kept, and a warm one breaks the stretch.
+- A gap between two readings is a break until a late batch fills it, so `will_miss` can turn back into `on_track`. Silence after a probe's last reading isn't a break yet.
+- The first stretch that's long enough completes the treatment. A warm spell after it doesn't undo that.
+- Finishing exactly at the arrival, or as the connection leaves, is in time. A treatment goes on after the ship arrives, until the order is closed.
+- A container whose stretch isn't under way, or that has been silent for longer than the gap limit, is `on_track` only if a stretch that started now would be in time.
+- Readings are taken whether or not the container has an order. They count for the order that it carried at their time, even if that was entered later or has been closed.
+- A batch with a reading more than 5 minutes in the future gets 422. One that's less far ahead counts once its time has come.
+- A planner may correct any field of an order, including its terms, and the same readings are then judged again.
+- `unloaded_at` can't be in the future, and a container's next order has to be loaded after it. So the next order can't be entered while one is open.
+- An order that isn't loaded yet gets the treatment setting, so that the container can cool down first.
+- A transfer never tells the container to stop cooling, doesn't excuse a gap or a warm reading, and doesn't move the forecast.
+- A voyage has one port. A ship that calls at several needs a voyage for each. Voyages and readings are never removed.
+- A container's number is 4 capitals and 7 digits. Its check digit isn't tested.
+- Limits: temperatures from -100 to 100 °C with at most two decimals, probes 1 to 8, treatments of 1 to 8,760 hours, gap limits of 5 to 1,440 minutes, 100 transfers an order, 10,000 readings a batch, and 5,000 readings for a container in a day.
