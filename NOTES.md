@@ -30,5 +30,6 @@
 - An order that isn't loaded yet gets the treatment setting, so that the container can cool down first.
 - A transfer never tells the container to stop cooling, doesn't excuse a gap or a warm reading, and doesn't move the forecast.
 - A voyage has one port. A ship that calls at several needs a voyage for each. Voyages and readings are never removed.
+- Terms that list a probe twice are refused, since that's likely a slip for another probe.
 - A container's number is 4 capitals and 7 digits. Its check digit isn't tested.
 - Limits: temperatures from -100 to 100 °C with at most two decimals, probes 1 to 8, treatments of 1 to 8,760 hours, gap limits of 5 to 1,440 minutes, 100 transfers an order, 10,000 readings a batch, and 5,000 readings for a container in a day.

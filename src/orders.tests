@@ -38,6 +38,7 @@ test "neither a new order nor a correction can be unsafe or senseless" {
       `{"temperatures":{"treatment_celsius":1.11}}`,
       `{"terms":{"below_celsius":0.5}}`,
       `{"terms":{"probes":[]}}`,
+      `{"terms":{"probes":[1,1,3]}}`,
       `{"terms":{"hours":0}}`,
       `{"container":"abcu0000001"}`,
       `{"unloaded_at":"2027-01-01T00:00:00Z"}`,

@@ -16,7 +16,9 @@ pub data Terms is Json {
   hours: Hours,
   max_gap_minutes: GapMinutes,
   probes: List<Probe>,
-} where 1 <= probes.size <= 8, "needs 1 to 8 probes"
+}
+  where 1 <= probes.size <= 8, "needs 1 to 8 probes",
+    Set.of(probes).size == probes.size, "lists a probe twice"
 
 pub fn Terms.length(self) -> Duration { 1h * @hours }
 
