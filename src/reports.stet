@@ -108,6 +108,12 @@ fn report(state: State, id: Str, order: Order, readings: [Reading], now: Moment)
   claim (result.phase is :complete) == treatment_spec.is_treated(order, readings, now)
   claim (result.completed_at is not none) == (result.phase is :complete)
   claim if result.phase is :complete { result.completed_at == result.earliest_completion }
+  claim if result.completed_at is some(done) {
+    result.stretch is some(shown)
+      and shown.until == done
+      and shown.from == progress.assess(order, readings, now).stretch.start
+  }
+
   claim result.earliest_completion == progress.assess(order, readings, now).earliest_completion
   claim state.voyages.row(order.voyage)?.arrives_at == result.arrives_at
   claim (result.port is not :will_miss)
