@@ -1,8 +1,10 @@
 // How far an order's treatment has got, and whether it will be done in time.
-import ./plan { Order, Voyage }
+import ./plan { Order, PlannedTime, Voyage }
 import ./treatment { Reading, Stretch }
 import ./treatment_lemmas as lemmas
-import ./treatment_spec { counted, is_found, is_treated, qualifies }
+import ./treatment_spec {
+  could_qualify, counted, is_dependable, is_found, is_on_track, is_treated, qualifies,
+}
 
 // `waiting` has no stretch under way, and `failed` was unloaded too soon for one to finish.
 pub type Phase = waiting | running | complete | failed
@@ -106,6 +108,36 @@ pub proof fn warm_fruit_never_passes(
     start,
     reading,
   )
+}
+
+pub proof fn cautious_means_on_track(
+  order: Order,
+  readings: [Reading],
+  now: Moment,
+  deadline: PlannedTime,
+) {
+  claim (assess(order, readings, now).cautious_completion is some(done) and done <= deadline)
+    == is_on_track(order, readings, now, deadline)
+
+  (terms, aboard) = (order.terms, counted(order, readings, now))
+  progress = assess(order, readings, now)
+  stretch = progress.stretch
+  prove every start: Moment {
+    if is_dependable(order, readings, now, start) {
+      progress.cautious_completion is some(done) and done - start <= 1h * terms.hours
+    }
+  } by {
+    lemmas.under_way_if_heard_lately(terms, order.loaded_at, aboard, stretch, now, start)
+    prove could_qualify(terms, order.loaded_at, aboard, start)
+  }
+
+  lemmas.under_way_if_heard_lately(terms, order.loaded_at, aboard, stretch, now, stretch.start)
+  if progress.cautious_completion is some(done) and done <= deadline {
+    start = if done == stretch.start + 1h * terms.hours { stretch.start } else { now }
+    prove done - start == 1h * terms.hours
+    prove could_qualify(terms, order.loaded_at, aboard, start)
+    prove is_dependable(order, readings, now, start)
+  }
 }
 
 pub proof fn order_and_repeats_are_ignored(

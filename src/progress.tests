@@ -24,6 +24,22 @@ test "a silent container is unconfirmed, unless it has time to start over" {
   expect assess(sample_order(), hourly(0, 1, 0), hour(500)).phase == :running
 }
 
+test "readings are overdue just after the order's own gap limit" {
+  minutes: treatment.GapMinutes = each(5, 60, 1_440)
+  terms = treatment.Terms { ..sample_order().terms, hours: 48, max_gap_minutes: minutes }
+  order = Order { ..sample_order(), terms }
+  last_heard = hour(0) + 5m
+  readings = hourly(0, 0, 0) + hourly(0, 0, 0).map(reading => Reading { ..reading, at: last_heard })
+
+  due = last_heard + 1m * minutes
+  expect assess(order, readings, due).for_port(ship(48)) == :on_track
+  expect assess(order, readings, due + 1us).for_port(ship(48)) == :unconfirmed
+
+  // One probe that's up to date doesn't cover for the other.
+  fresh = Reading { at: due, probe: 1, celsius: 0 }
+  expect assess(order, readings + [fresh], due + 1us).for_port(ship(48)) == :unconfirmed
+}
+
 test "an order that isn't loaded yet counts from its loading" {
   progress = assess(sample_order(), hourly(-9, -3, 0), hour(-3))
   expect progress.phase == :waiting and progress.cautious_completion == hour(4)

@@ -126,11 +126,25 @@ fn report(state: State, id: Str, order: Order, readings: [Reading], now: Moment)
           and done <= leaves_at)
   }
 
+  claim (result.port is :on_track)
+    == treatment_spec.is_on_track(order, readings, now, result.arrives_at)
+  claim (result.connection == :on_track)
+    == (order.connection_leaves_at is some(leaves_at)
+      and result.arrives_at <= leaves_at
+      and treatment_spec.is_on_track(order, readings, now, leaves_at))
+
   voyage = state.voyages.get(order.voyage) else panic("an order's voyage exists")
   assessed = progress.assess(order, readings, now)
   stretch = assessed.stretch
   completed_at = stretch.completed_at(order.terms)
   until = completed_at else stretch.heard_until
+  proof progress.cautious_means_on_track(order, readings, now, voyage.arrives_at)
+  proof progress.cautious_means_on_track(
+    order,
+    readings,
+    now,
+    order.connection_leaves_at else voyage.arrives_at,
+  )
 
   Report {
     id,

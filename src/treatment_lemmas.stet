@@ -1,6 +1,6 @@
 // Consequences of the definitions in treatment_spec.stet, for the proofs in progress.stet.
 import ./treatment { Reading, Stretch, Terms }
-import ./treatment_spec { is_during, is_found, qualifies }
+import ./treatment_spec { could_qualify, is_during, is_found, is_under_way, is_unheard, qualifies }
 
 pub proof fn heard_if_any_qualifies(
   terms: Terms,
@@ -30,6 +30,25 @@ pub proof fn nothing_warm_inside(
   if terms.probes.has(reading.probe) and 0s <= reading.at - start <= 1h * terms.hours {
     time = if reading.at == start { start } else { reading.at - 1us }
     prove is_during(terms, start, time)
+  }
+}
+
+pub proof fn under_way_if_heard_lately(
+  terms: Terms,
+  loaded_at: Moment,
+  readings: [Reading],
+  stretch: Stretch,
+  now: Moment,
+  start: Moment,
+) {
+  require is_found(terms, loaded_at, readings, stretch), start >= loaded_at
+  claim is_under_way(terms, readings, now, start)
+    == (stretch.heard_until > start and now - stretch.heard_until <= 1m * terms.max_gap_minutes)
+
+  prove any probe in terms.probes { is_unheard(readings, probe, stretch.heard_until) }
+
+  if stretch.heard_until > start {
+    prove every probe in terms.probes { not is_unheard(readings, probe, stretch.heard_until - 1us) }
   }
 }
 

@@ -9,6 +9,33 @@ pub spec fn is_treated(order: Order, readings: [Reading], now: Moment) -> Bool {
   }
 }
 
+// A stretch ends by the deadline, and doesn't rest on readings that are overdue. Either it's
+// complete, or the cargo is still aboard, and the stretch is under way or has yet to start.
+pub spec fn is_on_track(order: Order, readings: [Reading], now: Moment, deadline: Moment) -> Bool {
+  any start: Moment {
+    deadline - start >= 1h * order.terms.hours and is_dependable(order, readings, now, start)
+  }
+}
+
+pub spec fn is_dependable(order: Order, readings: [Reading], now: Moment, start: Moment) -> Bool {
+  aboard = counted(order, readings, now)
+  qualifies(order.terms, order.loaded_at, aboard, start)
+    or (order.unloaded_at is none
+      and could_qualify(order.terms, order.loaded_at, aboard, start)
+      and (start >= now or is_under_way(order.terms, aboard, now, start)))
+}
+
+// Every required probe has reported since `start`, and within the gap limit of `now`.
+pub spec fn is_under_way(terms: Terms, readings: [Reading], now: Moment, start: Moment) -> Bool {
+  every probe in terms.probes {
+    any reading in readings {
+      reading.probe == probe
+        and reading.at > start
+        and now - reading.at <= 1m * terms.max_gap_minutes
+    }
+  }
+}
+
 // The readings that aren't dated in the future, or after the cargo was unloaded.
 pub spec fn counted(order: Order, readings: [Reading], now: Moment) -> [Reading] {
   readings.filter(reading => reading.at <= now and reading.at <= (order.unloaded_at else now))
