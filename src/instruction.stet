@@ -4,11 +4,12 @@ import json { Json }
 import server/http { Request }
 import server/verbs { Verbs }
 import ./access { ThisContainerOrPlanner }
+import ./logbook
 import ./plan { ContainerNumber, Order, Transfer }
 import ./progress
 import ./state { database }
 import ./treatment { Celsius, Reading }
-import ./treatment_spec
+import ./treatment_spec { counted, is_cold, is_during, is_treated, qualifies }
 
 pub fn add_routes(edit router: http.Router<Text>) {
   router.with(
@@ -39,20 +40,33 @@ fn show(_: ThisContainerOrPlanner, request: Request, number: ContainerNumber) ->
 
 fn for_order(order: Order, readings: [Reading], now: Moment) -> Instruction {
   claim result.setpoint_celsius >= order.temperatures.damage_limit_celsius
-  claim if treatment_spec.is_treated(order, readings, now) {
+  claim if is_treated(order, readings, now) {
     result.mode is not :treatment and result.setpoint_celsius == order.temperatures.holding_celsius
   } else {
     result.mode is not :holding and result.setpoint_celsius < order.terms.below_celsius
   }
 
-  is_treated = progress.assess(order, readings, now).phase is :complete
+  // The stretch survives a reading that's lost, and a day of all eight probes is never refused.
+  claim 0 < 2 * result.log_every_seconds <= 60 * order.terms.max_gap_minutes
+  claim 8 * (86_400 / result.log_every_seconds + 1) <= logbook.max_per_day
+
+  // It knows of each transfer that hasn't ended, and goes on logging during one.
+  claim every transfer in order.transfers {
+    result.transfers.has(transfer) == (now < transfer.until)
+  }
+
+  claim result.log_on_battery
+    == any transfer in order.transfers { transfer.from <= now < transfer.until }
+  claim (result.mode is :transfer) == result.log_on_battery
+
+  is_complete = progress.assess(order, readings, now).phase is :complete
   transfers = order.transfers.filter(transfer => now < transfer.until)
   is_unplugged = transfers.any(transfer => transfer.from <= now)
   temperatures = order.temperatures
 
   Instruction {
-    mode: if is_unplugged { :transfer } else if is_treated { :holding } else { :treatment },
-    setpoint_celsius: if is_treated {
+    mode: if is_unplugged { :transfer } else if is_complete { :holding } else { :treatment },
+    setpoint_celsius: if is_complete {
       temperatures.holding_celsius
     } else {
       temperatures.treatment_celsius
@@ -61,5 +75,56 @@ fn for_order(order: Order, readings: [Reading], now: Moment) -> Instruction {
     log_every_seconds: order.terms.max_gap().seconds() / 2,
     log_on_battery: is_unplugged,
     transfers,
+  }
+}
+
+// A container that does as it's told for the agreed time has treated its cargo.
+pub proof fn obeying_completes_the_treatment(
+  order: Order,
+  known: [Reading],
+  asked_at: Moment,
+  start: Moment,
+  readings: [Reading],
+  now: Moment,
+) {
+  require not is_treated(order, known, asked_at), start >= order.loaded_at
+  require obeys(for_order(order, known, asked_at), order, counted(order, readings, now), start)
+
+  claim is_treated(order, readings, now)
+
+  aboard = counted(order, readings, now)
+  prove every time: Moment {
+    if is_during(order.terms, start, time) {
+      every probe in order.terms.probes {
+        is_cold(order.terms, order.loaded_at, aboard, probe, time)
+      }
+    }
+  }
+
+  prove qualifies(order.terms, order.loaded_at, aboard, start)
+}
+
+// From `start` until a reading at or after the end of the agreed time, the required probes are no
+// warmer than the setpoint, and report at least as often as they're asked to.
+spec fn obeys(told: Instruction, order: Order, readings: [Reading], start: Moment) -> Bool {
+  interval = 1s * told.log_every_seconds
+  every probe in order.terms.probes {
+    (every reading in readings {
+      if reading.probe == probe and 0s <= reading.at - start < 1h * order.terms.hours + interval {
+        reading.celsius <= told.setpoint_celsius
+      }
+    })
+      and every time: Moment {
+        if is_during(order.terms, start, time) {
+          any earlier in readings {
+            any later in readings {
+              earlier.probe == probe
+                and later.probe == probe
+                and start <= earlier.at <= time < later.at
+                and later.at - earlier.at <= interval
+            }
+          }
+        }
+      }
   }
 }

@@ -66,3 +66,26 @@ test "an instruction is for the open order, and only for that container and the 
     expect container("ABCU0000002").get(path).status() == 403
   })
 }
+
+test "a container that logs as it's told is treated, even if a reading is lost" {
+  minutes = each(5, 7, 60, 1_440)
+  with_server(() => {
+    _ = put_voyage("CF12", hour(100))
+    (order, sender) = (add_order(box, hour(-48)), container(box))
+    terms = json.object().put("hours", 48).put("max_gap_minutes", minutes)
+    _ = planner().patch(order, json.object().object("terms", terms).finish())
+    interval = 1s * sender.get(path).int_at("log_every_seconds")
+
+    var readings = List<Reading>()
+    for count in 0..=48h.seconds().ceil_div(interval.seconds()) {
+      for probe in 1..=2 {
+        readings.push(Reading { at: hour(-48) + interval * count, probe, celsius: 0.5 })
+      }
+    }
+
+    _ = readings.remove(2)
+    wait(5m)
+    expect upload(sender, readings).status() == 200
+    expect planner().get(order).text_at("completed_at") == "{hour(0)}"
+  })
+}

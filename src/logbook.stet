@@ -6,7 +6,7 @@ import server/store
 import ./treatment { Reading }
 
 // This is room for all eight probes, at the shortest interval that an instruction can ask for.
-const max_per_day = 5_000
+pub const max_per_day = 5_000
 
 // A row for each day is far quicker to read back than a row for each reading.
 pub data Day { readings: List<Reading> }
