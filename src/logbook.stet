@@ -11,25 +11,95 @@ pub const max_per_day = 5_000
 // A row for each day is far quicker to read back than a row for each reading.
 pub data Day { readings: List<Reading> }
 
-// The key is a container's number and a date in UTC.
+// A container's number and a date in UTC.
+pub type DayKey = (Text, time.Date)
+
 pub type Logbook = store.Table<(Text, time.Date), Day, store.OnDisk>
+
+pub spec fn is_filed(logbook: Logbook, key: DayKey, reading: Reading) -> Bool {
+  logbook.row(key) is some(day) and day.readings.has(reading)
+}
+
+// `after` has the readings of `before`, and the whole batch under this container and each reading's
+// own date, and no others.
+pub spec fn has_gained(before: Logbook, after: Logbook, container: Str, batch: [Reading]) -> Bool {
+  every key: DayKey {
+    every reading: Reading {
+      is_filed(after, key, reading)
+        == (is_filed(before, key, reading)
+          or (batch.has(reading) and key.0 == container and key.1 == time.date(reading.at)))
+    }
+  }
+}
+
+spec fn day_size(logbook: Logbook, key: DayKey) -> Int { logbook.row(key)?.readings.size else 0 }
+
+// No day would go over its limit, even if all of the batch were new.
+pub spec fn has_room(logbook: Logbook, container: Str, batch: [Reading]) -> Bool {
+  every reading in batch {
+    date = time.date(reading.at)
+    day_size(logbook, (container, date)) + batch.count(other => time.date(other.at) == date)
+      <= 5_000
+  }
+}
 
 // Returns how many of the readings were new.
 pub fn record(edit logbook: Logbook, container: Str, batch: [Reading]) -> Int {
+  claim if succeeds { has_gained(old logbook, logbook, container, batch) }
+  claim if has_room(old logbook, container, batch) { succeeds }
+
+  by_date = batch.group_by(reading => time.date(reading.at))
   var added = 0
-  for date, arrivals in batch.group_by(reading => time.date(reading.at)) {
-    known = on_date(logbook, container, date)
-    readings = merged(known, arrivals)
-    if readings.size > max_per_day {
-      fail error.conflict("A day can have at most {max_per_day} readings.", code: "day_full")
+  for date, arrivals in by_date {
+    invariant every key: DayKey {
+      every reading: Reading {
+        is_filed(logbook, key, reading)
+          == (is_filed(old logbook, key, reading)
+            or (batch.has(reading)
+              and key.0 == container
+              and key.1 == time.date(reading.at)
+              and not _rest.has(key.1)))
+      }
     }
 
-    if readings.size > known.size {
-      added += readings.size - known.size
-      logbook.put((container, date), Day { readings })
+    invariant every key: DayKey {
+      if key.0 != container or _rest.has(key.1) { logbook.row(key) == (old logbook).row(key) }
+    }
+
+    prove arrivals.size == batch.count(other => time.date(other.at) == date)
+    prove batch.has(arrivals[0]) and time.date(arrivals[0].at) == date
+    prove every reading: Reading {
+      arrivals.has(reading) == (batch.has(reading) and time.date(reading.at) == date)
+    }
+
+    added += add_to_day(edit logbook, (container, date), arrivals)
+  }
+
+  added
+}
+
+fn add_to_day(edit logbook: Logbook, key: DayKey, arrivals: [Reading]) -> Int {
+  claim every other: DayKey {
+    other == key or logbook.row(other) == (old logbook).row(other)
+  }
+
+  claim if succeeds {
+    every reading: Reading {
+      is_filed(logbook, key, reading)
+        == (is_filed(old logbook, key, reading) or arrivals.has(reading))
     }
   }
 
+  claim if day_size(old logbook, key) + arrivals.size <= max_per_day { succeeds }
+
+  known = logbook.get(key)?.readings else []
+  readings = merged(known, arrivals)
+  if readings.size > max_per_day {
+    fail error.conflict("A day can have at most {max_per_day} readings.", code: "day_full")
+  }
+
+  added = readings.size - known.size
+  if readings != known { logbook.put(key, Day { readings }) }
   added
 }
 
@@ -37,6 +107,8 @@ fn merged(known: [Reading], arrivals: [Reading]) -> List<Reading> {
   claim every reading: Reading {
     result.has(reading) == (known.has(reading) or arrivals.has(reading))
   }
+
+  claim result.size <= known.size + arrivals.size
 
   var readings = known + arrivals
   readings.sort_by(reading => (reading.at, reading.probe, reading.celsius))

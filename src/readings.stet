@@ -3,11 +3,12 @@ import error
 import json { Json }
 import time
 import server/http { Request, Response }
+import server/saved_state
 import server/verbs { Verbs }
 import ./access { Planner, ThisContainer }
 import ./logbook
 import ./plan { ContainerNumber }
-import ./state { database }
+import ./state { database, State }
 import ./treatment { Reading }
 
 const max_clock_error = 5m
@@ -27,7 +28,20 @@ data Receipt is Json { received: Int, added: Int }
 // A batch is saved whole or not at all. Keeping the rest of a bad one could drop just the warm
 // reading, and leave a stretch that looks unbroken.
 fn receive(container: ThisContainer, request: Request, batch: Batch) -> Response {
+  claim if succeeds {
+    any saved_state.Database<State>.write(_, _, _, _) returned reply { identical(result, reply) }
+  }
+
   database.write(request, container.caller, (state, tx) => {
+    claim if succeeds {
+      logbook.has_gained(old state.logbook, state.logbook, container.number, batch.readings)
+    }
+
+    claim if logbook.has_room(old state.logbook, container.number, batch.readings)
+        and every reading in batch.readings { reading.at - tx.now <= 5m } {
+      succeeds
+    }
+
     latest = tx.now + max_clock_error
     if batch.readings.find_where(reading => reading.at > latest) is some(index) {
       fail error.new(422, "readings[{index}] is dated in the future.", code: "future_reading")

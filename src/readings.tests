@@ -1,6 +1,6 @@
 import tasks
-import server/scenarios { Reply, power_loss, start }
-import ./scenes { container, hour, hourly, planner, upload, with_server }
+import server/scenarios { Reply, power_loss, start, wait }
+import ./scenes { add_order, container, hour, hourly, planner, put_voyage, upload, with_server }
 
 with scenarios
 
@@ -36,6 +36,23 @@ test "a batch with a reading from the future is refused whole" {
     expect refused.status() == 422 and refused.contains("readings[2]")
     expect today().int_at("readings.size") == 0
     expect upload(sender, [Reading { at: hour(0) + 4m, probe: 1, celsius: 0 }]).status() == 200
+  })
+}
+
+test "a warm reading from a fast clock is kept, and counts once its time has come" {
+  with_server(() => {
+    _ = put_voyage("CF12", hour(100))
+    (order, sender) = (add_order(box, hour(-3)), container(box))
+    ahead = Reading { at: hour(0) + 5m, probe: 1, celsius: 9 }
+    expect upload(sender, [Reading { ..ahead, at: hour(0) + 6m }]).status() == 422
+    expect upload(sender, hourly(-3, 0, 0) + [ahead]).int_at("added") == 9
+    expect today().json_at("readings") == json.encode(hourly(-3, 0, 0) + [ahead])
+    expect planner().get(order).json_at("last_break") == "null"
+
+    wait(1h)
+    _ = upload(sender, hourly(1, 1, 0))
+    report = planner().get(order)
+    expect report.text_at("phase") == "waiting" and report.text_at("last_break.cause") == "warm"
   })
 }
 
