@@ -46,6 +46,11 @@ pub spec fn has_room(logbook: Logbook, container: Str, batch: [Reading]) -> Bool
 // Returns how many of the readings were new.
 pub fn record(edit logbook: Logbook, container: Str, batch: [Reading]) -> Int {
   claim if succeeds { has_gained(old logbook, logbook, container, batch) }
+  claim every key: DayKey {
+    logbook.row(key) == (old logbook).row(key)
+      or (key.0 == container and logbook.row(key) is not none)
+  }
+
   claim if has_room(old logbook, container, batch) { succeeds }
 
   by_date = batch.group_by(reading => time.date(reading.at))
@@ -66,6 +71,10 @@ pub fn record(edit logbook: Logbook, container: Str, batch: [Reading]) -> Int {
       if key.0 != container or _rest.has(key.1) { logbook.row(key) == (old logbook).row(key) }
     }
 
+    invariant every key: DayKey {
+      (old logbook).row(key) is none or logbook.row(key) is not none
+    }
+
     prove arrivals.size == batch.count(other => time.date(other.at) == date)
     prove batch.has(arrivals[0]) and time.date(arrivals[0].at) == date
     prove every reading: Reading {
@@ -83,6 +92,7 @@ fn add_to_day(edit logbook: Logbook, key: DayKey, arrivals: [Reading]) -> Int {
     other == key or logbook.row(other) == (old logbook).row(other)
   }
 
+  claim (old logbook).row(key) is none or logbook.row(key) is not none
   claim if succeeds {
     every reading: Reading {
       is_filed(logbook, key, reading)
@@ -133,5 +143,7 @@ pub fn spanning(logbook: Logbook, container: Str, from: Moment, until: Moment) -
 }
 
 pub fn Day.includes(self, earlier: Day) -> Bool {
+  claim result == every reading in earlier.readings { @readings.has(reading) }
+
   Set.of(@readings).has_all(Set.of(earlier.readings))
 }

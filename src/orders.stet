@@ -5,7 +5,7 @@ import server/http { Request, Response }
 import server/verbs { Verbs }
 import ./access { Planner }
 import ./plan { Order }
-import ./state { database, State }
+import ./state { change_plans, State }
 
 pub fn add_routes(edit router: http.Router<Text>) {
   // allow(mass-assignment): a planner sets every field of an order.
@@ -17,7 +17,7 @@ pub fn add_routes(edit router: http.Router<Text>) {
 data SavedOrder is Json { id: Text, order: Order }
 
 fn create(planner: Planner, request: Request, order: Order) -> Response {
-  database.write(request, planner, (state, tx) => {
+  change_plans(request, planner, (state, tx) => {
     id = tx.new_id()
     save(edit state, id, order, tx.now)
     http.json_of(201, SavedOrder { id, order })
@@ -25,7 +25,7 @@ fn create(planner: Planner, request: Request, order: Order) -> Response {
 }
 
 fn amend(planner: Planner, request: Request, id: Str, patch: http.Patch<Order>) -> Response {
-  database.write(request, planner, (state, tx) => {
+  change_plans(request, planner, (state, tx) => {
     // allow(mass-assignment): a planner may correct any field of an order.
     order = patch.applied_to(error.found(state.orders.get(id)))
     save(edit state, id, order, tx.now)
@@ -34,7 +34,7 @@ fn amend(planner: Planner, request: Request, id: Str, patch: http.Patch<Order>) 
 }
 
 fn cancel(planner: Planner, request: Request, id: Str) -> Response {
-  database.write(request, planner, (state, _) => {
+  change_plans(request, planner, (state, _) => {
     if not state.orders.has(id) { fail error.not_found() }
     state.orders.remove(id)
     http.empty(204)

@@ -37,10 +37,14 @@ fn receive(container: ThisContainer, request: Request, batch: Batch) -> Response
       logbook.has_gained(old state.logbook, state.logbook, container.number, batch.readings)
     }
 
-    claim if logbook.has_room(old state.logbook, container.number, batch.readings)
+    claim if access.is_container(tx.user_id, tx.role, container.number)
+        and logbook.has_room(old state.logbook, container.number, batch.readings)
         and every reading in batch.readings { reading.at - tx.now <= 5m } {
       succeeds
     }
+
+    // `ThisContainer` has tested this, but the proof of `State.rules` doesn't know that.
+    if not access.is_container(tx.user_id, tx.role, container.number) { fail error.forbidden() }
 
     latest = tx.now + max_clock_error
     if batch.readings.find_where(reading => reading.at > latest) is some(index) {

@@ -1,8 +1,9 @@
 // The stored data, and the rules that every change to it has to pass.
 import error
+import server/http { Request, Response }
 import server/saved_state { Tx }
 import server/store
-import ./access
+import ./access { Planner }
 import ./logbook { Logbook }
 import ./plan { Order, Voyage }
 import ./progress
@@ -21,6 +22,19 @@ pub type State {
 pub State is store.Tables
 
 pub const database = saved_state.Database<State>.new()
+
+// Makes a planner's change. The router has tested the role already, but the proof of `State.rules`
+// only knows what the change itself tests.
+pub fn change_plans(
+  request: Request,
+  planner: Planner,
+  change: fn(edit State, edit Tx) -> Response fails error.Error,
+) -> Response {
+  database.write(request, planner, (state, tx) => {
+    if tx.role != access.planner_role { fail error.forbidden() }
+    change(edit state, edit tx)
+  })
+}
 
 pub data OrderIndexes {
   container: store.Index<Text>,
@@ -81,29 +95,35 @@ pub State is saved_state.Stored {
     plans_untouched = voyages.all_changes(before.voyages, (_, _, _) => false)
       and orders.all_changes(before.orders, (_, _, _) => false)
       and keys.all_changes(before.keys, (_, _, _) => false)
-    tx.guard_rule("only planners change plans", tx.role == access.planner_role or plans_untouched)
+    only_planners = tx.role == access.planner_role or plans_untouched
+    kept_only_planners = tx.keeps_rule("only planners change plans", only_planners)
+    proved require kept_only_planners
 
     voyages_exist = orders.all_new_values(before.orders, it => it.voyage, id => voyages.has(id))
       and voyages.all_changes(before.voyages, (id, _, _) => voyages.has(id))
-    tx.guard_rule("an order's voyage exists", voyages_exist)
+    kept_voyages_exist = tx.keeps_rule("an order's voyage exists", voyages_exist)
+    proved require kept_voyages_exist
 
     one_at_a_time = orders.all_changes(before.orders, (id, _, saved) => {
       not (saved is some(order) and after.is_double_booked(id, order))
     })
 
-    tx.guard_rule("a container carries one order at a time", one_at_a_time)
+    kept_one_at_a_time = tx.keeps_rule("a container carries one order at a time", one_at_a_time)
+    proved require kept_one_at_a_time
 
     own_readings = days.all_changes(before.logbook, ((number, _), _, _) => {
       access.is_container(tx.user_id, tx.role, number)
     })
 
-    tx.guard_rule("only a container adds to its readings", own_readings)
+    kept_own_readings = tx.keeps_rule("only a container adds to its readings", own_readings)
+    proved require kept_own_readings
 
     none_lost = days.all_changes(before.logbook, (_, old_day, new_day) => {
       earlier = old_day else return true
       new_day is some(day) and day.includes(earlier)
     })
 
-    tx.guard_rule("a reading is never lost or changed", none_lost)
+    kept_none_lost = tx.keeps_rule("a reading is never lost or changed", none_lost)
+    proved require kept_none_lost
   }
 }

@@ -4,7 +4,7 @@ import server/http { Request, Response }
 import server/verbs { Verbs }
 import ./access { Planner }
 import ./plan { Name, Voyage }
-import ./state { database }
+import ./state { change_plans, database }
 
 pub fn add_routes(edit router: http.Router<Text>) {
   // allow(mass-assignment): a planner sets every field of a voyage.
@@ -14,7 +14,7 @@ pub fn add_routes(edit router: http.Router<Text>) {
 
 // Enters a voyage, or replaces it, as when the ship is delayed.
 fn save(planner: Planner, request: Request, id: Name, voyage: Voyage) -> Response {
-  database.write(request, planner, (state, _) => {
+  change_plans(request, planner, (state, _) => {
     status: u16 = if state.voyages.has(id) { 200 } else { 201 }
     state.voyages.put(id, voyage)
     http.json_of(status, voyage)
