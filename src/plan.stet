@@ -1,5 +1,6 @@
 // What planners enter. A value that breaks a `where` here is refused as it's read.
 import json { Json }
+import ./state_spec { is_aboard }
 import ./treatment { Celsius, Terms }
 
 pub type Name = Text where 1 <= it.char_count() <= 100
@@ -60,6 +61,12 @@ pub fn Order.status(self) -> Status {
 
 // Whether the two cargoes would be aboard at the same moment.
 pub fn Order.overlaps(self, other: Order) -> Bool {
+  claim result == any at: Moment { is_aboard(self, at) and is_aboard(other, at) }
+
+  spec later = max(@loaded_at, other.loaded_at)
+  prove @ends_before(other)
+    or other.ends_before(self)
+    or (is_aboard(self, later) and is_aboard(other, later))
   not (@ends_before(other) or other.ends_before(self))
 }
 

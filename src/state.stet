@@ -7,6 +7,7 @@ import ./access { Planner }
 import ./logbook { Logbook }
 import ./plan { Order, Voyage }
 import ./progress
+import ./state_spec { is_valid, share_a_container }
 import ./treatment { Reading }
 
 pub data ContainerKey { hash: Text }
@@ -71,6 +72,10 @@ pub fn State.open_order(self, container: Str) -> Order? {
 
 // Whether an order other than `id` has this order's container for some of the same time.
 pub fn State.is_double_booked(self, id: Str, order: Order) -> Bool {
+  claim result == any other_id: Text {
+    other_id != id and @orders.row(other_id) is some(other) and share_a_container(other, order)
+  }
+
   others = @orders.all_with_key(it => it.container, order.container).to_list()
   others.any(((other_id, other)) => other_id != id and other.overlaps(order))
 }
@@ -125,5 +130,10 @@ pub State is saved_state.Stored {
 
     kept_none_lost = tx.keeps_rule("a reading is never lost or changed", none_lost)
     proved require kept_none_lost
+
+    // Only the tests that break a rule on purpose skip the proof.
+    if not tx.skips_proof {
+      proved require if is_valid(before) { is_valid(after) }
+    }
   }
 }
