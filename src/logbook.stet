@@ -3,6 +3,7 @@
 import error
 import time
 import server/store
+import ./logbook_lemmas { bound, keys_follow_dates }
 import ./treatment { Reading }
 
 // This is room for all eight probes, at the shortest interval that an instruction can ask for.
@@ -132,10 +133,54 @@ pub fn on_date(logbook: Logbook, container: Str, date: time.Date) -> List<Readin
 
 // All the readings of the days that `from` and `until` are in, and of the days between them.
 pub fn spanning(logbook: Logbook, container: Str, from: Moment, until: Moment) -> List<Reading> {
+  claim every reading: Reading {
+    result.has(reading) == any key: DayKey {
+      key.0 == container
+        and time.date(from) <= key.1 <= time.date(until)
+        and is_filed(logbook, key, reading)
+    }
+  }
+
+  (first, last) = (time.date(from), time.date(until))
+  days = logbook.all().under(container).from((container, first)).through((container, last))
+  spec rows = days.plan.rows
+  spec low = bound(container, first)
+  spec high = bound(container, last)
+  prove every key: DayKey {
+    if key.0 == container {
+      low.follows(key) == (key.1 < first)
+        and (high.follows(key) or high.covers(key)) == (key.1 <= last)
+    }
+  } by {
+    keys_follow_dates(container, first, key)
+    keys_follow_dates(container, last, key)
+  }
+
+  prove every key: DayKey {
+    if rows.has(key) { key.0 == container }
+  }
+
+  prove every key: DayKey {
+    if rows.has(key) { first <= key.1 <= last }
+  }
+
+  prove every key: DayKey {
+    if rows.has(key) { rows.get(key) == logbook.row(key) }
+  }
+
+  prove every key: DayKey {
+    if key.0 == container and first <= key.1 <= last { rows.get(key) == logbook.row(key) }
+  }
+
+  prove every key: DayKey { days.rows_left().has(key) == rows.has(key) }
   var readings = List<Reading>()
-  for row in logbook.all()
-      .from((container, time.date(from)))
-      .through((container, time.date(until))) {
+  for row in days {
+    invariant every reading: Reading {
+      readings.has(reading) == any key: DayKey {
+        rows.has(key) and is_filed(logbook, key, reading) and not _rest.rows_left().has(key)
+      }
+    }
+
     readings.extend(row.value().readings)
   }
 

@@ -8,6 +8,7 @@ import ./access { Planner }
 import ./plan { ContainerNumber, Name, Order, Status }
 import ./progress { Outlook, Phase }
 import ./state { database, State }
+import ./state_spec { is_history, is_valid }
 import ./treatment { Break, Reading }
 import ./treatment_spec
 
@@ -105,6 +106,11 @@ fn Search.wants(self, found: Report) -> Bool {
 }
 
 fn report(state: State, id: Str, order: Order, readings: [Reading], now: Moment) -> Report {
+  // So whichever route asks, the claims below are about the stored order and its stored readings.
+  proved require state.orders.row(id) == order
+  proved require if is_valid(state) { is_history(state, order, readings, now) }
+
+  claim result.id == id and result.order == order
   claim (result.phase is :complete) == treatment_spec.is_treated(order, readings, now)
   claim (result.completed_at is not none) == (result.phase is :complete)
   claim if result.phase is :complete { result.completed_at == result.earliest_completion }

@@ -46,3 +46,14 @@ pub spec fn is_filed_by_date(state: State) -> Bool {
     }
   }
 }
+
+// Of the time that the cargo has been aboard, `readings` has all that its container has uploaded,
+// and nothing else.
+pub spec fn is_history(state: State, order: Order, readings: [Reading], now: Moment) -> Bool {
+  every reading: Reading {
+    if is_aboard(order, reading.at) and reading.at <= now {
+      readings.has(reading)
+        == is_filed(state.logbook, (order.container, time.date(reading.at)), reading)
+    }
+  }
+}
