@@ -1,5 +1,6 @@
 // How far an order's treatment has got, and whether it will be done in time.
 import ./plan { Order, PlannedTime, Voyage }
+import ./state_spec { is_aboard }
 import ./treatment { Reading, Stretch }
 import ./treatment_lemmas as lemmas
 import ./treatment_spec {
@@ -140,13 +141,17 @@ pub proof fn cautious_means_on_track(
   }
 }
 
-pub proof fn order_and_repeats_are_ignored(
+// A verdict only depends on which readings were taken with the cargo aboard. It ignores their order
+// and repeats, and the readings of the container's other cargoes.
+pub proof fn same_readings_aboard_give_same_verdict(
   order: Order,
   one: [Reading],
   other: [Reading],
   now: Moment,
 ) {
-  require lemmas.have_same_readings(one, other)
+  require every reading: Reading {
+    if is_aboard(order, reading.at) and reading.at <= now { one.has(reading) == other.has(reading) }
+  }
 
   claim assess(order, one, now).phase == assess(order, other, now).phase
   claim assess(order, one, now).earliest_completion == assess(order, other, now).earliest_completion

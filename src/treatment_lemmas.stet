@@ -52,8 +52,9 @@ pub proof fn under_way_if_heard_lately(
   }
 }
 
-pub spec fn have_same_readings(one: [Reading], other: [Reading]) -> Bool {
-  (every reading in one { other.has(reading) }) and every reading in other { one.has(reading) }
+spec fn agree_from(loaded_at: Moment, one: [Reading], other: [Reading]) -> Bool {
+  (every reading in one { reading.at < loaded_at or other.has(reading) })
+    and every reading in other { reading.at < loaded_at or one.has(reading) }
 }
 
 // With its arguments swapped too, this shows that the two stretches are the same.
@@ -65,7 +66,7 @@ pub proof fn found_no_later(
   in_one: Stretch,
   in_other: Stretch,
 ) {
-  require have_same_readings(one, other)
+  require agree_from(loaded_at, one, other)
   require is_found(terms, loaded_at, one, in_one), is_found(terms, loaded_at, other, in_other)
   claim in_one.start <= in_other.start and in_one.heard_until <= in_other.heard_until
 }
