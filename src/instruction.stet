@@ -7,7 +7,8 @@ import ./access { ThisContainerOrPlanner }
 import ./logbook
 import ./plan { ContainerNumber, Order, Transfer }
 import ./progress
-import ./state { database }
+import ./state { database, State }
+import ./state_spec { is_history, is_open_order, is_valid }
 import ./treatment { Celsius, Reading }
 import ./treatment_spec { counted, is_cold, is_during, is_treated, qualifies }
 
@@ -32,10 +33,23 @@ data Instruction is Json {
 
 fn show(_: ThisContainerOrPlanner, request: Request, number: ContainerNumber) -> Instruction {
   now = Clock.now()
-  database.read(request, state => {
-    order = state.open_order(number) else fail error.new(404, code: "no_open_order")
-    for_order(order, state.readings_for(order, now), now)
-  })
+  database.read(request, state => for_container(state, number, now))
+}
+
+fn for_container(state: State, number: Str, now: Moment) -> Instruction {
+  claim succeeds == any order: Order { is_open_order(state, number, order) }
+
+  // It follows from the cargo that's aboard and this container's readings, and from nothing else.
+  claim every order: Order {
+    if is_valid(state) and is_open_order(state, number, order) {
+      succeeds and any readings: List<Reading> {
+        is_history(state, order, readings, now) and result == for_order(order, readings, now)
+      }
+    }
+  }
+
+  order = state.open_order(number) else fail error.new(404, code: "no_open_order")
+  for_order(order, state.readings_for(order, now), now)
 }
 
 fn for_order(order: Order, readings: [Reading], now: Moment) -> Instruction {

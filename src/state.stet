@@ -9,7 +9,7 @@ import ./logbook { Logbook }
 import ./logbook_lemmas { dates_follow_times }
 import ./plan { Order, Voyage }
 import ./progress
-import ./state_spec { is_filed_by_date, is_history, is_valid, share_a_container }
+import ./state_spec { is_filed_by_date, is_history, is_open_order, is_valid, share_a_container }
 import ./treatment { Reading }
 
 pub data ContainerKey { hash: Text }
@@ -66,6 +66,11 @@ pub fn State.container_with_key(self, hash: Str) -> Text? {
 
 // There's at most one, since two open orders would overlap.
 pub fn State.open_order(self, container: Str) -> Order? {
+  claim match result {
+    some(order) => is_open_order(self, container, order)
+    none => every order: Order { not is_open_order(self, container, order) }
+  }
+
   @orders
     .all_with_key(it => it.container, container)
     .values()

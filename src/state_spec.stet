@@ -47,6 +47,12 @@ pub spec fn is_filed_by_date(state: State) -> Bool {
   }
 }
 
+pub spec fn is_open_order(state: State, container: Str, order: Order) -> Bool {
+  order.container == container
+    and order.unloaded_at is none
+    and any id: Text { state.orders.row(id) == order }
+}
+
 // Of the time that the cargo has been aboard, `readings` has all that its container has uploaded,
 // and nothing else.
 pub spec fn is_history(state: State, order: Order, readings: [Reading], now: Moment) -> Bool {
