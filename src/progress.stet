@@ -4,7 +4,7 @@ import ./state_spec { is_aboard }
 import ./treatment { Reading, Stretch }
 import ./treatment_lemmas as lemmas
 import ./treatment_spec {
-  could_qualify, counted, is_dependable, is_found, is_on_track, is_treated, qualifies,
+  can_finish, could_qualify, counted, is_dependable, is_found, is_on_track, is_treated, qualifies,
 }
 
 // `waiting` has no stretch under way, and `failed` was unloaded too soon for one to finish.
@@ -33,6 +33,7 @@ pub fn assess(order: Order, readings: [Reading], now: Moment) -> Progress {
   claim is_found(order.terms, order.loaded_at, counted(order, readings, now), result.stretch)
   claim match result.earliest_completion {
     some(done) => done == result.stretch.start + 1h * order.terms.hours
+      and done <= (order.unloaded_at else done)
     none => order.unloaded_at is some(end) and end < result.stretch.start + 1h * order.terms.hours
   }
 
@@ -109,6 +110,16 @@ pub proof fn warm_fruit_never_passes(
     start,
     reading,
   )
+}
+
+pub proof fn earliest_means_can_finish(
+  order: Order,
+  readings: [Reading],
+  now: Moment,
+  deadline: PlannedTime,
+) {
+  claim (assess(order, readings, now).earliest_completion is some(done) and done <= deadline)
+    == can_finish(order, readings, now, deadline)
 }
 
 pub proof fn cautious_means_on_track(

@@ -1,5 +1,7 @@
 // What planners see of their orders. Nothing here is cached, so a report always follows from the
 // readings and plans that are stored.
+part reports_spec
+
 import error
 import json { Json }
 import server/http { Request }
@@ -132,25 +134,20 @@ fn report(state: State, id: Str, order: Order, readings: [Reading], now: Moment)
           and done <= leaves_at)
   }
 
-  claim (result.port is :on_track)
-    == treatment_spec.is_on_track(order, readings, now, result.arrives_at)
-  claim (result.connection == :on_track)
-    == (order.connection_leaves_at is some(leaves_at)
-      and result.arrives_at <= leaves_at
-      and treatment_spec.is_on_track(order, readings, now, leaves_at))
+  claim result.port == port_outlook(state, order, readings, now)
+  claim result.connection == connection_outlook(state, order, readings, now)
 
   voyage = state.voyages.get(order.voyage) else panic("an order's voyage exists")
   assessed = progress.assess(order, readings, now)
   stretch = assessed.stretch
   completed_at = stretch.completed_at(order.terms)
   until = completed_at else stretch.heard_until
+
+  spec leaves_at = order.connection_leaves_at else voyage.arrives_at
+  proof progress.earliest_means_can_finish(order, readings, now, voyage.arrives_at)
+  proof progress.earliest_means_can_finish(order, readings, now, leaves_at)
   proof progress.cautious_means_on_track(order, readings, now, voyage.arrives_at)
-  proof progress.cautious_means_on_track(
-    order,
-    readings,
-    now,
-    order.connection_leaves_at else voyage.arrives_at,
-  )
+  proof progress.cautious_means_on_track(order, readings, now, leaves_at)
 
   Report {
     id,

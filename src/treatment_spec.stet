@@ -9,6 +9,14 @@ pub spec fn is_treated(order: Order, readings: [Reading], now: Moment) -> Bool {
   }
 }
 
+// A stretch that the readings don't rule out ends by the deadline, and by any unloading.
+pub spec fn can_finish(order: Order, readings: [Reading], now: Moment, deadline: Moment) -> Bool {
+  any start: Moment {
+    min(deadline, order.unloaded_at else deadline) - start >= 1h * order.terms.hours
+      and could_qualify(order.terms, order.loaded_at, counted(order, readings, now), start)
+  }
+}
+
 // A stretch ends by the deadline, and doesn't rest on readings that are overdue. Either it's
 // complete, or the cargo is still aboard, and the stretch is under way or has yet to start.
 pub spec fn is_on_track(order: Order, readings: [Reading], now: Moment, deadline: Moment) -> Bool {
