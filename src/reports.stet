@@ -5,6 +5,7 @@ part reports_spec
 import error
 import json { Json }
 import server/http { Request }
+import server/store
 import server/verbs { Verbs }
 import ./access { Planner }
 import ./plan { ContainerNumber, Name, Order, Status }
@@ -70,16 +71,62 @@ fn list(_: Planner, request: Request, search: Search) -> Page {
 }
 
 fn find_page(state: State, search: Search, now: Moment, max_readings: Int) -> Page {
-  candidates = if search.container is some(number) {
-    state.orders.all_with_key(it => it.container, number)
-  } else if search.voyage is some(voyage) {
-    state.orders.all_with_key(it => it.voyage, voyage)
-  } else {
-    state.orders.all_with_key(it => it.status, search.status.name)
+  proved require max_readings > 0
+
+  // Each page takes up where the last one ended, so no order is on two of them.
+  claim if result.next is some(last) { search.after < last and state.orders.row(last) is not none }
+  claim result.orders.size <= search.limit and is_in_order(result.orders)
+  claim every found in result.orders {
+    is_in_range(found.id, search.after, result.next)
+      and state.orders.row(found.id) == found.order
+      and is_in_scope(search, found.order)
+  }
+
+  // It has every order in its range that has one of the outlooks, and no other.
+  claim every id: Text {
+    if is_valid(state)
+        and state.orders.row(id) is some(order)
+        and is_in_scope(search, order)
+        and is_in_range(id, search.after, result.next) {
+      is_right_choice(state, search, order, now, lists(result.orders, id))
+    }
   }
 
   var orders = List<Report>(), judged = 0, last_id: Text? = none
-  for row in candidates.after(search.after) {
+  for row in search.candidates(state) {
+    invariant if last_id is none { orders.is_empty() and judged == 0 }
+    invariant if last_id is some(last) {
+      search.after < last and state.orders.row(last) is not none
+    }
+
+    invariant orders.size <= search.limit and is_in_order(orders)
+    invariant every found in orders {
+      is_in_range(found.id, search.after, last_id)
+        and state.orders.row(found.id) == found.order
+        and is_in_scope(search, found.order)
+    }
+
+    invariant every id: Text {
+      if _rest.rows_left().has(id) { (last_id else search.after) < id }
+    }
+
+    invariant every id: Text {
+      if state.orders.row(id) is some(order)
+          and is_in_scope(search, order)
+          and (last_id else search.after) < id {
+        _rest.rows_left().has(id)
+      }
+    }
+
+    invariant every id: Text {
+      if is_valid(state)
+          and state.orders.row(id) is some(order)
+          and is_in_scope(search, order)
+          and search.after < id <= (last_id else search.after) {
+        is_right_choice(state, search, order, now, lists(orders, id))
+      }
+    }
+
     (id, order) = (row.key(), row.value())
     if not search.covers(order) { continue }
     if orders.size == search.limit or judged >= max_readings {
@@ -88,6 +135,12 @@ fn find_page(state: State, search: Search, now: Moment, max_readings: Int) -> Pa
 
     readings = state.readings_for(order, now)
     found = report(state, id, order, readings, now)
+    prove search.wants(found) == has_outlook(state, search, order, readings, now)
+    prove if is_valid(state) {
+      is_right_choice(state, search, order, now, search.wants(found))
+    }
+
+    prove not lists(orders, id)
     if search.wants(found) { orders.push(found) }
     judged += readings.size
     last_id = id
@@ -96,7 +149,60 @@ fn find_page(state: State, search: Search, now: Moment, max_readings: Int) -> Pa
   Page { orders, next: none }
 }
 
+type OrderWalk = store.Iter<Text, Order, store.InMemory, store.ByIndex<Text>>
+
+// The orders after the cursor, from the index that narrows the search most.
+fn Search.candidates(self, state: State) -> OrderWalk {
+  claim result.plan.is_exact and not result.plan.is_reversed and not result.plan.is_limited
+  claim not result.has_started and identical(result.rows_left(), result.plan.rows)
+  claim every id: Text {
+    if result.plan.rows.get(id) is some(order) { @after < id and state.orders.row(id) == order }
+  }
+
+  claim every id: Text {
+    if state.orders.row(id) is some(order) and is_in_scope(self, order) and @after < id {
+      result.plan.rows.get(id) is not none
+    }
+  }
+
+  indexed = if @container is some(number) {
+    state.orders.all_with_key(it => it.container, number)
+  } else if @voyage is some(voyage) {
+    state.orders.all_with_key(it => it.voyage, voyage)
+  } else {
+    state.orders.all_with_key(it => it.status, @status.name)
+  }
+
+  spec rows = indexed.plan.rows
+  cursor: store.Prefix<Text> = @after
+  prove every id: Text { (cursor.follows(id) or cursor.covers(id)) == (id <= @after) }
+  prove every id: Text {
+    if rows.get(id) is some(order) { order == state.orders.row(id) }
+  }
+
+  prove every id: Text {
+    if state.orders.row(id) is some(order) and is_in_scope(self, order) { rows.get(id) is not none }
+  }
+
+  walk = indexed.after(cursor)
+  prove every id: Text {
+    if walk.plan.rows.get(id) is some(order) { rows.get(id) == order }
+  }
+
+  prove every id: Text {
+    if walk.plan.rows.get(id) is not none { @after < id }
+  }
+
+  prove every id: Text {
+    if rows.get(id) is not none and @after < id { walk.plan.rows.get(id) is not none }
+  }
+
+  walk
+}
+
 fn Search.covers(self, order: Order) -> Bool {
+  claim result == is_in_scope(self, order)
+
   order.status() == @status
     and (@voyage is none or @voyage == order.voyage)
     and (@container is none or @container == order.container)

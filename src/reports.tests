@@ -80,8 +80,8 @@ test "the same readings give the same report, however they're uploaded" (batches
 }
 
 // The last digits of the containers that a search finds, from all of its pages.
-fn listed(query: Str) -> Text {
-  var digits = "", after = ""
+fn listed(query: Str, cursor: Str = "") -> Text {
+  var digits = "", after: Text = cursor
   loop {
     page = planner().get("/orders?limit=2&after={after}&{query}")
     for i in 0..page.int_at("orders.size") {
@@ -113,6 +113,23 @@ test "planners can list the containers that will miss their port or connection" 
     expect listed("container=ABCU0000003") == "3"
     expect listed("container=ABCU0000003&voyage=CF12") == ""
     expect planner().get("/orders?outlook=late").status() == 400
+  })
+}
+
+test "a list goes on from its cursor, even if that order has left it" {
+  is_canceled = each(true, false)
+  with_server(() => {
+    _ = put_voyage("CF12", hour(0))
+    orders = List.filled_by(4, i => add_order("ABCU000000{i}", hour(-3)))
+    cursor = planner().get("/orders?outlook=will_miss&limit=2").text_at("next")
+    expect "/orders/{cursor}" == orders[1]
+    _ = if is_canceled {
+      planner().delete(orders[1])
+    } else {
+      set_time(orders[1], "unloaded_at", hour(0))
+    }
+
+    expect listed("outlook=will_miss", cursor) == "23"
   })
 }
 

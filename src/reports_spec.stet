@@ -1,5 +1,5 @@
-// What a report's outlooks should be. Only claims use this, and it calls none of the code that it
-// judges.
+// What a report's outlooks should be, and which orders a search should find. Only claims use this,
+// and it calls none of the code that it judges.
 part of reports
 
 spec fn outlook_by(order: Order, readings: [Reading], now: Moment, deadline: Moment) -> Outlook {
@@ -25,4 +25,54 @@ spec fn connection_outlook(
   } else {
     outlook_by(order, readings, now, leaves_at)
   }
+}
+
+spec fn is_in_scope(search: Search, order: Order) -> Bool {
+  (order.unloaded_at is none) == (search.status is :open)
+    and order.voyage == (search.voyage else order.voyage)
+    and order.container == (search.container else order.container)
+}
+
+spec fn has_outlook(
+  state: State,
+  search: Search,
+  order: Order,
+  readings: [Reading],
+  now: Moment,
+) -> Bool {
+  opaque
+  search.outlook.is_empty() or any outlook in search.outlook {
+    outlook == port_outlook(state, order, readings, now)
+      or outlook == connection_outlook(state, order, readings, now)
+  }
+}
+
+// Whether it's right that the order is listed, or that it's left out, by its stored readings.
+spec fn is_right_choice(
+  state: State,
+  search: Search,
+  order: Order,
+  now: Moment,
+  is_listed: Bool,
+) -> Bool {
+  opaque
+  any readings: List<Reading> {
+    is_history(state, order, readings, now)
+      and is_listed == has_outlook(state, search, order, readings, now)
+  }
+}
+
+spec fn lists(reports: [Report], id: Str) -> Bool {
+  any found in reports { found.id == id }
+}
+
+spec fn is_in_order(reports: [Report]) -> Bool {
+  every j in 0..reports.size {
+    every i in 0..j { reports[i].id < reports[j].id }
+  }
+}
+
+// A page is for the ids after the cursor that it was given, up to the one that it returns.
+spec fn is_in_range(id: Str, after: Str, next: Text?) -> Bool {
+  after < id and not (next is some(last) and last < id)
 }
