@@ -2,7 +2,8 @@
 import json
 import server/access_test { Customer }
 import server/request_search
-import server/scenarios
+import server/scenarios { anonymous }
+import server/two_worlds
 import ./scenes {
   add_order, container, hour, hourly, order_json, planner, put_voyage, set_time, upload,
   with_server,
@@ -54,5 +55,42 @@ test "a container can't enter its own order" {
     _ = put_voyage("CF12", hour(100))
     expect container("ABCU0000001").post("/orders", order_json("ABCU0000001", hour(0))).status()
       == 403
+  })
+}
+
+type Secret = order | readings
+
+test "no reply or refusal tells a container or a stranger about another's order or readings" {
+  secret = each(Secret.all)
+  two_worlds.run(with_server, worlds => {
+    _ = put_voyage("CF12", hour(100))
+    (owner, other) = (container("ABCU0000001"), container("ABCU0000002"))
+    _ = add_order(other.name, hour(-5))
+    _ = other.get("/containers/{other.name}/instruction")
+    outsiders = [other, anonymous()]
+    match secret {
+      :order => {
+        _ = worlds.secretly(
+          owner: planner(),
+          outsiders: outsiders,
+          () => planner().post("/orders", order_json(owner.name, hour(-5))),
+        )
+      }
+      :readings => {
+        _ = add_order(owner.name, hour(-5))
+        _ = worlds.secretly(
+          owner: owner,
+          outsiders: outsiders,
+          () => upload(owner, hourly(-5, 0, 0)),
+        )
+      }
+    }
+
+    // Its receipt mustn't count these as repeats.
+    _ = upload(other, hourly(-1, 0, 0))
+    worlds.also_get([
+      "/containers/{owner.name}/instruction",
+      "/containers/{owner.name}/readings/2027-03-01",
+    ])
   })
 }

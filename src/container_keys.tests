@@ -1,5 +1,7 @@
 import tasks
-import server/scenarios { Reply, set_disk_fault, wait }
+import server/scenarios {
+  Reply, as_user, checkpoint, count_writes_containing, set_disk_fault, wait,
+}
 import ./scenes { container, hourly, planner, upload, with_server }
 
 with scenarios
@@ -16,6 +18,21 @@ test "a container's key works until it's replaced or revoked, and never as a pla
 
     expect planner().delete(key_path).status() == 204
     expect second.delete(key_path).status() == 401 and planner().delete(key_path).status() == 404
+  })
+}
+
+test "a key is neither saved nor logged" {
+  with_server(() => {
+    since = checkpoint()
+    issued =
+      planner().with_header("idempotency-key", "first").post("/containers/ABCU0000001/key", "")
+    sender = as_user("ABCU0000001").with_login(issued, token_at: "key")
+    expect upload(sender, hourly(-1, -1, 0)).status() == 200
+    expect sender.get("/orders").status() == 403
+
+    key = issued.text_at("key")
+    expect count_writes_containing(key) == 0 and since.places_reached(key).is_empty()
+    expect count_writes_containing(sender.name) > 0 and since.was_logged(sender.name)
   })
 }
 
