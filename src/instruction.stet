@@ -114,8 +114,6 @@ pub proof fn obeying_completes_the_treatment(
       }
     }
   }
-
-  prove qualifies(order.terms, order.loaded_at, aboard, start)
 }
 
 // From `start` until a reading at or after the end of the agreed time, the required probes are no

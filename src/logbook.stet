@@ -72,10 +72,6 @@ pub fn record(edit logbook: Logbook, container: Str, batch: [Reading]) -> Int {
       if key.0 != container or _rest.has(key.1) { logbook.row(key) == (old logbook).row(key) }
     }
 
-    invariant every key: DayKey {
-      (old logbook).row(key) is none or logbook.row(key) is not none
-    }
-
     prove arrivals.size == batch.count(other => time.date(other.at) == date)
     prove batch.has(arrivals[0]) and time.date(arrivals[0].at) == date
     prove every reading: Reading {
@@ -142,6 +138,8 @@ pub fn spanning(logbook: Logbook, container: Str, from: Moment, until: Moment) -
   }
 
   (first, last) = (time.date(from), time.date(until))
+
+  // The bounds imply `under`, but a proof can't compare the keys of different containers.
   days = logbook.all().under(container).from((container, first)).through((container, last))
   spec rows = days.plan.rows
   spec low = bound(container, first)
@@ -165,14 +163,9 @@ pub fn spanning(logbook: Logbook, container: Str, from: Moment, until: Moment) -
   }
 
   prove every key: DayKey {
-    if rows.has(key) { rows.get(key) == logbook.row(key) }
-  }
-
-  prove every key: DayKey {
     if key.0 == container and first <= key.1 <= last { rows.get(key) == logbook.row(key) }
   }
 
-  prove every key: DayKey { days.rows_left().has(key) == rows.has(key) }
   var readings = List<Reading>()
   for row in days {
     invariant every reading: Reading {

@@ -1,13 +1,7 @@
-// Times, dates and the logbook's keys all sort the same way.
+// One container's keys in the logbook sort as their dates do, for the proof of `spanning`.
 import time
 import server/store
 import ./logbook { DayKey }
-
-pub proof fn dates_follow_times(earlier: Moment, later: Moment) {
-  claim if earlier <= later { time.date(earlier) <= time.date(later) }
-
-  time.epoch_day_is_monotonic(time.date(later), time.date(earlier))
-}
 
 // One end of a walk over the logbook.
 pub spec fn bound(container: Str, date: time.Date) -> store.Prefix<DayKey> { (container, date) }

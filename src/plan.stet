@@ -63,10 +63,6 @@ pub fn Order.status(self) -> Status {
 pub fn Order.overlaps(self, other: Order) -> Bool {
   claim result == any at: Moment { is_aboard(self, at) and is_aboard(other, at) }
 
-  spec later = max(@loaded_at, other.loaded_at)
-  prove @ends_before(other)
-    or other.ends_before(self)
-    or (is_aboard(self, later) and is_aboard(other, later))
   not (@ends_before(other) or other.ends_before(self))
 }
 

@@ -140,16 +140,9 @@ pub proof fn cautious_means_on_track(
     }
   } by {
     lemmas.under_way_if_heard_lately(terms, order.loaded_at, aboard, stretch, now, start)
-    prove could_qualify(terms, order.loaded_at, aboard, start)
   }
 
   lemmas.under_way_if_heard_lately(terms, order.loaded_at, aboard, stretch, now, stretch.start)
-  if progress.cautious_completion is some(done) and done <= deadline {
-    start = if done == stretch.start + 1h * terms.hours { stretch.start } else { now }
-    prove done - start == 1h * terms.hours
-    prove could_qualify(terms, order.loaded_at, aboard, start)
-    prove is_dependable(order, readings, now, start)
-  }
 }
 
 // A verdict only depends on which readings were taken with the cargo aboard. It ignores their order

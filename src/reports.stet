@@ -106,6 +106,7 @@ fn find_page(state: State, search: Search, now: Moment, max_readings: Int) -> Pa
         and is_in_scope(search, found.order)
     }
 
+    // The walk has all that's left after `last_id`, and everything up to it has been decided.
     invariant every id: Text {
       if _rest.rows_left().has(id) { (last_id else search.after) < id }
     }
@@ -136,10 +137,6 @@ fn find_page(state: State, search: Search, now: Moment, max_readings: Int) -> Pa
     readings = state.readings_for(order, now)
     found = report(state, id, order, readings, now)
     prove search.wants(found) == has_outlook(state, search, order, readings, now)
-    prove if is_valid(state) {
-      is_right_choice(state, search, order, now, search.wants(found))
-    }
-
     prove not lists(orders, id)
     if search.wants(found) { orders.push(found) }
     judged += readings.size
@@ -249,6 +246,8 @@ fn report(state: State, id: Str, order: Order, readings: [Reading], now: Moment)
   completed_at = stretch.completed_at(order.terms)
   until = completed_at else stretch.heard_until
 
+  // For each deadline, the earliest completion decides `will_miss`, and the cautious one
+  // `on_track`.
   spec leaves_at = order.connection_leaves_at else voyage.arrives_at
   proof progress.earliest_means_can_finish(order, readings, now, voyage.arrives_at)
   proof progress.earliest_means_can_finish(order, readings, now, leaves_at)

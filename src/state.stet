@@ -1,12 +1,10 @@
 // The stored data, and the rules that every change to it has to pass.
 import error
-import time
 import server/http { Request, Response }
 import server/saved_state { Tx }
 import server/store
 import ./access { Planner }
 import ./logbook { Logbook }
-import ./logbook_lemmas { dates_follow_times }
 import ./plan { Order, Voyage }
 import ./progress
 import ./state_spec { is_filed_by_date, is_history, is_open_order, is_valid, share_a_container }
@@ -91,17 +89,6 @@ pub fn State.is_double_booked(self, id: Str, order: Order) -> Bool {
 // don't.
 pub fn State.readings_for(self, order: Order, now: Moment) -> List<Reading> {
   claim if is_filed_by_date(self) { is_history(self, order, result, now) }
-
-  prove every reading: Reading {
-    if order.loaded_at <= reading.at <= progress.counts_until(order, now) {
-      time.date(order.loaded_at)
-        <= time.date(reading.at)
-        <= time.date(progress.counts_until(order, now))
-    }
-  } by {
-    dates_follow_times(order.loaded_at, reading.at)
-    dates_follow_times(reading.at, progress.counts_until(order, now))
-  }
 
   logbook.spanning(@logbook, order.container, order.loaded_at, progress.counts_until(order, now))
 }

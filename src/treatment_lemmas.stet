@@ -44,12 +44,6 @@ pub proof fn under_way_if_heard_lately(
   require is_found(terms, loaded_at, readings, stretch), start >= loaded_at
   claim is_under_way(terms, readings, now, start)
     == (stretch.heard_until > start and now - stretch.heard_until <= 1m * terms.max_gap_minutes)
-
-  prove any probe in terms.probes { is_unheard(readings, probe, stretch.heard_until) }
-
-  if stretch.heard_until > start {
-    prove every probe in terms.probes { not is_unheard(readings, probe, stretch.heard_until - 1us) }
-  }
 }
 
 spec fn agree_from(loaded_at: Moment, one: [Reading], other: [Reading]) -> Bool {
