@@ -14,6 +14,10 @@
 5. A reading that was acknowledged is never lost or changed.
 6. Only planners change voyages and orders, and only a container itself adds to its readings.
 7. A container carries one order at a time, so one cargo's readings never count for another.
+8. A container that obeys its instruction doesn't break its own stretch.
+9. No container is shown as on track on the strength of readings that are overdue.
+10. The pages of a list have every order that matches, once each.
+11. A container learns nothing of another's orders or readings.
 
 ## Other rules
 - A gap is measured for each probe, from one reading to the next, and one of exactly the limit is allowed. Probes needn't report at the same moments.
@@ -23,6 +27,8 @@
 - The first stretch that's long enough completes the treatment. A warm spell after it doesn't undo that.
 - Finishing exactly at the arrival, or as the connection leaves, is in time. A treatment goes on after the ship arrives, until the order is closed.
 - A container whose stretch isn't under way, or that has been silent for longer than the gap limit, is `on_track` only if a stretch that started now would be in time.
+- An order that was unloaded is never `on_track` unless its treatment is complete. It's `unconfirmed` while late readings could still complete it in time.
+- A container is told to log twice in each allowed gap, so one lost reading doesn't break its stretch.
 - Readings are taken whether or not the container has an order. They count for the order that it carried at their time, even if that was entered later or has been closed.
 - A batch with a reading more than 5 minutes in the future gets 422. One that's less far ahead counts once its time has come.
 - A planner may correct any field of an order, including its terms, and the same readings are then judged again.

@@ -62,13 +62,46 @@ NOTES.md has the finer rules, the limits and the open questions.
 
 ## What's proved, and what isn't
 
-These are proved, for any order and any list of readings. src/treatment_spec.stet defines an unbroken stretch.
+### Proved
+src/treatment_spec.stet, src/reports_spec.stet and src/state_spec.stet define the terms, apart from the code.
+
+**Verdicts,** for any order and any readings:
 - A report says `complete` exactly when there's an unbroken stretch of the agreed length, between loading and unloading, in which every required probe is cold with no excessive gap. That stretch has no warm reading from a required probe in it.
 - The earliest completion is the end of the first stretch that the readings so far don't rule out.
-- Reordering or repeating the readings changes neither the phase nor the earliest completion.
-- A report says `will_miss` exactly when the earliest completion is too late or there is none, or, for a connection, when the ship arrives too late.
-- No instruction's setpoint is below the damage limit. Until the treatment is complete, the setpoint is below the agreed temperature and the mode is never `holding`.
+- A report says `will_miss` exactly when no such stretch ends by the deadline and by any unloading, or, for a connection, when the ship arrives too late.
+- Otherwise it says `on_track` exactly when one of those stretches is complete, or the cargo is aboard and one has yet to start or is under way. Under way means that every required probe has reported since it began, and within the order's own gap limit of now. The rest are `unconfirmed`.
+- Neither the phase nor the earliest completion changes if readings are reordered or repeated, or if some are added from before loading or after unloading.
 
-These are checked on every change to the data: an order's setpoints respect its damage limit, a container has one order at a time, no stored reading is lost or altered, only planners change plans, and only a container adds to its readings.
+**Instructions:**
+- No setpoint is below the damage limit. Until the treatment is complete, the setpoint is below the agreed temperature and the mode is never `holding`.
+- A container that stays at or below its treatment setpoint for the agreed time, and logs as often as it's told, completes its treatment once those readings are in. This supposes that the order isn't changed meanwhile.
+- It's told to log at least twice in each allowed gap, but never so often that eight probes would overfill a day.
+- It's told of each transfer that hasn't ended, and to log on its battery exactly when it's in one.
 
-These are only tested: filing a batch and fetching an order's readings again, finding a container's open order, telling `on_track` from `unconfirmed`, `last_break`, the timing of transfers, lists and their pages, sign-in and who may read what, and keeping acknowledged readings through crashes, power cuts and simultaneous uploads.
+**From an upload to a verdict:**
+- An upload that's accepted has filed every reading in its batch under that container, and has added or removed no other. The change accepts any batch of the container's own that's at most 5 minutes ahead and fits the daily limit.
+- Every report and instruction is made from a stored order and, for the time that its cargo has been aboard, from all of that container's stored readings and no others.
+- A container gets an instruction exactly when it has an open order, and it's for that order.
+- A page of `GET /orders` has exactly the matching orders whose ids are after `after` and up to `next`, once each, and `next` always moves on. So the pages together have each order once. Each page is judged when it's read, so an order that starts to match after its page was read is only in the next list.
+
+**The stored data,** for every route, including any that's added later:
+- No stored reading is lost or altered, and each is filed under its own date.
+- A container never has two cargoes aboard at the same moment, and every order's voyage exists.
+- Only a planner changes voyages, orders and keys, and only a container adds to its own readings. These two hold because the caller is checked on every change. What's proved is that no route leaves that check out.
+
+### Where the proofs stop
+- They start from a request that has been read and signed in, and end at the reply's value, before it's written as JSON. They take the clock and the caller's name and role as given, and don't show that a GET handler passes on the id, search and time that it should.
+- They take the store's word for what its tables and indexes do, and that a change is saved whole before its reply is sent.
+- They suppose that the data was written by these routes. Nothing checks a data folder that was edited by other means.
+- They say nothing of a request that panics, or runs out of time or memory.
+
+### Checked at run time
+An order's setpoints are checked against its damage limit as it's read, and the proof about setpoints rests on that. The rules on the stored data are also checked on every change, except that a reading is filed under its own date.
+
+### Only tested
+- Reading requests and writing replies. src/main.tests compares the whole server's reports, lists and instructions with a plain model.
+- Sign-in and who may read what, including that a key which is revoked or replaced in the middle of an upload adds nothing.
+- That no reply or refusal tells a container about another's order or readings, and that a key is neither saved nor logged.
+- Keeping acknowledged readings through crashes, power cuts and simultaneous uploads.
+- Refusing a batch that's too far ahead or overfills a day, and that a planner's valid change is accepted and saved as it was sent.
+- `last_break`, the `stretch` of an unfinished treatment, telling `waiting`, `running` and `failed` apart, a receipt's counts, and showing a day's readings.
