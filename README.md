@@ -74,7 +74,7 @@ src/treatment_spec.stet, src/reports_spec.stet and src/state_spec.stet define th
 
 **Instructions:**
 - No setpoint is below the damage limit. Until the treatment is complete, the setpoint is below the agreed temperature and the mode is never `holding`.
-- A container that stays at or below its treatment setpoint for the agreed time, and logs as often as it's told, completes its treatment once those readings are in. This supposes that the order isn't changed meanwhile.
+- A container that stays at or below its treatment setpoint for the agreed time and until its next reading, and logs as often as it's told, completes its treatment once those readings are in. This supposes that the order isn't changed meanwhile.
 - It's told to log at least twice in each allowed gap, but never so often that eight probes would overfill a day.
 - It's told of each transfer that hasn't ended, and to log on its battery exactly when it's in one.
 

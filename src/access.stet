@@ -19,6 +19,7 @@ fn container_id(number: Str) -> Text { "container:{number}" }
 pub fn is_container(caller_id: Str, role: Int, number: Str) -> Bool {
   // The routes and `State.rules` both call this, so only this claim would notice a mistake in it.
   claim if result { role != planner_role and caller_id == "container:{number}" }
+  claim if role == container_role and caller_id == "container:{number}" { result }
 
   role == container_role and caller_id == container_id(number)
 }
