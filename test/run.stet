@@ -1,5 +1,6 @@
 // Runs the built server on real sockets and files, with the largest batches and the longest
 // treatment that it takes: a year of eight probes, at the shortest interval that it asks for.
+// Beside that is an order that's been left open for years.
 import exec
 import json { Json }
 import settings
@@ -51,6 +52,31 @@ fn batch(number: Int) -> Batch {
   }
 }
 
+// One probe that's always warm, which takes the most memory to judge. It logs 5,000 times a day.
+fn warm_batch(number: Int) -> Batch {
+  Batch {
+    readings: List.filled_by(batch_size, i => {
+      Reading { at: loaded_at + 17_280ms * (number * batch_size + i), probe: 1, celsius: 4 }
+    }),
+  }
+}
+
+fn check_forgotten_order(url: Url, planner: web.Client, treated: Report) {
+  _ = planner.post_json<Saved>("/orders", order.replace("ABCU0000001", "ABCU0000002"))
+  key = planner.post_json<Issued>("/containers/ABCU0000002/key", "\{}").key
+  unit = web.Client { site: web.site(url), auth: web.bearer_from_secret(copy key, url) }
+  for number in 0..300 {
+    _ = unit.post_json<Receipt>("/containers/ABCU0000002/readings", json.encode(warm_batch(number)))
+  }
+
+  if planner.get_json<Page>("/orders?outlook=on_track").orders != [treated] {
+    panic("the other order isn't listed")
+  }
+
+  instruction = unit.get_json<Instruction>("/containers/ABCU0000002/instruction")
+  if instruction.mode != "treatment" { panic("it isn't told to treat") }
+}
+
 fn main() {
   url = settings.url("URL") else panic("URL isn't set")
   var server = start()
@@ -78,5 +104,6 @@ fn main() {
   instruction = unit.get_json<Instruction>("/containers/ABCU0000001/instruction")
   if instruction.mode != "holding" { panic("it isn't told to hold") }
 
+  check_forgotten_order(url, planner, report)
   if exec.stop(server, :term, 10s) is not :exited(0) { panic("the server didn't stop cleanly") }
 }
