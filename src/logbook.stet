@@ -9,6 +9,9 @@ import ./treatment { Reading }
 // This is room for all eight probes, at the shortest interval that an instruction can ask for.
 pub const max_per_day = 5_000
 
+// The most that one request can judge. The longest treatment, as it's told to log, has 1.7 million.
+pub const max_per_order = 2_000_000
+
 // A row for each day is far quicker to read back than a row for each reading.
 pub data Day { readings: List<Reading> }
 

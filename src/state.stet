@@ -89,6 +89,7 @@ pub fn State.is_double_booked(self, id: Str, order: Order) -> Bool {
 // don't.
 pub fn State.readings_for(self, order: Order, now: Moment) -> List<Reading> {
   claim if is_filed_by_date(self) { is_history(self, order, result, now) }
+  claim result.size <= logbook.max_per_order
 
   logbook.spanning(@logbook, order.container, order.loaded_at, progress.counts_until(order, now))
 }
