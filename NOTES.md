@@ -16,7 +16,7 @@
 7. A container carries one order at a time, so one cargo's readings never count for another.
 8. A container that obeys its instruction doesn't break its own stretch.
 9. No container is shown as on track on the strength of readings that are overdue.
-10. The pages of a list have every order that matches, once each.
+10. The pages of a list have every order that matches, once each. One that can't be judged is named, and doesn't hold up the others.
 11. A container learns nothing of another's orders or readings.
 
 ## Other rules
@@ -38,4 +38,5 @@
 - A voyage has one port. A ship that calls at several needs a voyage for each. Voyages and readings are never removed.
 - Terms that list a probe twice are refused, since that's likely a slip for another probe.
 - A container's number is 4 capitals and 7 digits. Its check digit isn't tested.
+- An order isn't judged if the days from its loading to its unloading, or to now, have more than 2,000,000 readings.
 - Limits: temperatures from -100 to 100 °C with at most two decimals, probes 1 to 8, treatments of 1 to 8,760 hours, gap limits of 5 to 1,440 minutes, 100 transfers an order, 10,000 readings a batch, and 5,000 readings for a container in a day.

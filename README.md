@@ -56,6 +56,8 @@ A **report** has:
 - `completed_at`, and `earliest_completion`, which supposes that all readings still to come are cold. That can be in the past if the container has been silent.
 - `port` and `connection`: `will_miss` if even the earliest completion is too late, `unconfirmed` if it depends on readings that are overdue, and otherwise `on_track`.
 
+An order with **too many readings** to judge, which NOTES.md puts a number on, has no report. `GET /orders/:id` answers 409, a list names it in `unjudged` whatever `outlook` was asked for, and its container is told to go on treating. Correcting `loaded_at` or `unloaded_at` to a shorter time brings the report back.
+
 An **instruction** has a `mode` (`treatment`, `holding` or `transfer`), `setpoint_celsius`, `log_every_seconds`, `log_on_battery` and the `transfers` that haven't ended.
 
 NOTES.md has the finer rules, the limits and the open questions.
@@ -80,9 +82,9 @@ src/treatment_spec.stet, src/reports_spec.stet and src/state_spec.stet define th
 
 **From an upload to a verdict:**
 - An upload that's accepted has filed every reading in its batch under that container, and has added or removed no other. The change accepts any batch of the container's own that's at most 5 minutes ahead and fits the daily limit.
-- Every report and instruction is made from a stored order and, for the time that its cargo has been aboard, from all of that container's stored readings and no others.
+- Every report and instruction is made from a stored order and, for the time that its cargo has been aboard, from all of that container's stored readings and no others. The exception is an order with too many readings, and none is treated so unless it has.
 - A container gets an instruction exactly when it has an open order, and it's for that order.
-- A page of `GET /orders` has exactly the matching orders whose ids are after `after` and up to `next`, once each, and `next` always moves on. So the pages together have each order once. Each page is judged when it's read, so an order that starts to match after its page was read is only in the next list.
+- A page of `GET /orders` has exactly the matching orders whose ids are after `after` and up to `next`, once each, apart from those that it names in `unjudged`, and `next` always moves on. So the pages together have each order once. Each page is judged when it's read, so an order that starts to match after its page was read is only in the next list.
 
 **The stored data,** for every route, including any that's added later:
 - No stored reading is lost or altered, and each is filed under its own date.

@@ -7,16 +7,14 @@ import ./access { ThisContainerOrPlanner }
 import ./logbook
 import ./plan { ContainerNumber, Order, Transfer }
 import ./progress
+import ./reports
 import ./state { database, State }
-import ./state_spec { is_history, is_open_order, is_valid }
+import ./state_spec { has_too_many_readings, is_history, is_open_order, is_valid }
 import ./treatment { Celsius, Reading }
 import ./treatment_spec { counted, is_cold, is_during, is_treated, qualifies }
 
 pub fn add_routes(edit router: http.Router<Text>) {
-  router.with(
-    http.Options { cpu: 5s },
-    group => group.read("GET /containers/:number/instruction", show),
-  )
+  router.with(reports.judging, group => group.read("GET /containers/:number/instruction", show))
 }
 
 type Mode = treatment | holding | transfer
@@ -43,13 +41,17 @@ fn for_container(state: State, number: Str, now: Moment) -> Instruction {
   claim every order: Order {
     if is_valid(state) and is_open_order(state, number, order) {
       succeeds and any readings: List<Reading> {
-        is_history(state, order, readings, now) and result == for_order(order, readings, now)
+        result == for_order(order, readings, now)
+          and (is_history(state, order, readings, now)
+            or (readings.is_empty() and has_too_many_readings(state, order, now)))
       }
     }
   }
 
   order = state.open_order(number) else fail error.new(404, code: "no_open_order")
-  for_order(order, state.readings_for(order, now), now)
+
+  // Readings that can't be judged don't show that the treatment is complete, so it goes on.
+  for_order(order, state.readings_for(order, now) else [], now)
 }
 
 fn for_order(order: Order, readings: [Reading], now: Moment) -> Instruction {

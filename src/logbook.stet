@@ -130,14 +130,37 @@ pub fn on_date(logbook: Logbook, container: Str, date: time.Date) -> List<Readin
   logbook.get((container, date))?.readings else []
 }
 
-// All the readings of the days that `from` and `until` are in, and of the days between them.
-pub fn spanning(logbook: Logbook, container: Str, from: Moment, until: Moment) -> List<Reading> {
-  claim every reading: Reading {
-    result.has(reading) == any key: DayKey {
-      key.0 == container
-        and time.date(from) <= key.1 <= time.date(until)
-        and is_filed(logbook, key, reading)
+spec fn is_in_span(key: DayKey, container: Str, from: Moment, until: Moment) -> Bool {
+  key.0 == container and time.date(from) <= key.1 <= time.date(until)
+}
+
+spec data Days { dates: List<time.Date> }
+
+// Some of the days from `from` to `until`, taken once each, add up to more than can be judged.
+pub spec fn has_too_many(logbook: Logbook, container: Str, from: Moment, until: Moment) -> Bool {
+  any days: Days {
+    (every date in days.dates { time.date(from) <= date <= time.date(until) })
+      and is_once_each(days.dates)
+      and days.dates.sum(date => day_size(logbook, (container, date))) > 2_000_000
+  }
+}
+
+spec fn is_once_each(dates: [time.Date]) -> Bool {
+  every j in 0..dates.size {
+    every i in 0..j { dates[i] != dates[j] }
+  }
+}
+
+// All the readings of the days that `from` and `until` are in, and of the days between them, or
+// none if they're too many to judge.
+pub fn spanning(logbook: Logbook, container: Str, from: Moment, until: Moment) -> List<Reading>? {
+  claim match result {
+    some(readings) => readings.size <= max_per_order and every reading: Reading {
+      readings.has(reading) == any key: DayKey {
+        is_in_span(key, container, from, until) and is_filed(logbook, key, reading)
+      }
     }
+    none => has_too_many(logbook, container, from, until)
   }
 
   (first, last) = (time.date(from), time.date(until))
@@ -170,14 +193,31 @@ pub fn spanning(logbook: Logbook, container: Str, from: Moment, until: Moment) -
   }
 
   var readings = List<Reading>()
+  spec var seen = List<time.Date>()
   for row in days {
+    invariant readings.size
+      == seen.sum(date => day_size(logbook, (container, date)))
+      <= max_per_order
+    invariant every date in seen {
+      rows.has((container, date)) and not _rest.rows_left().has((container, date))
+    }
+
+    invariant is_once_each(seen)
     invariant every reading: Reading {
       readings.has(reading) == any key: DayKey {
         rows.has(key) and is_filed(logbook, key, reading) and not _rest.rows_left().has(key)
       }
     }
 
-    readings.extend(row.value().readings)
+    day = row.value()
+    spec seen = seen + [row.key().1]
+    spec so_far = Days { dates: seen }
+    prove every date in so_far.dates { first <= date <= last }
+    prove is_once_each(so_far.dates)
+    prove so_far.dates.sum(date => day_size(logbook, (container, date)))
+      == readings.size + day.readings.size
+    if readings.size + day.readings.size > max_per_order { return none }
+    readings.extend(day.readings)
   }
 
   readings

@@ -8,15 +8,19 @@ import server/http { Request }
 import server/store
 import server/verbs { Verbs }
 import ./access { Planner }
+import ./logbook
 import ./plan { ContainerNumber, Name, Order, Status }
 import ./progress { Outlook, Phase }
 import ./state { database, State }
-import ./state_spec { is_history, is_valid }
+import ./state_spec { has_too_many_readings, is_history, is_valid }
 import ./treatment { Break, Reading }
 import ./treatment_spec
 
+// The limits for a route that judges up to `logbook.max_per_order` readings at a time.
+pub const judging = http.Options { cpu: 5s, memory: 512 << 20 }
+
 pub fn add_routes(edit router: http.Router<Text>) {
-  router.with(http.Options { cpu: 5s }, group => {
+  router.with(judging, group => {
     group.read("GET /orders", list)
     group.read("GET /orders/:id", show)
   })
@@ -43,7 +47,12 @@ fn show(_: Planner, request: Request, id: Str) -> Report {
   now = Clock.now()
   database.read(request, state => {
     order = error.found(state.orders.get(id))
-    report(state, id, order, state.readings_for(order, now), now)
+    readings = state.readings_for(order, now) else fail error.conflict(
+      "The order has too many readings to judge.",
+      code: "too_many_readings",
+    )
+
+    report(state, id, order, readings, now)
   })
 }
 
@@ -58,7 +67,8 @@ data Search is http.Query {
   limit: PageSize = 100,
 }
 
-data Page { orders: List<Report>, next: Text? }
+// `unjudged` has the ids of orders with too many readings, whatever outlook was asked for.
+data Page { orders: List<Report>, unjudged: List<Text>, next: Text? }
 Page is Json { writes_null = true }
 
 // A page ends early once this many readings have been judged, so that a search that matches little
@@ -82,19 +92,24 @@ fn find_page(state: State, search: Search, now: Moment, max_readings: Int) -> Pa
       and is_in_scope(search, found.order)
   }
 
-  // It has every order in its range that has one of the outlooks, and no other.
+  claim every id in result.unjudged {
+    is_in_range(id, search.after, result.next) and is_unjudged(state, search, id, now)
+  }
+
+  // Of the other orders in its range, it has every one that has one of the outlooks, and no other.
   claim every id: Text {
     if is_valid(state)
         and state.orders.row(id) is some(order)
         and is_in_scope(search, order)
         and is_in_range(id, search.after, result.next) {
-      is_right_choice(state, search, order, now, lists(result.orders, id))
+      result.unjudged.has(id)
+        or is_right_choice(state, search, order, now, lists(result.orders, id))
     }
   }
 
-  var orders = List<Report>(), judged = 0, last_id: Text? = none
+  var orders = List<Report>(), unjudged = List<Text>(), judged = 0, last_id: Text? = none
   for row in search.candidates(state) {
-    invariant if last_id is none { orders.is_empty() and judged == 0 }
+    invariant if last_id is none { orders.is_empty() and unjudged.is_empty() and judged == 0 }
     invariant if last_id is some(last) {
       search.after < last and state.orders.row(last) is not none
     }
@@ -104,6 +119,10 @@ fn find_page(state: State, search: Search, now: Moment, max_readings: Int) -> Pa
       is_in_range(found.id, search.after, last_id)
         and state.orders.row(found.id) == found.order
         and is_in_scope(search, found.order)
+    }
+
+    invariant every id in unjudged {
+      is_in_range(id, search.after, last_id) and is_unjudged(state, search, id, now)
     }
 
     // The walk has all that's left after `last_id`, and everything up to it has been decided.
@@ -124,26 +143,31 @@ fn find_page(state: State, search: Search, now: Moment, max_readings: Int) -> Pa
           and state.orders.row(id) is some(order)
           and is_in_scope(search, order)
           and search.after < id <= (last_id else search.after) {
-        is_right_choice(state, search, order, now, lists(orders, id))
+        unjudged.has(id) or is_right_choice(state, search, order, now, lists(orders, id))
       }
     }
 
     (id, order) = (row.key(), row.value())
     if not search.covers(order) { continue }
     if orders.size == search.limit or judged >= max_readings {
-      return Page { orders, next: last_id }
+      return Page { orders, unjudged, next: last_id }
     }
 
-    readings = state.readings_for(order, now)
-    found = report(state, id, order, readings, now)
-    prove search.wants(found) == has_outlook(state, search, order, readings, now)
-    prove not lists(orders, id)
-    if search.wants(found) { orders.push(found) }
-    judged += readings.size
+    if state.readings_for(order, now) is some(readings) {
+      found = report(state, id, order, readings, now)
+      prove search.wants(found) == has_outlook(state, search, order, readings, now)
+      prove not lists(orders, id)
+      if search.wants(found) { orders.push(found) }
+      judged += readings.size
+    } else {
+      unjudged.push(id)
+      judged += logbook.max_per_order
+    }
+
     last_id = id
   }
 
-  Page { orders, next: none }
+  Page { orders, unjudged, next: none }
 }
 
 type OrderWalk = store.Iter<Text, Order, store.InMemory, store.ByIndex<Text>>

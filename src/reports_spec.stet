@@ -62,6 +62,12 @@ spec fn is_right_choice(
   }
 }
 
+spec fn is_unjudged(state: State, search: Search, id: Str, now: Moment) -> Bool {
+  state.orders.row(id) is some(order)
+    and is_in_scope(search, order)
+    and has_too_many_readings(state, order, now)
+}
+
 spec fn lists(reports: [Report], id: Str) -> Bool {
   any found in reports { found.id == id }
 }

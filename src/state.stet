@@ -7,7 +7,9 @@ import ./access { Planner }
 import ./logbook { Logbook }
 import ./plan { Order, Voyage }
 import ./progress
-import ./state_spec { is_filed_by_date, is_history, is_open_order, is_valid, share_a_container }
+import ./state_spec {
+  has_too_many_readings, is_filed_by_date, is_history, is_open_order, is_valid, share_a_container,
+}
 import ./treatment { Reading }
 
 pub data ContainerKey { hash: Text }
@@ -86,10 +88,14 @@ pub fn State.is_double_booked(self, id: Str, order: Order) -> Bool {
 }
 
 // Every reading that counts for the order, and perhaps some from its first and last days that
-// don't.
-pub fn State.readings_for(self, order: Order, now: Moment) -> List<Reading> {
-  claim if is_filed_by_date(self) { is_history(self, order, result, now) }
-  claim result.size <= logbook.max_per_order
+// don't. It's none if they're too many to judge.
+pub fn State.readings_for(self, order: Order, now: Moment) -> List<Reading>? {
+  claim if result is some(readings) and is_filed_by_date(self) {
+    is_history(self, order, readings, now)
+  }
+
+  claim if result is some(readings) { readings.size <= logbook.max_per_order }
+  claim if result is none { has_too_many_readings(self, order, now) }
 
   logbook.spanning(@logbook, order.container, order.loaded_at, progress.counts_until(order, now))
 }

@@ -63,3 +63,8 @@ pub spec fn is_history(state: State, order: Order, readings: [Reading], now: Mom
     }
   }
 }
+
+pub spec fn has_too_many_readings(state: State, order: Order, now: Moment) -> Bool {
+  until = min(order.unloaded_at else now, now)
+  logbook.has_too_many(state.logbook, order.container, order.loaded_at, until)
+}

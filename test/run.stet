@@ -12,7 +12,7 @@ data Receipt is Json { added: Int }
 data Saved is Json { id: Text }
 data Issued is Json { key: Text }
 data Report is Json { completed_at: Moment? }
-data Page is Json { orders: List<Report> }
+data Page is Json { orders: List<Report>, unjudged: List<Text> }
 data Instruction is Json { mode: Text }
 
 const planner_token = "a-planner-token-for-tests"
@@ -62,19 +62,24 @@ fn warm_batch(number: Int) -> Batch {
 }
 
 fn check_forgotten_order(url: Url, planner: web.Client, treated: Report) {
-  _ = planner.post_json<Saved>("/orders", order.replace("ABCU0000001", "ABCU0000002"))
+  id = planner.post_json<Saved>("/orders", order.replace("ABCU0000001", "ABCU0000002")).id
   key = planner.post_json<Issued>("/containers/ABCU0000002/key", "\{}").key
   unit = web.Client { site: web.site(url), auth: web.bearer_from_secret(copy key, url) }
   for number in 0..300 {
     _ = unit.post_json<Receipt>("/containers/ABCU0000002/readings", json.encode(warm_batch(number)))
   }
 
-  if planner.get_json<Page>("/orders?outlook=on_track").orders != [treated] {
-    panic("the other order isn't listed")
-  }
+  page = planner.get_json<Page>("/orders?outlook=on_track")
+  if page.orders != [treated] { panic("the other order isn't listed") }
+  if page.unjudged != [id] { panic("it's left out in silence") }
 
   instruction = unit.get_json<Instruction>("/containers/ABCU0000002/instruction")
   if instruction.mode != "treatment" { panic("it isn't told to treat") }
+
+  // Closed after 400 days, it has exactly the most readings that can be judged.
+  closing = json.object().put("unloaded_at", loaded_at + 24h * 400 - 1s).finish()
+  _ = planner.request("/orders/{id}", web.Request { method: "PATCH", body: :json(closing) })
+  if planner.get_json<Report>("/orders/{id}").completed_at is not none { panic("it has passed") }
 }
 
 fn main() {
