@@ -56,6 +56,29 @@ test "a warm reading from a fast clock is kept, and counts once its time has com
   })
 }
 
+test "a container that logs each minute gets one verdict, whenever its warm readings arrive" {
+  is_warm_last = each(true, false)
+  with_server(() => {
+    _ = put_voyage("CF12", hour(100))
+    (order, sender) = (add_order(box, hour(-33)), container(box))
+    _ = planner().patch(order, `{"terms":{"hours":20,"probes":[1,2,3,4]}}`)
+
+    // Yesterday, four probes were warm for 40 minutes from 10:10.
+    day = List.filled_by(4 * 1_440, i => {
+      celsius: treatment.Celsius = if 610 <= i / 4 < 650 { 9 } else { 0 }
+      Reading { at: hour(-33) + 1m * (i / 4), probe: 1 + i % 4, celsius }
+    })
+
+    arriving = day.sorted_by(reading => (reading.celsius > 0) == is_warm_last)
+    statuses = arriving.chunks(200).map(batch => upload(sender, copy batch).status())
+    report = planner().get(order)
+    expect report.text_at("phase") == "running"
+    expect report.text_at("earliest_completion") == "{hour(-3) + 50m}"
+    expect sender.get("/containers/{box}/instruction").text_at("mode") == "treatment"
+    expect statuses.all(status => status == 200)
+  })
+}
+
 test "a batch that overfills a day is refused whole" {
   with_server(() => {
     sender = container(box)
