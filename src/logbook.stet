@@ -38,13 +38,12 @@ pub spec fn has_gained(before: Logbook, after: Logbook, container: Str, batch: [
 
 spec fn day_size(logbook: Logbook, key: DayKey) -> Int { logbook.row(key)?.readings.size else 0 }
 
-// No day would go over its limit, even if all of the batch were new.
+// Only such a day may turn a reading away, and no verdict is made from it. So a verdict never rests
+// on which readings happened to arrive first.
+pub spec fn is_overfull(logbook: Logbook, key: DayKey) -> Bool { day_size(logbook, key) > 5_000 }
+
 pub spec fn has_room(logbook: Logbook, container: Str, batch: [Reading]) -> Bool {
-  every reading in batch {
-    date = time.date(reading.at)
-    day_size(logbook, (container, date)) + batch.count(other => time.date(other.at) == date)
-      <= 5_000
-  }
+  every reading in batch { not is_overfull(logbook, (container, time.date(reading.at))) }
 }
 
 // Returns how many of the readings were new.
@@ -100,7 +99,7 @@ fn add_to_day(edit logbook: Logbook, key: DayKey, arrivals: [Reading]) -> Int {
     }
   }
 
-  claim if day_size(old logbook, key) + arrivals.size <= max_per_day { succeeds }
+  claim is_overfull(old logbook, key) or succeeds
 
   known = logbook.get(key)?.readings else []
   readings = merged(known, arrivals)
@@ -161,6 +160,10 @@ pub fn spanning(logbook: Logbook, container: Str, from: Moment, until: Moment) -
       }
     }
     none => has_too_many(logbook, container, from, until)
+  }
+
+  claim every key: DayKey {
+    if is_in_span(key, container, from, until) and is_overfull(logbook, key) { result is none }
   }
 
   (first, last) = (time.date(from), time.date(until))

@@ -1,7 +1,7 @@
 // What's true of the stored data between changes. Only claims use this, and it calls none of the
 // code that it judges.
 import time
-import ./logbook { DayKey, is_filed }
+import ./logbook { DayKey, is_filed, is_overfull }
 import ./plan { Order }
 import ./state { State }
 import ./treatment { Reading }
@@ -54,12 +54,13 @@ pub spec fn is_open_order(state: State, container: Str, order: Order) -> Bool {
 }
 
 // Of the time that the cargo has been aboard, `readings` has all that its container has uploaded,
-// and nothing else.
+// and nothing else. None can have been turned away for lack of room.
 pub spec fn is_history(state: State, order: Order, readings: [Reading], now: Moment) -> Bool {
   every reading: Reading {
     if is_aboard(order, reading.at) and reading.at <= now {
-      readings.has(reading)
-        == is_filed(state.logbook, (order.container, time.date(reading.at)), reading)
+      key = (order.container, time.date(reading.at))
+      readings.has(reading) == is_filed(state.logbook, key, reading)
+        and not is_overfull(state.logbook, key)
     }
   }
 }
