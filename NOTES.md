@@ -18,6 +18,7 @@
 9. No container is shown as on track on the strength of readings that are overdue.
 10. The pages of a list have every order that matches, once each. One that can't be judged is named, and doesn't hold up the others.
 11. A container learns nothing of another's orders or readings.
+12. No verdict is made from a day that has turned a reading away for lack of room.
 
 ## Other rules
 - A gap is measured for each probe, from one reading to the next, and one of exactly the limit is allowed. Probes needn't report at the same moments.
@@ -38,5 +39,6 @@
 - A voyage has one port. A ship that calls at several needs a voyage for each. Voyages and readings are never removed.
 - Terms that list a probe twice are refused, since that's likely a slip for another probe.
 - A container's number is 4 capitals and 7 digits. Its check digit isn't tested.
-- An order isn't judged if the days from its loading to its unloading, or to now, have more than 2,000,000 readings.
-- Limits: temperatures from -100 to 100 °C with at most two decimals, probes 1 to 8, treatments of 1 to 8,760 hours, gap limits of 5 to 1,440 minutes, 100 transfers an order, 10,000 readings a batch, and 5,000 readings for a container in a day.
+- An order isn't judged if the days from its loading to its unloading, or to now, have more than 2,000,000 readings, or if one of them is overfull.
+- The batch that takes a day over its limit is kept, and the day is then overfull. A later batch with a new reading for that day gets 409.
+- Limits: temperatures from -100 to 100 °C with at most two decimals, probes 1 to 8, treatments of 1 to 8,760 hours, gap limits of 5 to 1,440 minutes, 100 transfers an order, 10,000 readings a batch, and 100,000 readings for a container in a day.

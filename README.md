@@ -77,11 +77,11 @@ src/treatment_spec.stet, src/reports_spec.stet and src/state_spec.stet define th
 **Instructions:**
 - No setpoint is below the damage limit. Until the treatment is complete, the setpoint is below the agreed temperature and the mode is never `holding`.
 - A container that stays at or below its treatment setpoint for the agreed time and until its next reading, and logs as often as it's told, completes its treatment once those readings are in. This supposes that the order isn't changed meanwhile.
-- It's told to log at least twice in each allowed gap, but never so often that eight probes would overfill a day.
+- It's told to log at least twice in each allowed gap, but never so often that eight probes would overfill a day, or be too many to judge within 400 days.
 - It's told of each transfer that hasn't ended, and to log on its battery exactly when it's in one.
 
 **From an upload to a verdict:**
-- An upload that's accepted has filed every reading in its batch under that container, and has added or removed no other. The change accepts any batch of the container's own that's at most 5 minutes ahead and fits the daily limit.
+- An upload that's accepted has filed every reading in its batch under that container, and has added or removed no other. The change accepts any batch of the container's own that's at most 5 minutes ahead and has nothing for a day that's already overfull. No report or instruction is made from such a day's readings.
 - Every report and instruction is made from a stored order and, for the time that its cargo has been aboard, from all of that container's stored readings and no others. The exception is an order with too many readings, and none is treated so unless it has.
 - A container gets an instruction exactly when it has an open order, and it's for that order.
 - A page of `GET /orders` has exactly the matching orders whose ids are after `after` and up to `next`, once each, apart from those that it names in `unjudged`, and `next` always moves on. So the pages together have each order once. Each page is judged when it's read, so an order that starts to match after its page was read is only in the next list.
@@ -105,5 +105,5 @@ An order's setpoints are checked against its damage limit as it's read, and the 
 - Sign-in and who may read what, including that a key which is revoked or replaced in the middle of an upload adds nothing.
 - That no reply or refusal tells a container about another's order or readings, and that a key is neither saved nor logged.
 - Keeping acknowledged readings through crashes, power cuts and simultaneous uploads.
-- Refusing a batch that's too far ahead or overfills a day, and that a planner's valid change is accepted and saved as it was sent.
+- Refusing a batch that's too far ahead or adds to an overfull day, and that a planner's valid change is accepted and saved as it was sent.
 - `last_break`, the `stretch` of an unfinished treatment, telling `waiting`, `running` and `failed` apart, a receipt's counts, and showing a day's readings.

@@ -62,9 +62,10 @@ fn for_order(order: Order, readings: [Reading], now: Moment) -> Instruction {
     result.mode is not :holding and result.setpoint_celsius < order.terms.below_celsius
   }
 
-  // The stretch survives a reading that's lost, and a day of all eight probes is never refused.
+  // The stretch survives a reading that's lost, and a year of all eight probes can be judged.
   claim 0 < 2 * result.log_every_seconds <= 60 * order.terms.max_gap_minutes
   claim 8 * (86_400 / result.log_every_seconds + 1) <= logbook.max_per_day
+  claim 400 * 8 * (86_400 / result.log_every_seconds + 1) <= logbook.max_per_order
 
   // It knows of each transfer that hasn't ended, and goes on logging during one.
   claim every transfer in order.transfers {

@@ -6,8 +6,8 @@ import server/store
 import ./logbook_lemmas { bound, keys_follow_dates }
 import ./treatment { Reading }
 
-// This is room for all eight probes, at the shortest interval that an instruction can ask for.
-pub const max_per_day = 5_000
+// A container may log far more often than it's told to. This is all eight probes every 7 seconds.
+pub const max_per_day = 100_000
 
 // The most that one request can judge. The longest treatment, as it's told to log, has 1.7 million.
 pub const max_per_order = 2_000_000
@@ -40,7 +40,7 @@ spec fn day_size(logbook: Logbook, key: DayKey) -> Int { logbook.row(key)?.readi
 
 // Only such a day may turn a reading away, and no verdict is made from it. So a verdict never rests
 // on which readings happened to arrive first.
-pub spec fn is_overfull(logbook: Logbook, key: DayKey) -> Bool { day_size(logbook, key) > 5_000 }
+pub spec fn is_overfull(logbook: Logbook, key: DayKey) -> Bool { day_size(logbook, key) > 100_000 }
 
 pub spec fn has_room(logbook: Logbook, container: Str, batch: [Reading]) -> Bool {
   every reading in batch { not is_overfull(logbook, (container, time.date(reading.at))) }
@@ -74,7 +74,6 @@ pub fn record(edit logbook: Logbook, container: Str, batch: [Reading]) -> Int {
       if key.0 != container or _rest.has(key.1) { logbook.row(key) == (old logbook).row(key) }
     }
 
-    prove arrivals.size == batch.count(other => time.date(other.at) == date)
     prove batch.has(arrivals[0]) and time.date(arrivals[0].at) == date
     prove every reading: Reading {
       arrivals.has(reading) == (batch.has(reading) and time.date(reading.at) == date)
@@ -103,12 +102,15 @@ fn add_to_day(edit logbook: Logbook, key: DayKey, arrivals: [Reading]) -> Int {
 
   known = logbook.get(key)?.readings else []
   readings = merged(known, arrivals)
-  if readings.size > max_per_day {
-    fail error.conflict("A day can have at most {max_per_day} readings.", code: "day_full")
+  if readings == known { return 0 }
+
+  // The batch that overfills a day is kept, since that's how `spanning` knows not to trust the day.
+  if known.size > max_per_day {
+    fail error.conflict("A day already has over {max_per_day} readings.", code: "day_full")
   }
 
   added = readings.size - known.size
-  if readings != known { logbook.put(key, Day { readings }) }
+  logbook.put(key, Day { readings })
   added
 }
 
@@ -116,8 +118,6 @@ fn merged(known: [Reading], arrivals: [Reading]) -> List<Reading> {
   claim every reading: Reading {
     result.has(reading) == (known.has(reading) or arrivals.has(reading))
   }
-
-  claim result.size <= known.size + arrivals.size
 
   var readings = known + arrivals
   readings.sort_by(reading => (reading.at, reading.probe, reading.celsius))
@@ -135,12 +135,13 @@ spec fn is_in_span(key: DayKey, container: Str, from: Moment, until: Moment) -> 
 
 spec data Days { dates: List<time.Date> }
 
-// Some of the days from `from` to `until`, taken once each, add up to more than can be judged.
+// Of the days from `from` to `until`, one is overfull, or some add up to more than can be judged.
 pub spec fn has_too_many(logbook: Logbook, container: Str, from: Moment, until: Moment) -> Bool {
   any days: Days {
     (every date in days.dates { time.date(from) <= date <= time.date(until) })
       and is_once_each(days.dates)
-      and days.dates.sum(date => day_size(logbook, (container, date))) > 2_000_000
+      and (days.dates.sum(date => day_size(logbook, (container, date))) > 2_000_000
+        or any date in days.dates { is_overfull(logbook, (container, date)) })
   }
 }
 
@@ -206,6 +207,10 @@ pub fn spanning(logbook: Logbook, container: Str, from: Moment, until: Moment) -
     }
 
     invariant is_once_each(seen)
+    invariant every key: DayKey {
+      if rows.has(key) and is_overfull(logbook, key) { _rest.rows_left().has(key) }
+    }
+
     invariant every reading: Reading {
       readings.has(reading) == any key: DayKey {
         rows.has(key) and is_filed(logbook, key, reading) and not _rest.rows_left().has(key)
@@ -219,6 +224,7 @@ pub fn spanning(logbook: Logbook, container: Str, from: Moment, until: Moment) -
     prove is_once_each(so_far.dates)
     prove so_far.dates.sum(date => day_size(logbook, (container, date)))
       == readings.size + day.readings.size
+    if day.readings.size > max_per_day { return none }
     if readings.size + day.readings.size > max_per_order { return none }
     readings.extend(day.readings)
   }

@@ -23,6 +23,7 @@ pub fn add_routes(edit router: http.Router<Text>) {
 
 type Readings = List<Reading> where it.size <= 10_000, "can't be more than 10,000"
 data Batch is Json { readings: Readings }
+data DayView is Json { readings: List<Reading> }
 data Receipt is Json { received: Int, added: Int }
 
 // A batch is saved whole or not at all. Keeping the rest of a bad one could drop just the warm
@@ -56,6 +57,8 @@ fn receive(container: ThisContainer, request: Request, batch: Batch) -> Response
   })
 }
 
-fn show_day(_: Planner, request: Request, number: ContainerNumber, date: time.Date) -> Batch {
-  database.read(request, state => Batch { readings: logbook.on_date(state.logbook, number, date) })
+fn show_day(_: Planner, request: Request, number: ContainerNumber, date: time.Date) -> DayView {
+  database.read(request, state => DayView {
+    readings: logbook.on_date(state.logbook, number, date),
+  })
 }

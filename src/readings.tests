@@ -1,6 +1,8 @@
 import tasks
-import server/scenarios { Reply, power_loss, start, wait }
-import ./scenes { add_order, container, hour, hourly, planner, put_voyage, upload, with_server }
+import server/scenarios { Reply, TestClient, power_loss, start, wait }
+import ./scenes {
+  add_order, container, hour, hourly, planner, put_voyage, set_time, upload, with_server,
+}
 
 with scenarios
 
@@ -79,14 +81,36 @@ test "a container that logs each minute gets one verdict, whenever its warm read
   })
 }
 
-test "a batch that overfills a day is refused whole" {
+// Yesterday's 100,000 readings, from a probe that the order doesn't need.
+fn fill_yesterday(sender: TestClient) {
+  full = List.filled_by(100_000, i => Reading { at: hour(-33) + 500ms * i, probe: 3, celsius: 0 })
+  for batch in full.chunks(10_000) { expect upload(sender, copy batch).int_at("added") == 10_000 }
+}
+
+test "an overfull day refuses a batch whole, and gives no verdict" {
   with_server(() => {
-    sender = container(box)
-    full = List.filled_by(5_000, i => Reading { at: hour(-24) + 1s * i, probe: 3, celsius: 0 })
-    expect upload(sender, full).int_at("added") == 5_000
-    expect upload(sender, hourly(-1, -1, 0) + [Reading { ..full[0], probe: 4 }]).status() == 409
-    expect today().int_at("readings.size") == 0
-    expect upload(sender, [full[0]]).int_at("added") == 0
+    _ = put_voyage("CF12", hour(100))
+    (order, sender) = (add_order(box, hour(-14)), container(box))
+    _ = add_order("ABCU0000002", hour(-14))
+    _ = upload(sender, hourly(-9, -5, 0))
+    fill_yesterday(sender)
+    expect planner().get(order).text_at("phase") == "complete"
+
+    extra = Reading { at: hour(-12), probe: 1, celsius: 0 }
+    expect upload(sender, [extra]).int_at("added") == 1
+    expect upload(sender, hourly(-1, -1, 0) + [Reading { ..extra, celsius: 9 }]).status() == 409
+    expect today().int_at("readings.size") == 10
+    expect upload(sender, [extra]).int_at("added") == 0
+    expect planner().get("/containers/{box}/readings/2027-02-28").int_at("readings.size") == 100_001
+
+    expect planner().get(order).text_at("error") == "too_many_readings"
+    expect sender.get("/containers/{box}/instruction").text_at("mode") == "treatment"
+    page = planner().get("/orders")
+    expect page.int_at("orders.size") == 0 and "/orders/{page.text_at("unjudged.0")}" == order
+    expect planner().get("/orders?after={page.text_at("next")}").int_at("orders.size") == 1
+
+    _ = set_time(order, "loaded_at", hour(-9))
+    expect planner().get(order).text_at("phase") == "complete"
   })
 }
 
