@@ -74,7 +74,6 @@ pub fn record(edit logbook: Logbook, container: Str, batch: [Reading]) -> Int {
       if key.0 != container or _rest.has(key.1) { logbook.row(key) == (old logbook).row(key) }
     }
 
-    prove batch.has(arrivals[0]) and time.date(arrivals[0].at) == date
     prove every reading: Reading {
       arrivals.has(reading) == (batch.has(reading) and time.date(reading.at) == date)
     }

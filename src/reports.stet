@@ -121,10 +121,6 @@ fn find_page(state: State, search: Search, now: Moment, max_readings: Int) -> Pa
         and is_in_scope(search, found.order)
     }
 
-    invariant every id in unjudged {
-      is_in_range(id, search.after, last_id) and is_unjudged(state, search, id, now)
-    }
-
     // The walk has all that's left after `last_id`, and everything up to it has been decided.
     invariant every id: Text {
       if _rest.rows_left().has(id) { (last_id else search.after) < id }

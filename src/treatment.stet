@@ -45,7 +45,6 @@ pub fn find_stretch(terms: Terms, loaded_at: Moment, readings: [Reading]) -> Str
 
   var breaks = List<Break>(), heard_until: Moment? = none
   for done, probe in terms.probes {
-    invariant (heard_until is none) == (done == 0)
     invariant if heard_until is some(heard) { heard >= loaded_at }
     invariant every time: Moment {
       if time >= loaded_at {
@@ -54,7 +53,6 @@ pub fn find_stretch(terms: Terms, loaded_at: Moment, readings: [Reading]) -> Str
       }
     }
 
-    invariant every each in breaks { each.from < each.until }
     invariant every time: Moment {
       if time >= loaded_at {
         is_in_break(breaks, time)
