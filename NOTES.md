@@ -1,9 +1,12 @@
 # Notes
 
 ## Open questions about the spec
+- **Should a refused batch hold up the verdict?** It doesn't. One bad reading (out of range, with three decimals, in the future, or for an overfull day) gets its whole batch refused, and the container has to send the others again without it. If it never does, a warm reading among them is unknown, and the fruit can pass where the hole is within the gap limit. The alternative is to keep the valid readings and name the others in the receipt.
+- **Should a hole that a late batch could fill count as a miss?** It does, so the order can show `will_miss`, or `failed` once it's unloaded, and turn `complete` when the batch comes. Nothing tells a late batch from a lost one, though `last_break` says `gap`. The alternative is `unconfirmed`, which a real gap would then show for good.
+- **Should a container's use be capped?** It isn't. Its key can store readings for any past date until the disk is full, and nothing removes them. A small batch that touches hundreds of full days holds up other writes for about half a second. Revoking the key stops it. The alternative is a rate limit, and an age past which readings are refused.
 - **Does a reading exactly at the agreed temperature qualify?** The spec says "below", so it doesn't. For a protocol that says "1.11 °C or below", enter 1.12.
 - **What is a connection?** It's taken to be the onward ship, train or truck that leaves from the voyage's port. To make it, the ship has to be in and the treatment complete. A change of ship on the way is entered as an unplugged transfer.
-- **Is a completed treatment final?** No. A late warm reading from inside the stretch takes it back, or the verdict would depend on the order of uploads. By then the container may have warmed up to its holding temperature, and has to start over.
+- **Is a completed treatment final?** No. A late warm reading from inside the stretch takes it back, or the verdict would depend on the order of uploads. By then the container may have warmed up to its holding temperature, and has to start over. It can be told to hold when only every other reading has arrived, since it logs twice in each gap.
 - **Should a reading below the damage limit raise an alarm, or be distrusted?** The spec only limits instructions, so such a reading counts as cold, even if it comes from a faulty probe.
 
 ## Rules that must always hold
@@ -28,8 +31,8 @@
 - The first stretch that's long enough completes the treatment. A warm spell after it doesn't undo that.
 - Finishing exactly at the arrival, or as the connection leaves, is in time. A treatment goes on after the ship arrives, until the order is closed.
 - A container whose stretch isn't under way, or that has been silent for longer than the gap limit, is `on_track` only if a stretch that started now would be in time.
-- An order that was unloaded is never `on_track` unless its treatment is complete. It's `unconfirmed` while late readings could still complete it in time.
-- A container is told to log twice in each allowed gap, so one lost reading doesn't break its stretch.
+- An order that was unloaded is never `on_track` unless its treatment is complete. It's `unconfirmed` if readings after each probe's last one could still complete it in time.
+- A container is told to log twice in each allowed gap, so one lost reading doesn't break its stretch, as long as the next isn't late.
 - Readings are taken whether or not the container has an order. They count for the order that it carried at their time, even if that was entered later or has been closed.
 - A batch with a reading more than 5 minutes in the future gets 422. One that's less far ahead counts once its time has come.
 - A planner may correct any field of an order, including its terms, and the same readings are then judged again.
@@ -37,6 +40,7 @@
 - An order that isn't loaded yet gets the treatment setting, so that the container can cool down first.
 - A transfer never tells the container to stop cooling, doesn't excuse a gap or a warm reading, and doesn't move the forecast.
 - A voyage has one port. A ship that calls at several needs a voyage for each. Voyages and readings are never removed.
+- A voyage's id can't have a slash, so 012E/013W needs another spelling.
 - Terms that list a probe twice are refused, since that's likely a slip for another probe.
 - A container's number is 4 capitals and 7 digits. Its check digit isn't tested.
 - An order isn't judged if the days from its loading to its unloading, or to now, have more than 2,000,000 readings, or if one of them is overfull.

@@ -53,7 +53,7 @@ The planner sees that it's treated in time for its port, but that the ship is to
 A **report** has:
 - `phase`: `waiting` for a stretch to start, `running`, `complete`, or `failed` if it was unloaded too soon.
 - `stretch`, as far as readings confirm it, and `last_break`, which is the probe and the cause (`warm`, `gap` or `loading`) that kept it from starting sooner.
-- `completed_at`, and `earliest_completion`, which supposes that all readings still to come are cold. That can be in the past if the container has been silent.
+- `completed_at`, and `earliest_completion`, which supposes that all readings after each probe's last one are cold. That can be in the past if the container has been silent, and a late batch that fills a gap can bring it forward.
 - `port` and `connection`: `will_miss` if even the earliest completion is too late, `unconfirmed` if it depends on readings that are overdue, and otherwise `on_track`.
 
 An order with **too many readings** to judge, which NOTES.md puts a number on, has no report. `GET /orders/:id` answers 409, a list names it in `unjudged` whatever `outlook` was asked for, and its container is told to go on treating. Correcting `loaded_at` or `unloaded_at` to a shorter time brings the report back.
@@ -69,7 +69,7 @@ src/treatment_spec.stet, src/reports_spec.stet and src/state_spec.stet define th
 
 **Verdicts,** for any order and any readings:
 - A report says `complete` exactly when there's an unbroken stretch of the agreed length, between loading and unloading, in which every required probe is cold with no excessive gap. That stretch has no warm reading from a required probe in it.
-- The earliest completion is the end of the first stretch that the readings so far don't rule out.
+- The earliest completion is the end of the first stretch that the readings so far don't rule out. A gap between two readings rules one out until it's filled.
 - A report says `will_miss` exactly when no such stretch ends by the deadline and by any unloading, or, for a connection, when the ship arrives too late.
 - Otherwise it says `on_track` exactly when one of those stretches is complete, or the cargo is aboard and one has yet to start or is under way. Under way means that every required probe has reported since it began, and within the order's own gap limit of now. The rest are `unconfirmed`.
 - Neither the phase nor the earliest completion changes if readings are reordered or repeated, or if some are added from before loading or after unloading.
@@ -92,6 +92,8 @@ src/treatment_spec.stet, src/reports_spec.stet and src/state_spec.stet define th
 - Only a planner changes voyages, orders and keys, and only a container adds to its own readings. These two hold because the caller is checked on every change. What's proved is that no route leaves that check out.
 
 ### Where the proofs stop
+- A verdict only knows the batches that were accepted. A warm reading in a refused batch doesn't count until it's sent again.
+- An order with too many readings gets no verdict, even if its container did as it was told.
 - They start from a request that has been read and signed in, and end at the reply's value, before it's written as JSON. They take the clock and the caller's name and role as given, and don't show that a GET handler passes on the id, search and time that it should.
 - They take the store's word for what its tables and indexes do, and that a change is saved whole before its reply is sent.
 - They suppose that the data was written by these routes. Nothing checks a data folder that was edited by other means.
@@ -106,4 +108,5 @@ An order's setpoints are checked against its damage limit as it's read, and the 
 - That no reply or refusal tells a container about another's order or readings, and that a key is neither saved nor logged.
 - Keeping acknowledged readings through crashes, power cuts and simultaneous uploads.
 - Refusing a batch that's too far ahead or adds to an overfull day, and that a planner's valid change is accepted and saved as it was sent.
+- That an overfull day stays so, and that whether an order has too many readings doesn't depend on the order of uploads.
 - `last_break`, the `stretch` of an unfinished treatment, telling `waiting`, `running` and `failed` apart, a receipt's counts, and showing a day's readings.
