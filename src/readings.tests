@@ -1,7 +1,8 @@
 import tasks
 import server/scenarios { Reply, TestClient, power_loss, start, wait }
 import ./scenes {
-  add_order, container, hour, hourly, planner, put_voyage, set_time, upload, with_server,
+  add_order, container, entry_json, hour, hourly, planner, put_voyage, set_time, upload,
+  upload_entries, with_server,
 }
 
 with scenarios
@@ -149,5 +150,38 @@ test "readings from a clock that was reset are kept, and survive a restart" {
       start([])
       expect sender.post("/containers/{box}/readings", batch).int_at("added") == 0
     }
+  })
+}
+
+// Probes 1 to 3 have to be cold for 14 days. The container sends a batch each half hour, which
+// `extra` adds to. Returns the report and the container's mode.
+fn after_fifteen_days(extra: fn(Moment) -> List<Text>) -> (Reply, Text) {
+  _ = put_voyage("CF12", hour(24))
+  (order, sender) = (add_order(box, hour(-360)), container(box))
+  _ = planner().patch(order, `{"terms":{"hours":336,"probes":[1,2,3]}}`)
+  for count in 0..15 * 48 {
+    at = hour(-360) + 30m * count
+    cold = List.filled_by(3, i => entry_json(at, 1 + i, "0.5"))
+    _ = upload_entries(sender, cold + extra(at))
+  }
+
+  (planner().get(order), sender.get("/containers/{box}/instruction").text_at("mode"))
+}
+
+test "a spare probe's error code doesn't hide a warm reading in its batch" {
+  with_server(() => {
+    (report, mode) = after_fifteen_days(at => {
+      if at == hour(-144) { [entry_json(at, 2, "3.0"), entry_json(at, 4, "-999")] } else { [] }
+    })
+
+    expect report.text_at("phase") == "running" and report.text_at("port") == "will_miss"
+    expect mode == "treatment"
+  })
+}
+
+test "a spare probe's error code in every batch doesn't hold up a treatment" {
+  with_server(() => {
+    (report, mode) = after_fifteen_days(at => [entry_json(at, 4, "-999")])
+    expect report.text_at("phase") == "complete" and mode == "holding"
   })
 }

@@ -66,3 +66,12 @@ pub fn upload(sender: TestClient, readings: List<Reading>) -> Reply {
     json.object().put("readings", readings).finish(),
   )
 }
+
+// An entry of a batch, with any JSON for its temperature.
+pub fn entry_json(at: Moment, probe: Int, celsius: Str) -> Text {
+  "\{\"at\":\"{at}\",\"probe\":{probe},\"celsius\":{celsius}}"
+}
+
+pub fn upload_entries(sender: TestClient, entries: [Text]) -> Reply {
+  sender.post("/containers/{sender.name}/readings", "\{\"readings\":[{entries.join(",")}]}")
+}
