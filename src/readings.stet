@@ -44,6 +44,16 @@ fn receive(container: ThisContainer, request: Request, batch: Batch) -> Response
       succeeds
     }
 
+    // Whatever else is in its batch, a good reading is kept.
+    claim if access.is_container(tx.user_id, tx.role, container.number) {
+      succeeds and every reading in batch.readings {
+        key = (container.number, time.date(reading.at))
+        if reading.at - tx.now <= 5m and not logbook.is_overfull(old state.logbook, key) {
+          logbook.is_filed(state.logbook, key, reading)
+        }
+      }
+    }
+
     // `ThisContainer` has tested this, but the proof of `State.rules` doesn't know that.
     if not access.is_container(tx.user_id, tx.role, container.number) { fail error.forbidden() }
 

@@ -185,3 +185,93 @@ test "a spare probe's error code in every batch doesn't hold up a treatment" {
     expect report.text_at("phase") == "complete" and mode == "holding"
   })
 }
+
+// None of these is a reading. TIME stands for a time in the past.
+const bad_entries: List<Text> = [
+  `5`,
+  `null`,
+  `[TIME,1,9]`,
+  `{}`,
+  `{"at":"x","probe":1,"celsius":9}`,
+  `{"at":1803880800,"probe":1,"celsius":9}`,
+  `{"at":TIME,"probe":0,"celsius":9}`,
+  `{"at":TIME,"probe":9,"celsius":9}`,
+  `{"at":TIME,"probe":"1","celsius":9}`,
+  `{"at":TIME,"probe":1}`,
+  `{"at":TIME,"probe":1,"celsius":-999}`,
+  `{"at":TIME,"probe":1,"celsius":1e999999}`,
+  `{"at":TIME,"probe":1,"celsius":null}`,
+  `{"at":TIME,"probe":1,"celsius":"NaN"}`,
+  `{"at":TIME,"probe":1,"celsius":"\ud83d"}`,
+  `{"at":TIME,"probe":1,"celsius":9,"celsius":0}`,
+  "[".repeat(200) + "]".repeat(200),
+]
+
+type Hour = Int where -9 <= it <= -4
+type Probe = Int where 1 <= it <= 2
+type BadEntry = Int where 0 <= it < bad_entries.size
+type Sent = cold(Hour, Probe) | warm(Hour, Probe) | early(Probe) | bad(BadEntry)
+type Batches = List<List<Sent>> where it.size <= 4
+
+fn Sent.entry(self) -> Text {
+  match self {
+    :cold(at, probe) => entry_json(hour(at), probe, "0")
+    :warm(at, probe) => entry_json(hour(at), probe, "9")
+    :early(probe) => entry_json(hour(1), probe, "9")
+    :bad(which) => bad_entries[which].replace("TIME", "\"{hour(-7)}\"")
+  }
+}
+
+// Sends the batches, and compares each receipt and what's stored with a plain model.
+fn check_uploads(sender: TestClient, batches: [List<Sent>]) {
+  var kept = Set<Reading>()
+  for entries in batches {
+    known = kept.size
+    var rejected = List<Text>()
+    for index, sent in entries {
+      match sent {
+        :cold(at, probe) => kept.add(Reading { at: hour(at), probe, celsius: 0 })
+        :warm(at, probe) => kept.add(Reading { at: hour(at), probe, celsius: 9 })
+        :early(_) => rejected.push("\{\"index\":{index},\"reason\":\"future\"}")
+        :bad(_) => rejected.push("\{\"index\":{index},\"reason\":\"invalid\"}")
+      }
+    }
+
+    receipt = upload_entries(sender, entries.map(sent => sent.entry()))
+    expect receipt.status() == 200
+    expect receipt.int_at("received") == entries.size
+    expect receipt.int_at("added") == kept.size - known
+    expect receipt.json_at("rejected") == "[{rejected.join(",")}]"
+  }
+
+  stored = planner().get("/containers/{sender.name}/readings/2027-03-01").json_at("readings")
+  expect Set.of(json.decode<List<Reading>>(stored)) == kept
+}
+
+test "no kind of bad entry keeps a good one out" {
+  with_server(() => {
+    bad = List.filled_by(bad_entries.size, which => Sent.bad(which))
+    check_uploads(container(box), [[Sent.cold(-9, 1)] + bad + [Sent.early(1), Sent.warm(-8, 1)]])
+  })
+}
+
+test "each entry is stored or named, and the report is the same however they're uploaded" (
+  batches: Batches,
+) {
+  with_server(() => {
+    _ = put_voyage("CF12", hour(100))
+    (one, other) = (container(box), container("ABCU0000002"))
+    orders = [add_order(one.name, hour(-9)), add_order(other.name, hour(-9))]
+
+    // These complete the treatment, so a warm reading that's lost changes the verdict.
+    cold = List.filled_by(10, i => Sent.cold(-9 + i / 2, 1 + i % 2))
+    all = cold + batches.flat_map(entries => entries)
+    check_uploads(one, [cold] + batches)
+    check_uploads(other, (all + all).reversed().chunks(all.size / 2 + 1).map(part => copy part))
+
+    (first, second) = (planner().get(orders[0]), planner().get(orders[1]))
+    for field in ["phase", "stretch", "last_break", "completed_at", "earliest_completion", "port"] {
+      expect first.json_at(field) == second.json_at(field)
+    }
+  })
+}
