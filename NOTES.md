@@ -1,7 +1,6 @@
 # Notes
 
 ## Open questions about the spec
-- **Should a refused batch hold up the verdict?** It doesn't. One bad reading (out of range, with three decimals, in the future, or for an overfull day) gets its whole batch refused, and the container has to send the others again without it. If it never does, a warm reading among them is unknown, and the fruit can pass where the hole is within the gap limit. The alternative is to keep the valid readings and name the others in the receipt.
 - **Should a hole that a late batch could fill count as a miss?** It does, so the order can show `will_miss`, or `failed` once it's unloaded, and turn `complete` when the batch comes. Nothing tells a late batch from a lost one, though `last_break` says `gap`. The alternative is `unconfirmed`, which a real gap would then show for good.
 - **Should a container's use be capped?** It isn't. Its key can store readings for any past date until the disk is full, and nothing removes them. A small batch that touches hundreds of full days holds up other writes for about half a second. Revoking the key stops it. The alternative is a rate limit, and an age past which readings are refused.
 - **Does a reading exactly at the agreed temperature qualify?** The spec says "below", so it doesn't. For a protocol that says "1.11 °C or below", enter 1.12.
@@ -11,7 +10,7 @@
 
 ## Rules that must always hold
 1. Fruit counts as treated only after one unbroken stretch of the agreed length, in which every required probe was below the agreed temperature, with no gap over the agreed limit.
-2. The same readings give the same verdict, however they were ordered, batched or repeated.
+2. The same entries, bad ones among them, give the same verdict however they were ordered, batched or repeated, apart from one that's sent before its time.
 3. No container is told to go below its cargo's damage limit, or to stop treating before the treatment is complete.
 4. A container that can't finish in time is never shown as on track for its port or its connection.
 5. A reading that was acknowledged is never lost or changed.
@@ -22,6 +21,7 @@
 10. The pages of a list have every order that matches, once each. One that can't be judged is named, and doesn't hold up the others.
 11. A container learns nothing of another's orders or readings.
 12. No verdict is made from a day that has turned a reading away for lack of room.
+13. Every entry of an acknowledged batch is either stored or named in `rejected`, and a bad entry never keeps a good one out.
 
 ## Other rules
 - A gap is measured for each probe, from one reading to the next, and one of exactly the limit is allowed. Probes needn't report at the same moments.
@@ -34,7 +34,7 @@
 - An order that was unloaded is never `on_track` unless its treatment is complete. It's `unconfirmed` if readings after each probe's last one could still complete it in time.
 - A container is told to log twice in each allowed gap, so one lost reading doesn't break its stretch, as long as the next isn't late.
 - Readings are taken whether or not the container has an order. They count for the order that it carried at their time, even if that was entered later or has been closed.
-- A batch with a reading more than 5 minutes in the future gets 422. One that's less far ahead counts once its time has come.
+- A reading that's up to 5 minutes ahead is taken, and counts once its time has come.
 - A planner may correct any field of an order, including its terms, and the same readings are then judged again.
 - `unloaded_at` can't be in the future, and a container's next order has to be loaded after it. So the next order can't be entered while one is open.
 - An order that isn't loaded yet gets the treatment setting, so that the container can cool down first.
@@ -44,5 +44,5 @@
 - Terms that list a probe twice are refused, since that's likely a slip for another probe.
 - A container's number is 4 capitals and 7 digits. Its check digit isn't tested.
 - An order isn't judged if the days from its loading to its unloading, or to now, have more than 2,000,000 readings, or if one of them is overfull.
-- The batch that takes a day over its limit is kept, and the day is then overfull. A later batch with a new reading for that day gets 409.
+- The batch that takes a day over its limit is kept, and the day is then overfull. A new reading for that day in a later batch is rejected as `day_full`, but a repeat isn't.
 - Limits: temperatures from -100 to 100 °C with at most two decimals, probes 1 to 8, treatments of 1 to 8,760 hours, gap limits of 5 to 1,440 minutes, 100 transfers an order, 10,000 readings a batch, and 100,000 readings for a container in a day.

@@ -1,6 +1,5 @@
 // Every reading that each container has uploaded. A day's readings are a set, so what's stored
 // doesn't depend on how they were ordered, batched or repeated.
-import error
 import time
 import server/store
 import ./logbook_lemmas { bound, keys_follow_dates }
@@ -24,16 +23,8 @@ pub spec fn is_filed(logbook: Logbook, key: DayKey, reading: Reading) -> Bool {
   logbook.row(key) is some(day) and day.readings.has(reading)
 }
 
-// `after` has the readings of `before`, and the whole batch under this container and each reading's
-// own date, and no others.
-pub spec fn has_gained(before: Logbook, after: Logbook, container: Str, batch: [Reading]) -> Bool {
-  every key: DayKey {
-    every reading: Reading {
-      is_filed(after, key, reading)
-        == (is_filed(before, key, reading)
-          or (batch.has(reading) and key.0 == container and key.1 == time.date(reading.at)))
-    }
-  }
+spec fn arrives_for(key: DayKey, reading: Reading, container: Str, batch: [Reading]) -> Bool {
+  batch.has(reading) and key.0 == container and key.1 == time.date(reading.at)
 }
 
 spec fn day_size(logbook: Logbook, key: DayKey) -> Int { logbook.row(key)?.readings.size else 0 }
@@ -42,32 +33,53 @@ spec fn day_size(logbook: Logbook, key: DayKey) -> Int { logbook.row(key)?.readi
 // on which readings happened to arrive first.
 pub spec fn is_overfull(logbook: Logbook, key: DayKey) -> Bool { day_size(logbook, key) > 100_000 }
 
-pub spec fn has_room(logbook: Logbook, container: Str, batch: [Reading]) -> Bool {
-  every reading in batch { not is_overfull(logbook, (container, time.date(reading.at))) }
+// A reading that the day already has needs no more room.
+pub spec fn has_room(logbook: Logbook, key: DayKey, reading: Reading) -> Bool {
+  is_filed(logbook, key, reading) or not is_overfull(logbook, key)
 }
 
-// Returns how many of the readings were new.
-pub fn record(edit logbook: Logbook, container: Str, batch: [Reading]) -> Int {
-  claim if succeeds { has_gained(old logbook, logbook, container, batch) }
+// `added` counts the new readings that were filed.
+pub data Recorded { added: Int = 0, turned_away: Set<Reading> = Set() }
+
+// Files each reading that there's room for.
+pub fn record(edit logbook: Logbook, container: Str, batch: [Reading]) -> Recorded {
+  claim every key: DayKey {
+    every reading: Reading {
+      is_filed(logbook, key, reading)
+        == (is_filed(old logbook, key, reading)
+          or (arrives_for(key, reading, container, batch) and has_room(old logbook, key, reading)))
+    }
+  }
+
+  claim every reading: Reading {
+    result.turned_away.has(reading)
+      == (batch.has(reading)
+        and not has_room(old logbook, (container, time.date(reading.at)), reading))
+  }
+
   claim every key: DayKey {
     logbook.row(key) == (old logbook).row(key)
       or (key.0 == container and logbook.row(key) is not none)
   }
 
-  claim if has_room(old logbook, container, batch) { succeeds }
-
   by_date = batch.group_by(reading => time.date(reading.at))
-  var added = 0
+  var recorded = Recorded {}
   for date, arrivals in by_date {
     invariant every key: DayKey {
       every reading: Reading {
         is_filed(logbook, key, reading)
           == (is_filed(old logbook, key, reading)
-            or (batch.has(reading)
-              and key.0 == container
-              and key.1 == time.date(reading.at)
+            or (arrives_for(key, reading, container, batch)
+              and has_room(old logbook, key, reading)
               and not _rest.has(key.1)))
       }
+    }
+
+    invariant every reading: Reading {
+      recorded.turned_away.has(reading)
+        == (batch.has(reading)
+          and not has_room(old logbook, (container, time.date(reading.at)), reading)
+          and not _rest.has(time.date(reading.at)))
     }
 
     invariant every key: DayKey {
@@ -78,39 +90,44 @@ pub fn record(edit logbook: Logbook, container: Str, batch: [Reading]) -> Int {
       arrivals.has(reading) == (batch.has(reading) and time.date(reading.at) == date)
     }
 
-    added += add_to_day(edit logbook, (container, date), arrivals)
+    of_day = add_to_day(edit logbook, (container, date), arrivals)
+    recorded.added += of_day.added
+    recorded.turned_away.add_all(of_day.turned_away)
   }
 
-  added
+  recorded
 }
 
-fn add_to_day(edit logbook: Logbook, key: DayKey, arrivals: [Reading]) -> Int {
+fn add_to_day(edit logbook: Logbook, key: DayKey, arrivals: [Reading]) -> Recorded {
   claim every other: DayKey {
     other == key or logbook.row(other) == (old logbook).row(other)
   }
 
   claim (old logbook).row(key) is none or logbook.row(key) is not none
-  claim if succeeds {
-    every reading: Reading {
-      is_filed(logbook, key, reading)
-        == (is_filed(old logbook, key, reading) or arrivals.has(reading))
-    }
+  claim every reading: Reading {
+    is_filed(logbook, key, reading)
+      == (is_filed(old logbook, key, reading)
+        or (arrivals.has(reading) and has_room(old logbook, key, reading)))
   }
 
-  claim is_overfull(old logbook, key) or succeeds
+  claim every reading: Reading {
+    result.turned_away.has(reading)
+      == (arrivals.has(reading) and not has_room(old logbook, key, reading))
+  }
 
   known = logbook.get(key)?.readings else []
-  readings = merged(known, arrivals)
-  if readings == known { return 0 }
 
   // The batch that overfills a day is kept, since that's how `spanning` knows not to trust the day.
   if known.size > max_per_day {
-    fail error.conflict("A day already has over {max_per_day} readings.", code: "day_full")
+    return Recorded { turned_away: Set.of(arrivals).difference(Set.of(known)) }
   }
+
+  readings = merged(known, arrivals)
+  if readings == known { return Recorded {} }
 
   added = readings.size - known.size
   logbook.put(key, Day { readings })
-  added
+  Recorded { added }
 }
 
 fn merged(known: [Reading], arrivals: [Reading]) -> List<Reading> {

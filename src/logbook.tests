@@ -11,15 +11,7 @@ test "in any order of uploads, a day gives all of its readings or none" {
   (last_size, first) = (each(1, 2, 3), each(0..3))
   batches = [burst(hour(0), 99_998), burst(hour(1), 1), burst(hour(2), last_size)]
   var logbook: Logbook = store.Table()
-  for turn in 0..4 {
-    _ = record(
-      edit logbook,
-      box,
-      batches[(first + turn) % 3],
-    ) catch error.Error { status: 409, .. } {
-      0
-    }
-  }
+  for turn in 0..4 { _ = record(edit logbook, box, batches[(first + turn) % 3]) }
 
   expect spanning(logbook, box, hour(0), hour(2))?.size
     == if last_size == 1 { 100_000 } else { none }

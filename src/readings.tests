@@ -32,13 +32,16 @@ test "a cold reading doesn't replace a warm one" {
   })
 }
 
-test "a batch with a reading from the future is refused whole" {
+test "a reading from the future is rejected by itself, and is taken when it's sent in time" {
   with_server(() => {
     sender = container(box)
-    refused = upload(sender, hourly(0, 1, 0))
-    expect refused.status() == 422 and refused.contains("readings[2]")
-    expect today().int_at("readings.size") == 0
-    expect upload(sender, [Reading { at: hour(0) + 4m, probe: 1, celsius: 0 }]).status() == 200
+    expect upload(sender, hourly(0, 1, 0)).json_at("rejected")
+      == `[{"index":2,"reason":"future"},{"index":3,"reason":"future"}]`
+    expect today().json_at("readings") == json.encode(hourly(0, 0, 0))
+    expect upload(sender, [Reading { at: hour(0) + 4m, probe: 1, celsius: 0 }]).int_at("added") == 1
+
+    wait(1h)
+    expect upload(sender, hourly(0, 1, 0)).body == `{"received":4,"added":2,"rejected":[]}`
   })
 }
 
@@ -47,7 +50,8 @@ test "a warm reading from a fast clock is kept, and counts once its time has com
     _ = put_voyage("CF12", hour(100))
     (order, sender) = (add_order(box, hour(-3)), container(box))
     ahead = Reading { at: hour(0) + 5m, probe: 1, celsius: 9 }
-    expect upload(sender, [Reading { ..ahead, at: hour(0) + 6m }]).status() == 422
+    expect upload(sender, [Reading { ..ahead, at: hour(0) + 6m }]).text_at("rejected.0.reason")
+      == "future"
     expect upload(sender, hourly(-3, 0, 0) + [ahead]).int_at("added") == 9
     expect today().json_at("readings") == json.encode(hourly(-3, 0, 0) + [ahead])
     expect planner().get(order).json_at("last_break") == "null"
@@ -88,7 +92,7 @@ fn fill_yesterday(sender: TestClient) {
   for batch in full.chunks(10_000) { expect upload(sender, copy batch).int_at("added") == 10_000 }
 }
 
-test "an overfull day refuses a batch whole, and gives no verdict" {
+test "an overfull day rejects its new readings, and gives no verdict" {
   with_server(() => {
     _ = put_voyage("CF12", hour(100))
     (order, sender) = (add_order(box, hour(-14)), container(box))
@@ -99,9 +103,10 @@ test "an overfull day refuses a batch whole, and gives no verdict" {
 
     extra = Reading { at: hour(-12), probe: 1, celsius: 0 }
     expect upload(sender, [extra]).int_at("added") == 1
-    expect upload(sender, hourly(-1, -1, 0) + [Reading { ..extra, celsius: 9 }]).status() == 409
-    expect today().int_at("readings.size") == 10
-    expect upload(sender, [extra]).int_at("added") == 0
+    expect upload(sender, hourly(-1, -1, 0) + [Reading { ..extra, celsius: 9 }]).body
+      == `{"received":3,"added":2,"rejected":[{"index":2,"reason":"day_full"}]}`
+    expect today().int_at("readings.size") == 12
+    expect upload(sender, [extra]).body == `{"received":1,"added":0,"rejected":[]}`
     expect planner().get("/containers/{box}/readings/2027-02-28").int_at("readings.size") == 100_001
 
     expect planner().get(order).text_at("error") == "too_many_readings"
