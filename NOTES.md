@@ -22,11 +22,12 @@
 11. A container learns nothing of another's orders or readings.
 12. No verdict is made from a day that has turned a reading away for lack of room.
 13. Every entry of an acknowledged batch is either stored or named in `rejected`, and a bad entry never keeps a good one out.
+14. Rounding never turns a warm reading cold, or a cold one warm.
 
 ## Other rules
 - A gap is measured for each probe, from one reading to the next, and one of exactly the limit is allowed. Probes needn't report at the same moments.
 - A stretch starts at a cold reading, and needs one from each probe at or after its end.
-- If two readings have the same probe and time, both are kept, and a warm one breaks the stretch.
+- If two readings have the same probe and time, both are kept unless they round to the same temperature, and a warm one breaks the stretch.
 - A gap between two readings is a break until a late batch fills it, so `will_miss` can turn back into `on_track`. Silence after a probe's last reading isn't a break yet.
 - The first stretch that's long enough completes the treatment. A warm spell after it doesn't undo that.
 - Finishing exactly at the arrival, or as the connection leaves, is in time. A treatment goes on after the ship arrives, until the order is closed.
@@ -34,6 +35,8 @@
 - An order that was unloaded is never `on_track` unless its treatment is complete. It's `unconfirmed` if readings after each probe's last one could still complete it in time.
 - A container is told to log twice in each allowed gap, so one lost reading doesn't break its stretch, as long as the next isn't late.
 - Readings are taken whether or not the container has an order. They count for the order that it carried at their time, even if that was entered later or has been closed.
+- A temperature in quotes may have a plus sign, leading zeros and spaces around it. A probe in quotes, a time without its offset, or an entry that has `at`, `probe` or `celsius` twice is `invalid`.
+- A body with any field beside `readings`, or with that twice, gets 400. So does one with a bare NaN, which isn't JSON.
 - A reading that's up to 5 minutes ahead is taken, and counts once its time has come.
 - A planner may correct any field of an order, including its terms, and the same readings are then judged again.
 - `unloaded_at` can't be in the future, and a container's next order has to be loaded after it. So the next order can't be entered while one is open.
@@ -45,4 +48,4 @@
 - A container's number is 4 capitals and 7 digits. Its check digit isn't tested.
 - An order isn't judged if the days from its loading to its unloading, or to now, have more than 2,000,000 readings, or if one of them is overfull.
 - The batch that takes a day over its limit is kept, and the day is then overfull. A new reading for that day in a later batch is rejected as `day_full`, but a repeat isn't.
-- Limits: temperatures from -100 to 100 °C with at most two decimals, probes 1 to 8, treatments of 1 to 8,760 hours, gap limits of 5 to 1,440 minutes, 100 transfers an order, 10,000 readings a batch, and 100,000 readings for a container in a day.
+- Limits: temperatures from -100 to 100 °C (in an order, with at most two decimals), probes 1 to 8, treatments of 1 to 8,760 hours, gap limits of 5 to 1,440 minutes, 100 transfers an order, 10,000 entries and 2,000,000 bytes a batch, and 100,000 readings for a container in a day.

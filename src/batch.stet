@@ -1,6 +1,7 @@
 // Reads an upload's body, so that nothing in one entry can spoil another.
-import json
-import ./treatment { Reading }
+import json { Json }
+import ./rounding
+import ./treatment { Probe, Reading }
 
 const max_entries = 10_000
 
@@ -13,6 +14,12 @@ pub fn read_entries(body: Str) -> List<Reading?> {
   batch.at("readings").list(max_items: max_entries, entry => read_entry(entry))
 }
 
-fn read_entry(entry: json.Node) -> Reading? {
-  entry.decode_strict<Reading>() catch _ { none }
+data Entry is Json { at: json.RawJson, probe: Probe, celsius: json.RawJson }
+
+fn read_entry(node: json.Node) -> Reading? {
+  // The lenient reader skips other fields whatever they hold, but would take a number for a time.
+  entry = node.decode<Entry>() catch _ { return none }
+  at = json.decode_strict<Moment>(entry.at.text()) catch _ { return none }
+  number = json.unquote(entry.celsius.text()) else entry.celsius.text()
+  Reading { at, probe: entry.probe, celsius: try rounding.read_celsius(number.trim()) }
 }
