@@ -1,4 +1,5 @@
 // Reads an upload's body, so that nothing in one entry can spoil another.
+import error
 import json { Json }
 import ./rounding
 import ./treatment { Probe, Reading }
@@ -10,7 +11,13 @@ pub fn read_entries(body: Str) -> List<Reading?> {
   // The entries are left unparsed here, or one that repeats a name would fail the whole body.
   options = json.Options { from_request: true, max_depth: 2, keep_deeper_raw: true }
   batch = json.parse_with(body, options)
-  batch.deny_unknown_names(["readings"])
+  for field in batch.root().entries() {
+    if field.name != "readings" {
+      unknown = error.bad_request("isn't a known field", code: "unknown_name")
+      fail error.with_field(unknown, field.name)
+    }
+  }
+
   batch.at("readings").list(max_items: max_entries, entry => read_entry(entry))
 }
 

@@ -28,3 +28,8 @@ test "a probe's number may be written with a point" {
   expect read_fields(`"probe":1.0,"celsius":3.12`) == warm()
   expect read_fields(`"probe":1.5,"celsius":3.12`) is none
 }
+
+test "a batch may have 10,000 entries, counting bad ones" {
+  expect read_entries("\{\"readings\":[{"5,".repeat(9_999)}5]}").size == 10_000
+  expect read_entries("\{\"readings\":[{"5,".repeat(10_000)}5]}") fails json.Error { .. }
+}
