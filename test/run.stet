@@ -7,8 +7,10 @@ import settings
 import web
 
 data Reading is Json { at: Moment, probe: Int, celsius: Int }
+data ExactReading is Json { at: Moment, probe: Int, celsius: Text }
 data Batch is Json { readings: List<Reading> }
-data Receipt is Json { added: Int }
+data Rejection is Json { index: Int, reason: Text }
+data Receipt is Json { added: Int, rejected: List<Rejection> }
 data Saved is Json { id: Text }
 data Issued is Json { key: Text }
 data Report is Json { completed_at: Moment? }
@@ -61,6 +63,19 @@ fn warm_batch(number: Int) -> Batch {
   }
 }
 
+// Nearly 2,000,000 bytes, in which every other temperature is just out of range.
+fn check_longest_batch(unit: web.Client) {
+  entries = List.filled_by(batch_size, i => {
+    celsius = "{99 + i % 2}.{"0".repeat(135)}1"
+    ExactReading { at: loaded_at - 1s * (1 + i), probe: 1, celsius }
+  })
+
+  body = json.object().put("readings", entries).finish()
+  receipt = unit.post_json<Receipt>("/containers/ABCU0000001/readings", body)
+  rejected = List.filled_by(batch_size / 2, i => Rejection { index: 2 * i + 1, reason: "invalid" })
+  if receipt != (Receipt { added: batch_size / 2, rejected }) { panic("the receipt is wrong") }
+}
+
 fn check_forgotten_order(url: Url, planner: web.Client, treated: Report) {
   id = planner.post_json<Saved>("/orders", order.replace("ABCU0000001", "ABCU0000002")).id
   key = planner.post_json<Issued>("/containers/ABCU0000002/key", "\{}").key
@@ -96,6 +111,8 @@ fn main() {
       unit.post_json<Receipt>("/containers/ABCU0000001/readings", json.encode(batch(number)))
     if receipt.added != batch_size { panic("a batch wasn't all added") }
   }
+
+  check_longest_batch(unit)
 
   // The readings are really on the disk.
   _ = exec.stop(server, :kill, 0s)
