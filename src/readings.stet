@@ -37,6 +37,14 @@ fn receive(container: ThisContainer, request: Request, body: http.TextBody) -> R
       receipt.has_taken(old state.logbook, state.logbook, container.number, entries, tx.now)
     }
 
+    claim if succeeds {
+      any http.json_of<receipt.Receipt>(status, sent) returned reply {
+        identical(result, reply)
+          and status == 200
+          and receipt.names_the_rest(sent, old state.logbook, container.number, entries, tx.now)
+      }
+    }
+
     // `ThisContainer` has tested this, but the proof of `State.rules` doesn't know that.
     if not access.is_container(tx.user_id, tx.role, container.number) { fail error.forbidden() }
 
