@@ -1,19 +1,14 @@
 # Notes
 
 ## Open questions about the spec
-- **Should a hole that a late batch could fill count as a miss?** It does, so the order can show `will_miss`, or `failed` once it's unloaded, and turn `complete` when the batch comes. Nothing tells a late batch from a lost one, though `last_break` says `gap`. The alternative is `unconfirmed`, which a real gap would then show for good.
-- **Should a container's use be capped?** It isn't. Its key can store readings for any past date until the disk is full, and nothing removes them. A small batch that touches hundreds of full days holds up other writes for about half a second. Revoking the key stops it. The alternative is a rate limit, and an age past which readings are refused.
-- **Does a reading exactly at the agreed temperature qualify?** The spec says "below", so it doesn't. For a protocol that says "1.11 °C or below", enter 1.12.
-- **What is a connection?** It's taken to be the onward ship, train or truck that leaves from the voyage's port. To make it, the ship has to be in and the treatment complete. A change of ship on the way is entered as an unplugged transfer.
-- **Is a completed treatment final?** No. A late warm reading from inside the stretch takes it back, or the verdict would depend on the order of uploads. By then the container may have warmed up to its holding temperature, and has to start over. It can be told to hold when only every other reading has arrived, since it logs twice in each gap.
-- **Should a reading below the damage limit raise an alarm, or be distrusted?** The spec only limits instructions, so such a reading counts as cold, even if it comes from a faulty probe.
+There are none.
 
 ## Rules that must always hold
 1. Fruit counts as treated only after one unbroken stretch of the agreed length, in which every required probe was below the agreed temperature, with no gap over the agreed limit.
 2. The same entries, bad ones among them, give the same verdict however they were ordered, batched or repeated, apart from one that's sent before its time.
 3. No container is told to go below its cargo's damage limit, or to stop treating before the treatment is complete.
 4. A container that can't finish in time is never shown as on track for its port or its connection.
-5. A reading that was acknowledged is never lost or changed.
+5. A reading that was taken is never lost, or changed once it's been rounded and stored.
 6. Only planners change voyages and orders, and only a container itself adds to its readings.
 7. A container carries one order at a time, so one cargo's readings never count for another.
 8. A container that obeys its instruction doesn't break its own stretch.
@@ -25,16 +20,21 @@
 14. Rounding never turns a warm reading cold, or a cold one warm.
 
 ## Other rules
+- "Below" is strict, so a reading at exactly the agreed temperature is warm. For a protocol that says "1.11 °C or below", enter 1.12, which suits probes that report in hundredths. A finer reading such as 1.115 is then cold too.
+- A reading that's in range and below the damage limit counts as cold, even if it comes from a faulty probe.
 - A gap is measured for each probe, from one reading to the next, and one of exactly the limit is allowed. Probes needn't report at the same moments.
 - A stretch starts at a cold reading, and needs one from each probe at or after its end.
 - If two readings have the same probe and time, both are kept unless they round to the same temperature, and a warm one breaks the stretch.
-- A gap between two readings is a break until a late batch fills it, so `will_miss` can turn back into `on_track`. Silence after a probe's last reading isn't a break yet.
+- A gap between two readings is a break until a late batch fills it, so an order can show `will_miss`, or `failed` once it's unloaded, and later turn `on_track` or `complete`. Silence after a probe's last reading isn't a break yet.
 - The first stretch that's long enough completes the treatment. A warm spell after it doesn't undo that.
+- A late warm reading from inside the stretch takes back a completed treatment, even if the container has been told to hold.
+- A connection is the onward departure from the voyage's port. To make it, the ship has to be in and the treatment complete. A change of ship on the way is entered as an unplugged transfer.
 - Finishing exactly at the arrival, or as the connection leaves, is in time. A treatment goes on after the ship arrives, until the order is closed.
 - A container whose stretch isn't under way, or that has been silent for longer than the gap limit, is `on_track` only if a stretch that started now would be in time.
 - An order that was unloaded is never `on_track` unless its treatment is complete. It's `unconfirmed` if readings after each probe's last one could still complete it in time.
 - A container is told to log twice in each allowed gap, so one lost reading doesn't break its stretch, as long as the next isn't late.
 - Readings are taken whether or not the container has an order. They count for the order that it carried at their time, even if that was entered later or has been closed.
+- A key has no limit on its rate, or on the age of its readings. Planners revoke a key that's misused.
 - A temperature in quotes may have a plus sign, leading zeros and spaces around it. A probe in quotes, a time without its offset, or an entry that has `at`, `probe` or `celsius` twice is `invalid`.
 - A body with any field beside `readings`, or with that twice, gets 400. So does one with a bare NaN, which isn't JSON.
 - A reading that's up to 5 minutes ahead is taken, and counts once its time has come.
