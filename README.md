@@ -45,10 +45,24 @@ The planner sees that it's treated in time for its port, but that the ship is to
 | `GET /orders/:id` | planner | Shows the order's report |
 | `GET /orders` | planner | Lists reports, by `voyage`, `container`, `outlook` and `status` (`open`, the default, or `unloaded`), up to `limit` a page. Pass `next` as `after` until it's null, even if a page is empty |
 | `POST`, `DELETE /containers/:number/key` | planner | Issues a key, which replaces the last one, or revokes it |
-| `POST /containers/:number/readings` | that container | Saves a batch, whole or not at all. It's safe to send again |
+| `POST /containers/:number/readings` | that container | Saves a batch's good readings together, and names the entries that it rejects. It's safe to send again |
 | `GET /containers/:number/readings/:date` | planner | Shows a day's readings, in UTC |
 | `GET /containers/:number/instruction` | both | Gives the settings for the container's open order |
 | `GET /healthz` | anyone | Says that the server is up |
+
+A batch's **receipt** comes with 200, even if no entry was taken. `received` counts its entries, `added` counts the readings that were new, and `rejected` lists the entries that weren't taken, in order and counting from 0.
+
+    {"received": 2, "added": 1, "rejected": [{"index": 1, "reason": "invalid"}]}
+
+| The first reason that applies | What it means | What the container does |
+|-|-|-|
+| `invalid` | The entry lacks a readable time, a probe from 1 to 8, or a temperature from -100 to 100 as sent | Doesn't send it again as it is. It drops a probe's error code, and corrects and resends a real reading |
+| `future` | It's more than 5 minutes ahead | Checks its clock, and sends it again once its time has come. If it uses an `idempotency-key`, that takes a new one |
+| `day_full` | It's new, and its day had over 100,000 readings before this batch | Doesn't send it again, and logs less often. An order that spans that day has too many readings to judge |
+
+A rejected entry isn't stored, and is neither warm nor cold, so the gap limit decides. A temperature may be in quotes, and is rounded down, toward the colder, to hundredths. Fields of an entry other than `at`, `probe` and `celsius` are ignored.
+
+A body that isn't JSON, has no list of `readings` or has over 10,000 entries gets 400. **A batch that gets 413 has to be split** and sent again. It's over 2,000,000 bytes, or it touches very many full days. Split one that gets 422 `over_cpu` too, as hundreds of overfull days can. Nothing of a refused batch is stored.
 
 A **report** has:
 - `phase`: `waiting` for a stretch to start, `running`, `complete`, or `failed` if it was unloaded too soon.
@@ -65,7 +79,7 @@ NOTES.md has the finer rules, the limits and the open questions.
 ## What's proved, and what isn't
 
 ### Proved
-src/treatment_spec.stet, src/reports_spec.stet and src/state_spec.stet define the terms, apart from the code.
+src/treatment_spec.stet, src/reports_spec.stet and src/state_spec.stet define the terms, apart from the code. Those for uploads are the `spec` functions in src/receipt.stet, src/logbook.stet and src/rounding.stet.
 
 **Verdicts,** for any order and any readings:
 - A report says `complete` exactly when there's an unbroken stretch of the agreed length, between loading and unloading, in which every required probe is cold with no excessive gap. That stretch has no warm reading from a required probe in it.
@@ -81,7 +95,10 @@ src/treatment_spec.stet, src/reports_spec.stet and src/state_spec.stet define th
 - It's told of each transfer that hasn't ended, and to log on its battery exactly when it's in one.
 
 **From an upload to a verdict:**
-- An upload that's accepted has filed every reading in its batch under that container, and has added or removed no other. The change accepts any batch of the container's own that's at most 5 minutes ahead and has nothing for a day that's already overfull. No report or instruction is made from such a day's readings.
+- A number is taken as a temperature exactly when it's from -100 to 100 as sent, however many digits it has. Once it's rounded, it's below any agreed temperature exactly when it was as sent. The library's splitting of a number into its sign, digits and exponent is only tested.
+- Once a container's own batch has been read, no entry gets it refused. The reply is a 200, and every entry is either filed or named in `rejected`.
+- Every valid entry that's at most 5 minutes ahead is filed under that container, unless it's new for a day that was already overfull. No other reading is added or removed. `rejected` has exactly the other entries, in order, each with the first reason that applies. Reading an entry's fields, which decides whether it's valid, is only tested.
+- No report or instruction is made from an overfull day's readings.
 - Every report and instruction is made from a stored order and, for the time that its cargo has been aboard, from all of that container's stored readings and no others. The exception is an order with too many readings, and none is treated so unless it has.
 - A container gets an instruction exactly when it has an open order, and it's for that order.
 - A page of `GET /orders` has exactly the matching orders whose ids are after `after` and up to `next`, once each, apart from those that it names in `unjudged`, and `next` always moves on. So the pages together have each order once. Each page is judged when it's read, so an order that starts to match after its page was read is only in the next list.
@@ -92,7 +109,7 @@ src/treatment_spec.stet, src/reports_spec.stet and src/state_spec.stet define th
 - Only a planner changes voyages, orders and keys, and only a container adds to its own readings. These two hold because the caller is checked on every change. What's proved is that no route leaves that check out.
 
 ### Where the proofs stop
-- A verdict only knows the batches that were accepted. A warm reading in a refused batch doesn't count until it's sent again.
+- A verdict only knows the entries that were taken. A warm reading that was rejected for its time or its probe, or was in a body that was refused whole, doesn't count until it's sent again and taken.
 - An order with too many readings gets no verdict, even if its container did as it was told.
 - They start from a request that has been read and signed in, and end at the reply's value, before it's written as JSON. They take the clock and the caller's name and role as given, and don't show that a GET handler passes on the id, search and time that it should.
 - They take the store's word for what its tables and indexes do, and that a change is saved whole before its reply is sent.
@@ -107,6 +124,7 @@ An order's setpoints are checked against its damage limit as it's read, and the 
 - Sign-in and who may read what, including that a key which is revoked or replaced in the middle of an upload adds nothing.
 - That no reply or refusal tells a container about another's order or readings, and that a key is neither saved nor logged.
 - Keeping acknowledged readings through crashes, power cuts and simultaneous uploads.
-- Refusing a batch that's too far ahead or adds to an overfull day, and that a planner's valid change is accepted and saved as it was sent.
+- That the same entries, bad ones among them, give the same report however they're ordered, batched or repeated. The proof about order starts from the stored readings.
+- Refusing a body that isn't a batch or is too large, and that a planner's valid change is accepted and saved as it was sent.
 - That an overfull day stays so, and that whether an order has too many readings doesn't depend on the order of uploads.
-- `last_break`, the `stretch` of an unfinished treatment, telling `waiting`, `running` and `failed` apart, a receipt's counts, and showing a day's readings.
+- `last_break`, the `stretch` of an unfinished treatment, telling `waiting`, `running` and `failed` apart, a receipt's `added`, and showing a day's readings.
