@@ -1,7 +1,8 @@
 # Notes
 
 ## Open questions about the spec
-There are none.
+- **How should a protocol that says "1.11 °C or below" be entered, if the probes report more than two decimals?** Entering 1.12 is exact only for probes that report hundredths, since it also passes 1.115. Entering 1.11 is safe, but counts exactly 1.11 as warm.
+- **Should a bare `NaN` or `Infinity` only cost its own entry?** It isn't JSON, so the whole body gets 400, with any warm reading in it. Some loggers write that for a dead probe. The alternative is to read it as null, which is `invalid`.
 
 ## Rules that must always hold
 1. Fruit counts as treated only after one unbroken stretch of the agreed length, in which every required probe was below the agreed temperature, with no gap over the agreed limit.
@@ -20,7 +21,7 @@ There are none.
 14. Rounding never turns a warm reading cold, or a cold one warm.
 
 ## Other rules
-- "Below" is strict, so a reading at exactly the agreed temperature is warm. For a protocol that says "1.11 °C or below", enter 1.12, which suits probes that report in hundredths. A finer reading such as 1.115 is then cold too.
+- "Below" is strict, so a reading at exactly the agreed temperature is warm.
 - A reading that's in range and below the damage limit counts as cold, even if it comes from a faulty probe.
 - A gap is measured for each probe, from one reading to the next, and one of exactly the limit is allowed. Probes needn't report at the same moments.
 - A stretch starts at a cold reading, and needs one from each probe at or after its end.
@@ -36,7 +37,7 @@ There are none.
 - Readings are taken whether or not the container has an order. They count for the order that it carried at their time, even if that was entered later or has been closed.
 - A key has no limit on its rate, or on the age of its readings. Planners revoke a key that's misused.
 - A temperature in quotes may have a plus sign, leading zeros and spaces around it. A probe in quotes, a time without its offset, or an entry that has `at`, `probe` or `celsius` twice is `invalid`.
-- A body with any field beside `readings`, or with that twice, gets 400. So does one with a bare NaN, which isn't JSON.
+- A body with any field beside `readings`, or with that twice, gets 400.
 - A reading that's up to 5 minutes ahead is taken, and counts once its time has come.
 - A planner may correct any field of an order, including its terms, and the same readings are then judged again.
 - `unloaded_at` can't be in the future, and a container's next order has to be loaded after it. So the next order can't be entered while one is open.
