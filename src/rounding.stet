@@ -13,6 +13,8 @@ pub fn read_celsius(text: Str) -> Celsius? {
     every agreed: Celsius { (rounded < agreed) == (excess(sent, agreed) < 0) }
   }
 
+  claim never panics  // That would lose the rest of the batch.
+
   number = try decimal.split(text)
   (hundredths, has_more) = try whole_part(number.digits().bytes, number.scale() + 2)
   if hundredths > 10_000 or (hundredths == 10_000 and has_more) { return none }
