@@ -1,8 +1,7 @@
 # Notes
 
 ## Open questions about the spec
-- **How should a protocol that says "1.11 °C or below" be entered, if the probes report more than two decimals?** Entering 1.12 is exact only for probes that report hundredths, since it also passes 1.115. Entering 1.11 is safe, but counts exactly 1.11 as warm.
-- **Should a bare `NaN` or `Infinity` only cost its own entry?** It isn't JSON, so the whole body gets 400, with any warm reading in it. Some loggers write that for a dead probe. The alternative is to read it as null, which is `invalid`.
+- **Should a required probe that dies after the treatment raise an alert?** `probe_lost` ends at completion, and any probe's reading keeps off `silent`. So while a spare probe reports, treated fruit can warm up with no alert, even if every required probe is dead. Only the times in `latest` show it.
 
 ## Rules that must always hold
 1. Fruit counts as treated only after one unbroken stretch of the agreed length, in which every required probe was below the agreed temperature, with no gap over the agreed limit.
@@ -19,10 +18,14 @@
 12. No verdict is made from a day that has turned a reading away for lack of room.
 13. Every entry of an acknowledged batch is either stored or named in `rejected`, and a bad entry never keeps a good one out.
 14. Rounding never turns a warm reading cold, or a cold one warm.
+15. An open order that's too cold or too warm, has lost a probe or is silent is always in `alerts=new` or `unjudged`, unless a planner acknowledged that very trouble, and it has neither got worse nor run on for over 24 hours more.
+16. The same readings give the same alerts, however they're ordered, batched or repeated.
+17. Alerts and acknowledgements change no verdict or instruction, and only planners see or acknowledge alerts.
+18. No acknowledgement outlasts its order, or a change to that order's container, terms or temperatures.
 
 ## Other rules
 - "Below" is strict, so a reading at exactly the agreed temperature is warm.
-- A reading that's in range and below the damage limit counts as cold, even if it comes from a faulty probe.
+- A reading that's in range and below the damage limit counts as cold, even if it comes from a faulty probe. From a required probe, it also raises `too_cold`.
 - A gap is measured for each probe, from one reading to the next, and one of exactly the limit is allowed. Probes needn't report at the same moments.
 - A stretch starts at a cold reading, and needs one from each probe at or after its end.
 - If two readings have the same probe and time, both are kept unless they round to the same temperature, and a warm one breaks the stretch.
@@ -49,4 +52,7 @@
 - A container's number is 4 capitals and 7 digits. Its check digit isn't tested.
 - An order isn't judged if the days from its loading to its unloading, or to now, have more than 2,000,000 readings, or if one of them is overfull.
 - The batch that takes a day over its limit is kept, and the day is then overfull. A new reading for that day in a later batch is rejected as `day_full`, but a repeat isn't.
+- A planned transfer doesn't excuse an alert.
+- An acknowledgement still applies if its alert's `until` moves back, as when `unloaded_at` is corrected. One that stopped applying does so again if the alert returns to its values.
+- Listing the same probes in another order is a change of terms, and drops the acknowledgements.
 - Limits: temperatures from -100 to 100 °C (in an order, with at most two decimals), probes 1 to 8, treatments of 1 to 8,760 hours, gap limits of 5 to 1,440 minutes, 100 transfers an order, 10,000 entries and 2,000,000 bytes a batch, and 100,000 readings for a container in a day.

@@ -62,7 +62,9 @@ A batch's **receipt** comes with 200, even if no entry was taken. `received` cou
 
 A rejected entry isn't stored, and is neither warm nor cold, so the gap limit decides. A temperature may be in quotes, and is rounded down, toward the colder, to hundredths. Fields of an entry other than `at`, `probe` and `celsius` are ignored.
 
-A body that isn't JSON, has no list of `readings` or has over 10,000 entries gets 400. **A batch that gets 413 has to be split** and sent again. It's over 2,000,000 bytes, or it touches very many full days. Split one that gets 422 `over_cpu` too, as hundreds of overfull days can. Nothing of a refused batch is stored.
+A body that isn't JSON, has no list of `readings` or has over 10,000 entries gets 400. **A batch that gets 413 has to be split** and sent again. It's over 2,000,000 bytes, or it touches very many full days. Split one that gets 422 `over_cpu` too, as hundreds of overfull days can. Nothing of a refused batch is stored. A bare `NaN` or `Infinity` isn't JSON, so it gets 400 too, and the logger must resend that batch with null in its place.
+
+"Below" is strict. For a protocol that says **"1.11 °C or below"**, planners enter 1.11 as `below_celsius`. That's safe, though it counts exactly 1.11 as warm.
 
 A **report** has:
 - `phase`: `waiting` for a stretch to start, `running`, `complete`, or `failed` if it was unloaded too soon.
