@@ -15,6 +15,7 @@ import ./state { database, State }
 import ./state_spec { has_too_many_readings, is_history, is_valid }
 import ./treatment { Break, Reading }
 import ./treatment_spec
+import ./trouble
 
 // The limits for a route that judges up to `logbook.max_per_order` readings at a time.
 pub const judging = http.Options { cpu: 5s, memory: 512 << 20 }
@@ -39,6 +40,7 @@ data Report {
   arrives_at: Moment,
   port: Outlook,
   connection: Outlook?,
+  latest: List<Reading>,
 }
 
 Report is Json { writes_null = true }
@@ -265,6 +267,7 @@ fn report(state: State, id: Str, order: Order, readings: [Reading], now: Moment)
   stretch = assessed.stretch
   completed_at = stretch.completed_at(order.terms)
   until = completed_at else stretch.heard_until
+  findings = trouble.inspect(order, readings, now)
 
   // For each deadline, the earliest completion decides `will_miss`, and the cautious one
   // `on_track`.
@@ -285,5 +288,6 @@ fn report(state: State, id: Str, order: Order, readings: [Reading], now: Moment)
     arrives_at: voyage.arrives_at,
     port: assessed.for_port(voyage),
     connection: order.connection_leaves_at.map(leaves => assessed.for_connection(voyage, leaves)),
+    latest: findings.latest,
   }
 }
