@@ -267,7 +267,7 @@ fn report(state: State, id: Str, order: Order, readings: [Reading], now: Moment)
   stretch = assessed.stretch
   completed_at = stretch.completed_at(order.terms)
   until = completed_at else stretch.heard_until
-  findings = trouble.inspect(order, readings, now)
+  findings = trouble.inspect(order, readings, now, completed_at)
 
   // For each deadline, the earliest completion decides `will_miss`, and the cautious one
   // `on_track`.

@@ -1,17 +1,54 @@
 // What an order's readings show about its cargo and its probes. No verdict depends on this.
+import json { Json }
 import ./plan { Order }
 import ./progress
-import ./treatment { Probe, Reading }
+import ./treatment { Celsius, Probe, Reading }
 
-// `latest` has each required probe's last reading, if it has one, by probe number.
-pub data Findings { latest: List<Reading> }
+// How far above its holding temperature treated fruit may go.
+const holding_margin: Celsius = 2
+
+const max_silence = 24h
+
+pub type Kind = too_cold | too_warm | probe_lost | silent
+
+pub data Trouble {
+  kind: Kind,
+  probe: Probe? = none,
+  since: Moment,
+  until: Moment? = none,
+  celsius: Celsius? = none,
+}
+
+pub Trouble is Json { writes_null = true }
+
+pub data Findings {
+  // Each required probe's last reading, if it has one, by probe number.
+  latest: List<Reading>,
+  // By kind, and then by probe number.
+  troubles: List<Trouble>,
+}
 
 // The readings may be in any order, and may repeat or contradict each other.
-pub fn inspect(order: Order, readings: [Reading], now: Moment) -> Findings {
+pub fn inspect(order: Order, readings: [Reading], now: Moment, completed_at: Moment?) -> Findings {
   cutoff = progress.counts_until(order, now)
   aboard = readings.filter(reading => order.loaded_at <= reading.at <= cutoff)
   probes = order.terms.probes.sorted()
-  Findings { latest: probes.filter_map(probe => last_reading(aboard, probe)) }
+  latest = probes.filter_map(probe => last_reading(aboard, probe))
+
+  damaging = aboard.filter(reading => reading.celsius < order.temperatures.damage_limit_celsius)
+  var troubles = probes.filter_map(probe => too_cold(damaging, probe))
+  if order.status() is :unloaded { return Findings { latest, troubles } }
+
+  troubles += latest.filter_map(last => too_warm(order, completed_at, aboard, last))
+
+  heard_at = aboard.map(reading => reading.at).max() else order.loaded_at
+  if completed_at is none {
+    troubles += probes.filter_map(probe => probe_lost(order, latest, heard_at, probe))
+  }
+
+  if now - heard_at > max_silence { troubles.push(Trouble { kind: :silent, since: heard_at }) }
+
+  Findings { latest, troubles }
 }
 
 // Of several readings at the probe's last time, this is the warmest.
@@ -27,4 +64,51 @@ fn last_reading(aboard: [Reading], probe: Probe) -> Reading? {
   }
 
   last
+}
+
+fn too_cold(damaging: [Reading], probe: Probe) -> Trouble? {
+  own = damaging.filter(reading => reading.probe == probe)
+  times = own.map(reading => reading.at)
+  Trouble {
+    kind: :too_cold,
+    probe,
+    since: try times.min(),
+    until: times.max(),
+    celsius: own.map(reading => reading.celsius).min(),
+  }
+}
+
+// `last` is a probe's last reading.
+fn too_warm(order: Order, completed_at: Moment?, aboard: [Reading], last: Reading) -> Trouble? {
+  if not is_too_warm(order, completed_at, last) { return none }
+
+  var own = aboard.filter(reading => reading.probe == last.probe)
+  own.sort_by(reading => (reading.at, reading.celsius))
+
+  // Going backward, each time's warmest reading comes first, and stands for the rest.
+  var since = last.at, highest = last.celsius
+  for reading in reverse own {
+    if reading.at == since { continue }
+    if not is_too_warm(order, completed_at, reading) { break }
+    since = reading.at
+    highest = max(highest, reading.celsius)
+  }
+
+  Trouble { kind: :too_warm, probe: last.probe, since, until: last.at, celsius: highest }
+}
+
+fn is_too_warm(order: Order, completed_at: Moment?, reading: Reading) -> Bool {
+  if completed_at is some(done) and reading.at > done {
+    reading.celsius > order.temperatures.holding_celsius + holding_margin
+  } else {
+    reading.celsius >= order.terms.below_celsius
+  }
+}
+
+// `heard_at` is the time of the last reading from any probe. Comparing with that, and not with the
+// clock, tells a dead probe from an upload that's only late.
+fn probe_lost(order: Order, latest: [Reading], heard_at: Moment, probe: Probe) -> Trouble? {
+  since = latest.first_where(last => last.probe == probe)?.at else order.loaded_at
+  if heard_at - since <= order.terms.max_gap() { return none }
+  Trouble { kind: :probe_lost, probe, since, until: heard_at }
 }

@@ -1,0 +1,78 @@
+// A slow, plain model of an order's troubles, which shares no code with trouble.stet.
+import ./plan { Order }
+import ./treatment { Celsius, Probe, Reading }
+import ./trouble { Findings, Trouble }
+
+// These are at and around the limits of `scenes.sample_order`.
+pub table Level     | celsius: Celsius {
+  frozen            | -6
+  just_damaging     | -1.01
+  damage_limit      | -1
+  just_cold         | 1.1
+  agreed            | 1.11
+  holding_limit     | 6
+  just_over_holding | 6.01
+  hot               | 9
+}
+
+pub type HoursAboard = Int where -1 <= it <= 6
+pub type FittedProbe = Int where 1 <= it <= 3
+
+// A reading to draw, from few enough values that ties and edges are common.
+pub data Sample { hours: HoursAboard, probe: FittedProbe, level: Level }
+
+pub fn Sample.reading(self, start: Moment) -> Reading {
+  Reading { at: start + 1h * @hours, probe: @probe, celsius: @level.celsius }
+}
+
+pub fn findings(order: Order, readings: [Reading], now: Moment, completed_at: Moment?) -> Findings {
+  aboard = readings
+    .filter(each => order.loaded_at <= each.at <= now and each.at <= (order.unloaded_at else now))
+    .sorted_by(each => each.at)
+
+  var latest = List<Reading>(), troubles = List<Trouble>()
+  for probe in order.terms.probes {
+    own = aboard.filter(each => each.probe == probe)
+    cold = own.filter(each => each.celsius < order.temperatures.damage_limit_celsius)
+    if cold.map(each => each.celsius).min() is some(lowest) {
+      troubles.push(spanning(:too_cold, probe, cold, lowest))
+    }
+
+    warmest =
+      own.filter(each => own.all(other => other.at != each.at or other.celsius <= each.celsius))
+    if warmest.last() is some(last) { latest.push(last) }
+
+    last_fine = warmest.find_last_where(each => is_fine(order, completed_at, each)) else -1
+    run = warmest[last_fine + 1..]
+    if run.map(each => each.celsius).max() is some(highest) {
+      troubles.push(spanning(:too_warm, probe, run, highest))
+    }
+
+    since = own.last()?.at else order.loaded_at
+    until = aboard.last()?.at else continue
+    if completed_at is none and until > since + 1m * order.terms.max_gap_minutes {
+      troubles.push(Trouble { kind: :probe_lost, probe, since, until })
+    }
+  }
+
+  since = aboard.last()?.at else order.loaded_at
+  if now > since + 24h { troubles.push(Trouble { kind: :silent, since }) }
+  if order.unloaded_at is not none { troubles.retain(each => each.kind is :too_cold) }
+
+  Findings {
+    latest: latest.sorted_by(each => each.probe),
+    troubles: troubles.sorted_by(each => (Int(each.kind), each.probe else 1)),
+  }
+}
+
+fn is_fine(order: Order, completed_at: Moment?, reading: Reading) -> Bool {
+  if reading.at <= (completed_at else reading.at) {
+    return reading.celsius < order.terms.below_celsius
+  }
+
+  reading.celsius - order.temperatures.holding_celsius <= 2
+}
+
+fn spanning(kind: trouble.Kind, probe: Probe, run: [Reading], celsius: Celsius) -> Trouble {
+  Trouble { kind, probe, since: run[0].at, until: run[run.size - 1].at, celsius }
+}
