@@ -15,7 +15,7 @@ import ./state { database, State }
 import ./state_spec { has_too_many_readings, is_history, is_valid }
 import ./treatment { Break, Reading }
 import ./treatment_spec
-import ./trouble
+import ./trouble { Trouble }
 
 // The limits for a route that judges up to `logbook.max_per_order` readings at a time.
 pub const judging = http.Options { cpu: 5s, memory: 512 << 20 }
@@ -41,6 +41,7 @@ data Report {
   port: Outlook,
   connection: Outlook?,
   latest: List<Reading>,
+  alerts: List<Trouble>,
 }
 
 Report is Json { writes_null = true }
@@ -289,5 +290,6 @@ fn report(state: State, id: Str, order: Order, readings: [Reading], now: Moment)
     port: assessed.for_port(voyage),
     connection: order.connection_leaves_at.map(leaves => assessed.for_connection(voyage, leaves)),
     latest: findings.latest,
+    alerts: findings.troubles,
   }
 }

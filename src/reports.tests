@@ -75,6 +75,7 @@ test "the same readings give the same report, however they're uploaded" (batches
     (first, second) = (planner().get(orders[0]), planner().get(orders[1]))
     for field in [
       "phase", "stretch", "last_break", "completed_at", "earliest_completion", "port", "latest",
+      "alerts",
     ] {
       expect first.json_at(field) == second.json_at(field)
     }

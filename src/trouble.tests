@@ -1,6 +1,10 @@
-import ./scenes { hour, sample_order }
+import server/scenarios
+import ./alert_scenes { alert, at, set_clock, with_shipment }
+import ./scenes { hour, planner, sample_order, set_time }
 import ./treatment { Terms }
 import ./trouble_model { Sample }
+
+with scenarios
 
 fn reading(at: Int, probe: Probe, celsius: Celsius) -> Reading {
   Reading { at: hour(at), probe, celsius }
@@ -38,6 +42,12 @@ test "an order that isn't loaded yet is in no trouble" {
   expect findings == Findings { latest: [], troubles: [] }
 }
 
+test "exactly 24 hours of silence are allowed" {
+  expect inspect(sample_order(), [], hour(24), none).troubles.is_empty()
+  expect inspect(sample_order(), [], hour(24) + 1us, none).troubles
+    == [Trouble { kind: :silent, since: hour(0) }]
+}
+
 type Hour = Int where 0 <= it <= 6
 
 test "findings agree with a plain model, in any order and with repeats" (
@@ -59,4 +69,88 @@ test "findings agree with a plain model, in any order and with repeats" (
   expected = trouble_model.findings(order, readings, now, completed_at)
   expect inspect(order, readings, now, completed_at) == expected
   expect inspect(order, readings.reversed() + readings, now, completed_at) == expected
+}
+
+test "only a required probe's readings from loading up to now can be too cold" {
+  with_shipment(shipment => {
+    shipment.send_cold_six()
+    shipment.send(4, -6, at("09:10"))
+    shipment.send(1, -6, at("07:59"))
+    shipment.send(1, -1, at("09:10"))
+    shipment.send(1, -6, at("11:14"))
+    report = planner().get(shipment.path)
+    expect report.json_at("alerts") == "[]"
+    expect report.json_at("latest")
+      == `[{"at":"2027-01-05T11:00:00.000Z","probe":1,"celsius":0.50},`
+        + `{"at":"2027-01-05T11:00:00.000Z","probe":2,"celsius":0.50}]`
+
+    set_clock(at("11:14"))
+    expect shipment.alerts() == [alert(:too_cold, 1, at("11:14"), at("11:14"), -6)]
+  })
+}
+
+test "frozen fruit keeps its verdict, and its alert outlasts unloading" {
+  with_shipment(shipment => {
+    frozen = shipment.treat_and_freeze()
+    report = planner().get(shipment.path)
+    expect report.text_at("phase") == "complete" and report.text_at("port") == "on_track"
+    told = shipment.sender.get("/containers/{shipment.sender.name}/instruction")
+    expect told.text_at("mode") == "holding" and told.json_at("setpoint_celsius") == "4.00"
+    expect shipment.alerts() == [frozen]
+
+    expect set_time(shipment.path, "unloaded_at", at("11:05")).status() == 200
+    set_clock(at("11:10", day: 8))
+    expect shipment.alerts() == [frozen]
+  })
+}
+
+test "too_warm spans the final run of warm times, and a probe that lags is lost" {
+  with_shipment(shipment => {
+    shipment.send(1, 9, at("08:30"))
+    shipment.send(1, 0.5, at("09:00"))
+    shipment.send(1, 8, at("09:30"))
+    shipment.send(1, 0.5, at("11:00"))
+    shipment.send(1, 1.11, at("11:00"))
+    shipment.send(2, 0.5, at("10:00"))
+    expect shipment.alerts() == [alert(:too_warm, 1, at("09:30"), at("11:00"), 8)]
+    expect planner().get(shipment.path).json_at("latest.0.celsius") == "1.11"
+
+    shipment.send(1, 0.5, at("10:00"))
+    expect shipment.alerts() == [alert(:too_warm, 1, at("11:00"), at("11:00"), 1.11)]
+
+    shipment.send(1, 0.5, at("11:05"))
+    expect shipment.alerts() == [alert(:probe_lost, 2, at("10:00"), at("11:05"), none)]
+  })
+}
+
+test "treated fruit may be 2 °C over holding, unless its completion is taken back" {
+  with_shipment(shipment => {
+    shipment.send_cold_six()
+    shipment.send(1, 6, at("11:04"))
+    expect shipment.alerts().is_empty()
+
+    shipment.send(1, 6.01, at("11:08"))
+    expect shipment.alerts() == [alert(:too_warm, 1, at("11:08"), at("11:08"), 6.01)]
+
+    shipment.send(2, 3, at("09:30"))
+    expect shipment.alerts() == [alert(:too_warm, 1, at("11:04"), at("11:08"), 6.01)]
+  })
+}
+
+test "a container is silent after 24 hours, until any probe reports" {
+  with_shipment(shipment => {
+    expect planner().get(shipment.path).json_at("latest") == "[]"
+    set_clock(at("08:00", day: 6) - 1s)
+    expect shipment.alerts().is_empty()
+
+    set_clock(at("08:01", day: 6))
+    expect shipment.alerts() == [alert(:silent, none, at("08:00"), none, none)]
+
+    set_clock(at("08:02", day: 7))
+    shipment.send(4, 0.5, at("08:00", day: 7))
+    expect shipment.alerts() == [
+      alert(:probe_lost, 1, at("08:00"), at("08:00", day: 7), none),
+      alert(:probe_lost, 2, at("08:00"), at("08:00", day: 7), none),
+    ]
+  })
 }

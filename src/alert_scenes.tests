@@ -1,0 +1,67 @@
+// Helpers for scenes about alerts, which are set in January 2027 with the order of README.md.
+import json
+import time
+import server/scenarios { TestClient, checkpoint, move_clock }
+import ./scenes { container, order_json, planner, put_voyage, upload, with_server }
+import ./treatment { Celsius, Probe, Reading }
+import ./trouble { Kind, Trouble }
+
+// A time such as "09:30", in UTC.
+pub fn at(clock: Str, day: Int = 5) -> Moment {
+  time.parse("2027-01-{day.zero_pad(2)}T{clock}:00Z") else panic("it's a time")
+}
+
+// The clock runs on, so the server gets the next call a few milliseconds later. A limit's exact
+// edge has to be tested without the server.
+pub fn set_clock(now: Moment) { move_clock(now - Moment.from_ms(checkpoint().at)) }
+
+pub data Shipment { path: Text, sender: TestClient }
+
+// It was loaded at 08:00 on 5 January, and has to be cold for two hours. It's now 11:10.
+pub fn with_shipment(scene: fn(Shipment)) {
+  with_server(() => {
+    set_clock(at("11:10"))
+    _ = put_voyage("CF12", at("06:00", day: 20))
+    order = order_json("ABCU1234560", at("08:00"))
+      .replace(`"hours":4`, `"hours":2`)
+      .replace("[1,2]", "[2,1]")
+    path = "/orders/{planner().post("/orders", order).text_at("id")}"
+    scene(Shipment { path, sender: container("ABCU1234560") })
+  })
+}
+
+pub fn Shipment.send(self, probe: Probe, celsius: Celsius, taken_at: Moment) {
+  expect upload(@sender, [Reading { at: taken_at, probe, celsius }]).int_at("added") == 1
+}
+
+pub fn Shipment.send_both(self, celsius: Celsius, taken_at: Moment) {
+  for probe in 1..=2 { @send(probe, celsius, taken_at) }
+}
+
+// These complete the treatment at 11:00.
+pub fn Shipment.send_cold_six(self) {
+  for clock in ["09:00", "10:00", "11:00"] { @send_both(0.5, at(clock)) }
+}
+
+// Returns the one alert that these raise.
+pub fn Shipment.treat_and_freeze(self) -> Trouble {
+  @send_cold_six()
+  @send(2, -1.01, at("09:15"))
+  @send(2, -6, at("09:30"))
+  @send(2, -2, at("09:45"))
+  alert(:too_cold, 2, at("09:15"), at("09:45"), -6)
+}
+
+pub fn Shipment.alerts(self) -> List<Trouble> {
+  json.decode<List<Trouble>>(planner().get(@path).json_at("alerts"))
+}
+
+pub fn alert(
+  kind: Kind,
+  probe: Probe?,
+  since: Moment,
+  until: Moment?,
+  celsius: Celsius?,
+) -> Trouble {
+  Trouble { kind, probe, since, until, celsius }
+}
