@@ -8,6 +8,7 @@ import server/http { Request }
 import server/store
 import server/verbs { Verbs }
 import ./access { Planner }
+import ./alerts { Alert }
 import ./logbook
 import ./plan { ContainerNumber, Name, Order, Status }
 import ./progress { Outlook, Phase }
@@ -15,7 +16,7 @@ import ./state { database, State }
 import ./state_spec { has_too_many_readings, is_history, is_valid }
 import ./treatment { Break, Reading }
 import ./treatment_spec
-import ./trouble { Trouble }
+import ./trouble
 
 // The limits for a route that judges up to `logbook.max_per_order` readings at a time.
 pub const judging = http.Options { cpu: 5s, memory: 512 << 20 }
@@ -41,7 +42,7 @@ data Report {
   port: Outlook,
   connection: Outlook?,
   latest: List<Reading>,
-  alerts: List<Trouble>,
+  alerts: List<Alert>,
 }
 
 Report is Json { writes_null = true }
@@ -290,6 +291,6 @@ fn report(state: State, id: Str, order: Order, readings: [Reading], now: Moment)
     port: assessed.for_port(voyage),
     connection: order.connection_leaves_at.map(leaves => assessed.for_connection(voyage, leaves)),
     latest: findings.latest,
-    alerts: findings.troubles,
+    alerts: alerts.for_troubles(findings.troubles, state.acknowledgements.get(id) else [], now),
   }
 }

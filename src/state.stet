@@ -4,6 +4,7 @@ import server/http { Request, Response }
 import server/saved_state { Tx }
 import server/store
 import ./access { Planner }
+import ./alerts { Acknowledgement }
 import ./logbook { Logbook }
 import ./plan { Order, Voyage }
 import ./progress
@@ -20,6 +21,8 @@ pub type State {
   // By container number.
   pub keys: store.Table<Text, ContainerKey, store.InMemory, KeyIndexes> = store.Table(),
   pub logbook: Logbook = store.Table(),
+  // By order id. An order has at most one for each kind of trouble and probe.
+  pub acknowledgements: store.Table<Text, List<Acknowledgement>> = store.Table(),
 }
 
 pub State is store.Tables
@@ -109,11 +112,12 @@ pub State is saved_state.Stored {
 
   fn rules(before: State, after: State, edit tx: Tx) {
     // A new table won't compile until it's listed here.
-    State { voyages, orders, keys, logbook: days } = after
+    State { voyages, orders, keys, logbook: days, acknowledgements } = after
 
     plans_untouched = voyages.all_changes(before.voyages, (_, _, _) => false)
       and orders.all_changes(before.orders, (_, _, _) => false)
       and keys.all_changes(before.keys, (_, _, _) => false)
+      and acknowledgements.all_changes(before.acknowledgements, (_, _, _) => false)
     only_planners = tx.role == access.planner_role or plans_untouched
     kept_only_planners = tx.keeps_rule("only planners change plans", only_planners)
     proved require kept_only_planners

@@ -32,6 +32,8 @@ test "only planners change plans" {
   expect by_container(state => state.orders.remove("first")) == rule
   expect by_container(state => state.voyages.put("CF12", voyage)) == rule
   expect by_container(state => state.keys.put(box, ContainerKey { hash: "00" })) == rule
+  expect by_planner(state => state.acknowledgements.put("first", [])) is none
+  expect by_container(state => state.acknowledgements.put("first", [])) == rule
 }
 
 test "an order's voyage exists" {
