@@ -2,8 +2,9 @@
 import json
 import server/access_test { Customer }
 import server/request_search
-import server/scenarios { anonymous }
+import server/scenarios { TestClient, anonymous }
 import server/two_worlds
+import ./alert_scenes { Shipment, acknowledgement_json, alert }
 import ./scenes {
   add_order, container, hour, hourly, order_json, planner, put_voyage, set_time, upload,
   with_server,
@@ -17,6 +18,8 @@ fn set_up_container(name: Str) -> Customer {
   number = "ABCU000000{index}"
   _ = put_voyage("CF12", hour(100))
   _ = planner().get("/voyages/CF12")
+  sender = container(number)
+  acknowledge_each_kind(sender, "Told {name}'s ship")
   earlier =
     order_json(number, hour(-20)).replace(`"cargo"`, "\"unloaded_at\":\"{hour(-15)}\",\"cargo\"")
   _ = set_time(
@@ -26,7 +29,6 @@ fn set_up_container(name: Str) -> Customer {
   )
   order = add_order(number, hour(-5))
   _ = planner().patch(order, json.object().put("cargo", "{name}'s oranges").finish())
-  sender = container(number)
   _ = upload(sender, hourly(-5, -1, 0))
   _ = sender.get("/containers/{number}/instruction")
   _ = planner().get("/containers/{number}/readings/2027-03-01")
@@ -38,6 +40,15 @@ fn set_up_container(name: Str) -> Customer {
       "/voyages/*", "/orders/*", "/containers/:number/key", "/containers/:number/readings/:date",
     ],
   }
+}
+
+fn acknowledge_each_kind(sender: TestClient, note: Str) {
+  shipment = Shipment { path: add_order(sender.name, hour(-60)), sender }
+  shipment.send(1, -6, hour(-59))
+  shipment.send(1, 8, hour(-50))
+  expect shipment.alerts().map(seen => shipment.acknowledge(seen, note).status())
+    == [200, 200, 200, 200]
+  _ = set_time(shipment.path, "unloaded_at", hour(-40))
 }
 
 test "each route keeps containers apart, and out of the planners' work" {
@@ -65,7 +76,7 @@ test "no reply or refusal tells a container or a stranger about another's order 
   two_worlds.run(with_server, worlds => {
     _ = put_voyage("CF12", hour(100))
     (owner, other) = (container("ABCU0000001"), container("ABCU0000002"))
-    _ = add_order(other.name, hour(-5))
+    others_order = add_order(other.name, hour(-5))
     _ = other.get("/containers/{other.name}/instruction")
     outsiders = [other, anonymous()]
     match secret {
@@ -88,6 +99,8 @@ test "no reply or refusal tells a container or a stranger about another's order 
 
     // Its receipt mustn't count these as repeats.
     _ = upload(other, hourly(-1, 0, 0))
+    frozen = acknowledgement_json(alert(:too_cold, 1, hour(-5), hour(0), -6), "Seen")
+    for outsider in outsiders { _ = outsider.post("{others_order}/acknowledgements", frozen) }
     worlds.also_get([
       "/containers/{owner.name}/instruction",
       "/containers/{owner.name}/readings/2027-03-01",

@@ -1,7 +1,9 @@
 // Helpers for scenes about alerts, which are set in January 2027 with the order of README.md.
-import json
+import format { Flat }
+import json { Json }
 import time
-import server/scenarios { TestClient, checkpoint, move_clock }
+import server/scenarios { Reply, TestClient, checkpoint, move_clock }
+import ./alerts { Alert }
 import ./scenes { container, order_json, planner, put_voyage, upload, with_server }
 import ./treatment { Celsius, Probe, Reading }
 import ./trouble { Kind, Trouble }
@@ -54,6 +56,22 @@ pub fn Shipment.treat_and_freeze(self) -> Trouble {
 
 pub fn Shipment.alerts(self) -> List<Trouble> {
   json.decode<List<Trouble>>(planner().get(@path).json_at("alerts"))
+}
+
+// Whether each of the order's alerts is acknowledged.
+pub fn Shipment.acknowledged(self) -> List<Bool> {
+  shown = json.decode<List<Alert>>(planner().get(@path).json_at("alerts"))
+  shown.map(each => each.acknowledged is not none)
+}
+
+pub fn Shipment.acknowledge(self, seen: Trouble, note: Str = "Told the ship") -> Reply {
+  planner().post("{@path}/acknowledgements", acknowledgement_json(seen, note))
+}
+
+data Sent is Json { seen: Flat<Trouble>, note: Text }
+
+pub fn acknowledgement_json(seen: Trouble, note: Str) -> Text {
+  json.encode(Sent { seen: Flat(seen), note })
 }
 
 pub fn alert(

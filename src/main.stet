@@ -9,6 +9,7 @@ import server/http
 import server/saved_state
 import server/saved_state_disk
 import ./access
+import ./acknowledgements
 import ./container_keys
 import ./instruction
 import ./orders
@@ -23,6 +24,7 @@ fn add_routes(edit router: http.Router<Text>) {
   container_keys.add_routes(edit router)
   readings.add_routes(edit router)
   reports.add_routes(edit router)
+  acknowledgements.add_routes(edit router)
   instruction.add_routes(edit router)
   router.health("/healthz", () => true)
 }

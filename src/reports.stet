@@ -28,9 +28,9 @@ pub fn add_routes(edit router: http.Router<Text>) {
   })
 }
 
-data StretchView { from: Moment, until: Moment }
+pub data StretchView { from: Moment, until: Moment }
 
-data Report {
+pub data Report {
   id: Text,
   order: Order,
   phase: Phase,
@@ -45,19 +45,33 @@ data Report {
   alerts: List<Alert>,
 }
 
-Report is Json { writes_null = true }
+pub Report is Json { writes_null = true }
 
 fn show(_: Planner, request: Request, id: Str) -> Report {
   now = Clock.now()
-  database.read(request, state => {
-    order = error.found(state.orders.get(id))
-    readings = state.readings_for(order, now) else fail error.conflict(
-      "The order has too many readings to judge.",
-      code: "too_many_readings",
-    )
+  database.read(request, state => judge(state, id, now).report)
+}
 
-    report(state, id, order, readings, now)
-  })
+pub type Judgment { pub readonly report: Report, at: Moment, reading_count: Int }
+
+pub fn judge(state: State, id: Str, now: Moment) -> Judgment {
+  order = error.found(state.orders.get(id))
+  readings = state.readings_for(order, now)
+    else fail error.conflict("The order has too many readings to judge.", code: "too_many_readings")
+
+  Judgment {
+    report: report(state, id, order, readings, now),
+    at: now,
+    reading_count: readings.size,
+  }
+}
+
+// Whether a later state would give the same report for that time, apart from its acknowledgements.
+// Readings are never lost or changed, so the same number of them means the same ones.
+pub fn Judgment.still_holds(self, later: State) -> Bool {
+  later.orders.get(@report.id) == @report.order
+    and later.voyages.get(@report.order.voyage)?.arrives_at == @report.arrives_at
+    and later.readings_for(@report.order, @at)?.size == @reading_count
 }
 
 type PageSize = Int where 1 <= it <= 1_000

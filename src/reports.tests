@@ -151,3 +151,26 @@ test "a page that runs out of work says where to go on, even if it's empty" {
   second = find_page(state, Search { ..search, after: "ABCU0000001" }, hour(4), 10)
   expect second.orders.map(found => found.id) == ["ABCU0000002"] and second.next is none
 }
+
+test "a judgment holds until its order, its arrival time or its readings change" {
+  var state = State {}
+  voyage = Voyage { vessel: "Cape Flora", port: "USPHL", arrives_at: hour(5) }
+  state.voyages.put("CF12", voyage)
+  state.orders.put("first", sample_order())
+  _ = logbook.record(edit state.logbook, box, hourly(0, 2, 0))
+  judgment = judge(state, "first", hour(4))
+
+  for number in [box, "ABCU0000002"] {
+    _ = logbook.record(edit state.logbook, number, hourly(0, 2, 0))
+  }
+
+  expect judgment.still_holds(state)
+
+  match each("order", "voyage", "readings") {
+    "order" => state.orders.put("first", Order { ..sample_order(), loaded_at: hour(1) })
+    "voyage" => state.voyages.put("CF12", Voyage { ..voyage, arrives_at: hour(6) })
+    else => { _ = logbook.record(edit state.logbook, box, hourly(1, 1, 9)) }
+  }
+
+  expect not judgment.still_holds(state)
+}

@@ -6,13 +6,22 @@ import ./plan { Order }
 import ./treatment { Celsius, Reading }
 
 const planner_token = "a-planner-token-for-tests"
+const other_planner_token = "another-planner-token-for-tests"
 
 pub fn with_server(scene: fn()) {
-  scenarios.run(main.main, settings: ["PLANNER_TOKENS=pat:{planner_token}"], scene)
+  scenarios.run(
+    main.main,
+    settings: ["PLANNER_TOKENS=pat:{planner_token},sam:{other_planner_token}"],
+    scene,
+  )
 }
 
 pub fn planner() -> TestClient {
   as_user("pat").with_header("authorization", "Bearer {planner_token}")
+}
+
+pub fn other_planner() -> TestClient {
+  as_user("sam").with_header("authorization", "Bearer {other_planner_token}")
 }
 
 // A time so many hours after 2027-03-01T09:00:00Z, which is just before a scene begins.

@@ -1,0 +1,52 @@
+// The planners' route for acknowledging an alert.
+import error
+import format { Flat }
+import json { Json }
+import server/http { Request, Response }
+import server/verbs { Verbs }
+import ./access { Planner }
+import ./alerts { Acknowledgement, Note, Signoff }
+import ./reports { Report }
+import ./state { change_plans, database, State }
+import ./trouble { Trouble }
+
+pub fn add_routes(edit router: http.Router<Text>) {
+  router.with(
+    reports.judging,
+    group => group.write("POST /orders/:id/acknowledgements", acknowledge),
+  )
+}
+
+data NewAcknowledgement is Json { seen: Flat<Trouble>, note: Note }
+
+fn acknowledge(planner: Planner, request: Request, id: Str, sent: NewAcknowledgement) -> Response {
+  // Judging the largest order takes about as long as a change may, and would hold up every upload,
+  // so it's done first. Refusing is left to the change, so that a repeat gets its first reply.
+  now = Clock.now()
+  earlier = database.read(request, state => some(reports.judge(state, id, now)) catch _ { none })
+
+  change_plans(request, planner, (state, tx) => {
+    report = if earlier is some(judgment) and judgment.still_holds(state) {
+      judgment.report
+    } else {
+      reports.judge(state, id, now).report
+    }
+
+    signoff = Signoff { by: tx.user_id, at: tx.now, note: sent.note }
+    made = Acknowledgement { seen: sent.seen.value, signoff }
+    http.json_of(200, save(edit state, report, made, now))
+  })
+}
+
+// Returns the report with the acknowledgement in it.
+fn save(edit state: State, report: Report, made: Acknowledgement, now: Moment) -> Report {
+  troubles = report.alerts.map(alert => alert.trouble.value)
+  if not troubles.has(made.seen) {
+    fail error.conflict("The order has no alert with those values now.", code: "alert_changed")
+  }
+
+  earlier = state.acknowledgements.get(report.id) else []
+  saved = earlier.filter(each => not each.is_about(made.seen)) + [made]
+  state.acknowledgements.put(report.id, saved)
+  Report { ..report, alerts: alerts.for_troubles(troubles, saved, now) }
+}

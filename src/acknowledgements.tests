@@ -1,0 +1,170 @@
+import tasks
+import server/scenarios { anonymous, power_loss, send_sigterm, start }
+import ./alert_scenes { acknowledgement_json, alert, at, set_clock, with_shipment }
+import ./scenes { other_planner, planner, set_time, upload }
+import ./treatment { Reading }
+
+with scenarios
+
+test "an acknowledgement is answered with the report, and outlasts a restart" {
+  is_clean = each(true, false)
+  with_shipment(shipment => {
+    reply = shipment.acknowledge(shipment.treat_and_freeze())
+    expect reply.status() == 200
+    signoff = json.decode_strict<Signoff>(reply.json_at("alerts.0.acknowledged"))
+    expect signoff.by == "pat" and signoff.note == "Told the ship"
+    expect signoff.at.round_down(1m) == at("11:10")
+
+    if is_clean { send_sigterm() } else { power_loss() }
+    start([])
+    expect planner().get(shipment.path).body == reply.body
+  })
+}
+
+test "an alert that gets colder or starts sooner has to be acknowledged again" {
+  is_colder = each(true, false)
+  with_shipment(shipment => {
+    frozen = shipment.treat_and_freeze()
+    _ = shipment.acknowledge(frozen)
+    shipment.send(2, -3, at("09:20"))
+    expect shipment.acknowledged() == [true]
+
+    if is_colder { shipment.send(2, -6.01, at("09:25")) } else { shipment.send(2, -2, at("09:05")) }
+    expect shipment.acknowledged() == [false]
+    stale = shipment.acknowledge(frozen)
+    expect stale.status() == 409 and stale.text_at("error") == "alert_changed"
+
+    _ = shipment.acknowledge(shipment.alerts()[0])
+    expect shipment.acknowledged() == [true]
+  })
+}
+
+test "each probe's alert is acknowledged by itself, for 24 hours more of readings" {
+  with_shipment(shipment => {
+    shipment.send_both(8, at("09:00"))
+    _ = shipment.acknowledge(alert(:too_warm, 1, at("09:00"), at("09:00"), 8))
+    expect shipment.acknowledged() == [true, false]
+    _ = shipment.acknowledge(alert(:too_warm, 2, at("09:00"), at("09:00"), 8))
+    expect shipment.acknowledged() == [true, true]
+
+    set_clock(at("09:10", day: 6))
+    shipment.send_both(7, at("09:00", day: 6))
+    expect shipment.acknowledged() == [true, true]
+    shipment.send(1, 7, at("09:01", day: 6))
+    expect shipment.acknowledged() == [false, true]
+  })
+}
+
+test "silence is acknowledged for 24 hours, with or without its nulls" {
+  nulls = each("", `"probe":null,"until":null,"celsius":null,`)
+  with_shipment(shipment => {
+    set_clock(at("08:01", day: 6))
+    body = `{"kind":"silent",` + nulls + `"since":"2027-01-05T08:00:00Z","note":"Told the ship"}`
+    expect planner().post("{shipment.path}/acknowledgements", body).status() == 200
+
+    set_clock(at("08:01", day: 7) - 1s)
+    expect shipment.acknowledged() == [true]
+    set_clock(at("08:02", day: 7))
+    expect shipment.acknowledged() == [false]
+  })
+}
+
+test "an acknowledgement with any value wrong saves nothing" {
+  with_shipment(shipment => {
+    frozen = shipment.treat_and_freeze()
+    before = shipment.acknowledge(frozen, note: "Seen").body
+    for wrong in [
+      Trouble { ..frozen, kind: :too_warm },
+      Trouble { ..frozen, probe: 1 },
+      Trouble { ..frozen, probe: none },
+      Trouble { ..frozen, since: at("09:15") + 1us },
+      Trouble { ..frozen, until: at("09:30") },
+      Trouble { ..frozen, until: none },
+      Trouble { ..frozen, celsius: -6.01 },
+      Trouble { ..frozen, celsius: none },
+    ] {
+      expect shipment.acknowledge(wrong).text_at("error") == "alert_changed"
+      expect planner().get(shipment.path).body == before
+    }
+  })
+}
+
+test "an alert can be acknowledged as it's shown, to the microsecond and after unloading" {
+  with_shipment(shipment => {
+    shipment.send(1, -6, at("09:00") + 123_456us)
+    _ = set_time(shipment.path, "unloaded_at", at("11:05"))
+    expect shipment.acknowledge(shipment.alerts()[0]).status() == 200
+
+    power_loss()
+    start([])
+    expect shipment.acknowledged() == [true]
+  })
+}
+
+test "an acknowledgement replaces the last one, but a repeat under its idempotency key doesn't" {
+  with_shipment(shipment => {
+    frozen = shipment.treat_and_freeze()
+    (path, body) = ("{shipment.path}/acknowledgements", acknowledgement_json(frozen, "Seen"))
+    retrying = planner().with_header("idempotency-key", "first-try")
+    first = retrying.post(path, body)
+    expect other_planner().post(path, body).text_at("alerts.0.acknowledged.by") == "sam"
+    expect retrying.post(path, body).body == first.body
+    expect planner().get(shipment.path).text_at("alerts.0.acknowledged.by") == "sam"
+
+    shipment.send(2, -7, at("09:25"))
+    expect retrying.post(path, body).body == first.body
+  })
+}
+
+test "an acknowledgement needs a planner, an order and a note of 1 to 500 characters" {
+  with_shipment(shipment => {
+    frozen = shipment.treat_and_freeze()
+    (path, body) = ("{shipment.path}/acknowledgements", acknowledgement_json(frozen, "Seen"))
+    expect shipment.sender.post(path, body).status() == 403
+    expect anonymous().post(path, body).status() == 401
+    expect planner().post("/orders/unknown/acknowledgements", body).status() == 404
+    expect planner().post(path, body.replace(`"note"`, `"by":"sam","note"`)).status() == 400
+    expect shipment.acknowledge(frozen, note: "").status() == 400
+    expect shipment.acknowledge(frozen, note: "é".repeat(501)).status() == 400
+    expect shipment.acknowledged() == [false]
+    expect shipment.acknowledge(frozen, note: "é".repeat(500)).status() == 200
+  })
+}
+
+test "an order that can't be judged can't be acknowledged" {
+  with_shipment(shipment => {
+    frozen = shipment.treat_and_freeze()
+    flood =
+      List.filled_by(100_000, i => Reading { at: at("08:00") + 1ms * i, probe: 3, celsius: 0 })
+    for batch in flood.chunks(10_000) { _ = upload(shipment.sender, copy batch) }
+    reply = shipment.acknowledge(frozen)
+    expect reply.status() == 409 and reply.text_at("error") == "too_many_readings"
+  })
+}
+
+test "an acknowledgement changes no verdict or instruction" {
+  with_shipment(shipment => {
+    frozen = shipment.treat_and_freeze()
+    instruction = "/containers/{shipment.sender.name}/instruction"
+    (report, told) = (planner().get(shipment.path), shipment.sender.get(instruction))
+    reply = shipment.acknowledge(frozen)
+    expect reply.body.replace(reply.json_at("alerts.0.acknowledged"), "null") == report.body
+    expect shipment.sender.get(instruction).body == told.body and not told.contains("alert")
+  })
+}
+
+test "acknowledgements made at once are both kept, and hide no reading that arrives with them" {
+  with_shipment(shipment => {
+    shipment.send_both(-6, at("08:30"))
+    shipment.send(1, 8, at("09:00"))
+    seen = shipment.alerts()
+    simulate(only: [], () => {
+      _ = tasks.all(
+        () => tasks.map_index(3, i => shipment.acknowledge(seen[i]).status()),
+        () => shipment.send(1, 9, at("09:10")),
+      )
+    })
+
+    expect shipment.acknowledged() == [true, true, false]
+  })
+}
