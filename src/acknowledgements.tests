@@ -168,3 +168,51 @@ test "acknowledgements made at once are both kept, and hide no reading that arri
     expect shipment.acknowledged() == [true, true, false]
   })
 }
+
+test "acknowledgements outlast a change that leaves the container, terms and temperatures alone" {
+  with_shipment(shipment => {
+    _ = shipment.acknowledge(shipment.treat_and_freeze())
+    for patch in [
+      `{"cargo":"lemons"}`,
+      `{"temperatures":{"holding_celsius":4}}`,
+      `{"container":"ABCU1234560","terms":{"probes":[2,1]}}`,
+      `{"loaded_at":"2027-01-05T07:00:00Z"}`,
+      `{"unloaded_at":"2027-01-05T09:40:00Z"}`,
+    ] {
+      expect planner().patch(shipment.path, patch).status() == 200
+      expect shipment.acknowledged() == [true]
+    }
+  })
+}
+
+test "changing the container, terms or temperatures drops the acknowledgements for good" {
+  patch = each(
+    `{"temperatures":{"holding_celsius":5}}`,
+    `{"terms":{"max_gap_minutes":90}}`,
+    `{"terms":{"probes":[1,2]}}`,
+    `{"container":"ABCU0000002"}`,
+  )
+
+  with_shipment(shipment => {
+    original = shipment.acknowledge(shipment.treat_and_freeze()).json_at("order")
+    expect planner().patch(shipment.path, patch).status() == 200
+    expect not shipment.acknowledged().has(true)
+    expect planner().patch(shipment.path, original).status() == 200
+    expect shipment.acknowledged() == [false]
+  })
+}
+
+test "an acknowledgement that races a new damage limit is never saved after it" {
+  with_shipment(shipment => {
+    frozen = shipment.treat_and_freeze()
+    simulate(only: [], () => {
+      _ = tasks.all(
+        () => planner().patch(shipment.path, `{"temperatures":{"damage_limit_celsius":-9}}`),
+        () => shipment.acknowledge(frozen),
+      )
+    })
+
+    _ = planner().patch(shipment.path, `{"temperatures":{"damage_limit_celsius":-1}}`)
+    expect shipment.acknowledged() == [false]
+  })
+}

@@ -37,6 +37,7 @@ fn cancel(planner: Planner, request: Request, id: Str) -> Response {
   change_plans(request, planner, (state, _) => {
     if not state.orders.has(id) { fail error.not_found() }
     state.orders.remove(id)
+    state.acknowledgements.remove(id)
     http.empty(204)
   })
 }
@@ -53,6 +54,10 @@ fn save(edit state: State, id: Str, order: Order, now: Moment) {
 
   if state.is_double_booked(id, order) {
     fail error.conflict("The container has another order at that time.", code: "container_in_use")
+  }
+
+  if state.orders.get(id) is some(earlier) and not earlier.keeps_acknowledgements(order) {
+    state.acknowledgements.remove(id)
   }
 
   state.orders.put(id, order)

@@ -69,3 +69,10 @@ pub fn Order.overlaps(self, other: Order) -> Bool {
 fn Order.ends_before(self, other: Order) -> Bool {
   @unloaded_at is some(end) and end < other.loaded_at
 }
+
+// Whether what a planner said of this order's alerts still stands once it's been changed.
+pub fn Order.keeps_acknowledgements(self, changed: Order) -> Bool {
+  @container == changed.container
+    and @terms == changed.terms
+    and @temperatures == changed.temperatures
+}

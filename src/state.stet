@@ -134,6 +134,15 @@ pub State is saved_state.Stored {
     kept_one_at_a_time = tx.keeps_rule("a container carries one order at a time", one_at_a_time)
     proved require kept_one_at_a_time
 
+    none_stale = orders.all_changes(before.orders, (id, old_order, new_order) => {
+      earlier = old_order else return true
+      (new_order is some(order) and earlier.keeps_acknowledgements(order))
+        or not acknowledgements.has(id)
+    })
+
+    kept_none_stale = tx.keeps_rule("acknowledgements end with what they were about", none_stale)
+    proved require kept_none_stale
+
     own_readings = days.all_changes(before.logbook, ((number, _), _, _) => {
       access.is_container(tx.user_id, tx.role, number)
     })

@@ -48,6 +48,16 @@ test "a container carries one order at a time" {
     == "a container carries one order at a time"
 }
 
+test "acknowledgements end with what they were about" {
+  rule = "acknowledgements end with what they were about"
+  moved = Order { ..sample_order(), container: "ABCU0000002" }
+  is_canceled = each(true, false)
+  expect rule == by_planner(state => {
+    state.acknowledgements.put("first", [])
+    if is_canceled { state.orders.remove("first") } else { state.orders.put("first", moved) }
+  })
+}
+
 test "only a container adds to its readings" {
   rule = "only a container adds to its readings"
   more = hourly(2, 2, 0)
