@@ -18,6 +18,7 @@ test "an acknowledgement is answered with the report, and outlasts a restart" {
     if is_clean { send_sigterm() } else { power_loss() }
     start([])
     expect planner().get(shipment.path).body == reply.body
+    expect shipment.is_listed("alerts=any") and not shipment.is_listed("alerts=new")
   })
 }
 
@@ -43,9 +44,9 @@ test "each probe's alert is acknowledged by itself, for 24 hours more of reading
   with_shipment(shipment => {
     shipment.send_both(8, at("09:00"))
     _ = shipment.acknowledge(alert(:too_warm, 1, at("09:00"), at("09:00"), 8))
-    expect shipment.acknowledged() == [true, false]
+    expect shipment.acknowledged() == [true, false] and shipment.is_listed("alerts=new")
     _ = shipment.acknowledge(alert(:too_warm, 2, at("09:00"), at("09:00"), 8))
-    expect shipment.acknowledged() == [true, true]
+    expect shipment.acknowledged() == [true, true] and not shipment.is_listed("alerts=new")
 
     set_clock(at("09:10", day: 6))
     shipment.send_both(7, at("09:00", day: 6))
@@ -131,7 +132,7 @@ test "an acknowledgement needs a planner, an order and a note of 1 to 500 charac
   })
 }
 
-test "an order that can't be judged can't be acknowledged" {
+test "an order that can't be judged can't be acknowledged, and is named in a search for alerts" {
   with_shipment(shipment => {
     frozen = shipment.treat_and_freeze()
     flood =
@@ -139,6 +140,10 @@ test "an order that can't be judged can't be acknowledged" {
     for batch in flood.chunks(10_000) { _ = upload(shipment.sender, copy batch) }
     reply = shipment.acknowledge(frozen)
     expect reply.status() == 409 and reply.text_at("error") == "too_many_readings"
+    for filter in ["new", "any"] {
+      expect "/orders/{planner().get("/orders?alerts={filter}").text_at("unjudged.0")}"
+        == shipment.path
+    }
   })
 }
 

@@ -58,6 +58,11 @@ pub fn Shipment.alerts(self) -> List<Trouble> {
   json.decode<List<Trouble>>(planner().get(@path).json_at("alerts"))
 }
 
+pub fn Shipment.is_listed(self, query: Str) -> Bool {
+  page = planner().get("/orders?{query}")
+  page.int_at("orders.size") > 0 and "/orders/{page.text_at("orders.0.id")}" == @path
+}
+
 // Whether each of the order's alerts is acknowledged.
 pub fn Shipment.acknowledged(self) -> List<Bool> {
   shown = json.decode<List<Alert>>(planner().get(@path).json_at("alerts"))

@@ -76,16 +76,21 @@ pub fn Judgment.still_holds(self, later: State) -> Bool {
 
 type PageSize = Int where 1 <= it <= 1_000
 
+// `new` asks for an alert that isn't acknowledged.
+type AlertFilter = new | any
+
 data Search is http.Query {
   voyage: Name? = none,
   container: ContainerNumber? = none,
   status: Status = :open,
   outlook: List<Outlook> = [],  // An order matches if its port or its connection has one of these.
+  alerts: AlertFilter? = none,
   after: Text = "",
   limit: PageSize = 100,
 }
 
-// `unjudged` has the ids of orders with too many readings, whatever outlook was asked for.
+// `unjudged` has the ids of orders with too many readings, whatever outlook or alerts were asked
+// for.
 data Page { orders: List<Report>, unjudged: List<Text>, next: Text? }
 Page is Json { writes_null = true }
 
@@ -243,9 +248,19 @@ fn Search.covers(self, order: Order) -> Bool {
     and (@container is none or @container == order.container)
 }
 
-fn Search.wants(self, found: Report) -> Bool {
+fn Search.wants(self, found: Report) -> Bool { @wants_outlook(found) and @wants_alerts(found) }
+
+fn Search.wants_outlook(self, found: Report) -> Bool {
   @outlook.is_empty()
     or @outlook.any(outlook => outlook == found.port or outlook == found.connection)
+}
+
+fn Search.wants_alerts(self, found: Report) -> Bool {
+  match @alerts {
+    none => true
+    some(:any) => not found.alerts.is_empty()
+    some(:new) => found.alerts.any(alert => alert.acknowledged is none)
+  }
 }
 
 fn report(state: State, id: Str, order: Order, readings: [Reading], now: Moment) -> Report {

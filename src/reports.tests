@@ -1,4 +1,5 @@
 import server/scenarios { wait }
+import ./alert_scenes { Shipment }
 import ./logbook
 import ./plan { Voyage }
 import ./scenes {
@@ -116,6 +117,30 @@ test "planners can list the containers that will miss their port or connection" 
     expect listed("container=ABCU0000003") == "3"
     expect listed("container=ABCU0000003&voyage=CF12") == ""
     expect planner().get("/orders?outlook=late").status() == 400
+  })
+}
+
+test "planners can list the containers that have alerts, a page at a time" {
+  with_server(() => {
+    _ = put_voyage("CF12", hour(100))
+    _ = put_voyage("CF13", hour(100))
+    temperatures: List<treatment.Celsius> = [-6, 0, 8, 8, -6, 8]
+    for i, celsius in temperatures {
+      number = "ABCU000000{i}"
+      shipment = Shipment { path: add_order(number, hour(-3)), sender: container(number) }
+      _ = upload(shipment.sender, hourly(-3, 0, celsius))
+      if i == 2 {
+        for seen in shipment.alerts() { _ = shipment.acknowledge(seen) }
+      }
+
+      if i == 4 { _ = planner().patch(shipment.path, `{"voyage":"CF13"}`) }
+    }
+
+    expect listed("outlook=on_track") == "012345"
+    expect listed("alerts=any") == "02345" and listed("alerts=new") == "0345"
+    expect listed("alerts=new&voyage=CF13") == "4"
+    expect listed("alerts=new&container=ABCU0000002") == ""
+    expect planner().get("/orders?alerts=old").status() == 400
   })
 }
 

@@ -97,10 +97,13 @@ test "frozen fruit keeps its verdict, and its alert outlasts unloading" {
     told = shipment.sender.get("/containers/{shipment.sender.name}/instruction")
     expect told.text_at("mode") == "holding" and told.json_at("setpoint_celsius") == "4.00"
     expect shipment.alerts() == [frozen]
+    expect shipment.is_listed("alerts=new")
+    expect not shipment.is_listed("alerts=new&outlook=will_miss")
 
     expect set_time(shipment.path, "unloaded_at", at("11:05")).status() == 200
     set_clock(at("11:10", day: 8))
     expect shipment.alerts() == [frozen]
+    expect shipment.is_listed("status=unloaded&alerts=new") and not shipment.is_listed("alerts=new")
   })
 }
 
