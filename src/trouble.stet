@@ -31,19 +31,23 @@ pub data Findings {
 // The readings may be in any order, and may repeat or contradict each other.
 pub fn inspect(order: Order, readings: [Reading], now: Moment, completed_at: Moment?) -> Findings {
   cutoff = progress.counts_until(order, now)
-  aboard = readings.filter(reading => order.loaded_at <= reading.at <= cutoff)
+  lasts = last_readings(readings, order.loaded_at, cutoff)
   probes = order.terms.probes.sorted()
-  latest = probes.filter_map(probe => last_reading(aboard, probe))
+  latest = probes.filter_map(probe => lasts[probe - 1])
 
-  damaging = aboard.filter(reading => reading.celsius < order.temperatures.damage_limit_celsius)
+  damaging = readings.filter(reading => {
+    reading.celsius < order.temperatures.damage_limit_celsius
+      and order.loaded_at <= reading.at <= cutoff
+  })
+
   var troubles = probes.filter_map(probe => too_cold(damaging, probe))
   if order.status() is :unloaded { return Findings { latest, troubles } }
 
-  troubles += latest.filter_map(last => too_warm(order, completed_at, aboard, last))
+  troubles += latest.filter_map(last => too_warm(order, completed_at, readings, last))
 
-  heard_at = aboard.map(reading => reading.at).max() else order.loaded_at
+  heard_at = lasts.filter_map(last => last?.at).max() else order.loaded_at
   if completed_at is none {
-    troubles += probes.filter_map(probe => probe_lost(order, latest, heard_at, probe))
+    troubles += probes.filter_map(probe => probe_lost(order, probe, lasts[probe - 1], heard_at))
   }
 
   if now - heard_at > max_silence { troubles.push(Trouble { kind: :silent, since: heard_at }) }
@@ -51,19 +55,19 @@ pub fn inspect(order: Order, readings: [Reading], now: Moment, completed_at: Mom
   Findings { latest, troubles }
 }
 
-// Of several readings at the probe's last time, this is the warmest.
-fn last_reading(aboard: [Reading], probe: Probe) -> Reading? {
-  var last: Reading? = none
-  for reading in aboard {
-    if reading.probe != probe { continue }
-    if last is some(known) and (reading.at, reading.celsius) <= (known.at, known.celsius) {
-      continue
+// Each probe's last reading from `from` to `until`, or its warmest if it has several at that time.
+// Probe 1's is first.
+fn last_readings(readings: [Reading], from: Moment, until: Moment) -> [Reading?; 8] {
+  var lasts: [Reading?; 8] = [none; 8]
+  for reading in readings {
+    if not from <= reading.at <= until { continue }
+    last = lasts[reading.probe - 1] else reading
+    if (reading.at, reading.celsius) >= (last.at, last.celsius) {
+      lasts[reading.probe - 1] = reading
     }
-
-    last = reading
   }
 
-  last
+  lasts
 }
 
 fn too_cold(damaging: [Reading], probe: Probe) -> Trouble? {
@@ -79,10 +83,13 @@ fn too_cold(damaging: [Reading], probe: Probe) -> Trouble? {
 }
 
 // `last` is a probe's last reading.
-fn too_warm(order: Order, completed_at: Moment?, aboard: [Reading], last: Reading) -> Trouble? {
+fn too_warm(order: Order, completed_at: Moment?, readings: [Reading], last: Reading) -> Trouble? {
   if not is_too_warm(order, completed_at, last) { return none }
 
-  var own = aboard.filter(reading => reading.probe == last.probe)
+  var own = readings.filter(reading => {
+    reading.probe == last.probe and order.loaded_at <= reading.at < last.at
+  })
+
   own.sort_by(reading => (reading.at, reading.celsius))
 
   // Going backward, each time's warmest reading comes first, and stands for the rest.
@@ -107,8 +114,8 @@ fn is_too_warm(order: Order, completed_at: Moment?, reading: Reading) -> Bool {
 
 // `heard_at` is the time of the last reading from any probe. Comparing with that, and not with the
 // clock, tells a dead probe from an upload that's only late.
-fn probe_lost(order: Order, latest: [Reading], heard_at: Moment, probe: Probe) -> Trouble? {
-  since = latest.first_where(last => last.probe == probe)?.at else order.loaded_at
+fn probe_lost(order: Order, probe: Probe, last: Reading?, heard_at: Moment) -> Trouble? {
+  since = last?.at else order.loaded_at
   if heard_at - since <= order.terms.max_gap() { return none }
   Trouble { kind: :probe_lost, probe, since, until: heard_at }
 }
