@@ -1,4 +1,11 @@
-import ./scenes { hour }
+import server/scenarios { power_loss, start }
+import ./alert_scenes { Shipment, at, set_clock, with_shipment }
+import ./reports { Report }
+import ./scenes { hour, planner, set_time, upload }
+import ./treatment { Reading }
+import ./trouble_model { Sample }
+
+with scenarios
 
 fn frozen() -> Trouble {
   Trouble { kind: :too_cold, probe: 1, since: hour(0), until: hour(2), celsius: -6 }
@@ -42,4 +49,99 @@ test "an alert has null for what doesn't apply" {
   expect json.encode(alert_after(frozen(), silence()))
     == `{"kind":"silent","probe":null,"since":"2027-03-01T09:00:00.000Z",`
       + `"until":null,"celsius":null,"acknowledged":null}`
+}
+
+type Position = Int where 0 <= it <= 6
+
+type Action =
+  | send(List<Sample>)
+  | repeat_latest
+  | acknowledge(Position)
+  | acknowledge_all
+  | wait
+  | change_setpoint(Bool)
+  | unload
+  | lose_power
+
+type Actions = List<Action> where it.size <= 15
+
+// `history` has every acknowledgement since they were last dropped, even those that were replaced.
+data Model { now: Moment, readings: List<Reading> = [], history: List<Acknowledgement> = [] }
+
+// Takes the action on the server and in the model.
+fn Model.act(edit self, shipment: Shipment, action: Action) {
+  report = json.decode<Report>(planner().get(shipment.path).body)
+  match action {
+    :send(samples) =>
+      @send(shipment, samples.map(sample => sample.reading(@now.round_down(1h) - 6h)))
+    :repeat_latest =>
+      @send(shipment, report.latest.map(last => Reading { ..last, at: @now.round_down(1h) }))
+    :acknowledge(position) => @acknowledge(shipment, report.alerts.get(position) else return)
+    :acknowledge_all => for alert in report.alerts { @acknowledge(shipment, alert) }
+    :wait => {
+      @now += 13h
+      set_clock(@now)
+    }
+    :change_setpoint(is_lower) => {
+      setpoint: treatment.Celsius = if is_lower { 0 } else { 0.5 }
+      patch = json.object().object("temperatures", json.object().put("treatment_celsius", setpoint))
+      expect planner().patch(shipment.path, patch.finish()).status() == 200
+      if setpoint != report.order.temperatures.treatment_celsius { @history.clear() }
+    }
+    :unload => expect set_time(shipment.path, "unloaded_at", @now - 2h).status() == 200
+    :lose_power => {
+      power_loss()
+      start([])
+    }
+  }
+}
+
+fn Model.send(edit self, shipment: Shipment, readings: List<Reading>) {
+  expect upload(shipment.sender, readings).json_at("rejected") == "[]"
+  @readings.extend(readings)
+}
+
+fn Model.acknowledge(edit self, shipment: Shipment, alert: Alert) {
+  signoff = Signoff { by: "pat", at: @now, note: "Call {@history.size}" }
+  expect shipment.acknowledge(alert.trouble.value, signoff.note).status() == 200
+  @history.push(Acknowledgement { seen: alert.trouble.value, signoff })
+}
+
+fn Model.note_for(self, current: Trouble) -> Note? {
+  last = try @history.last_where(
+    each => (each.seen.kind, each.seen.probe) == (current.kind, current.probe)
+  )
+  if (Trouble { ..current, until: last.seen.until }) != last.seen { return none }
+  if current.kind is :silent and @now > last.signoff.at + 24h { return none }
+  if current.until is some(until) and last.seen.until is some(then) and until > then + 24h {
+    return none
+  }
+
+  last.signoff.note
+}
+
+fn Model.check(self, shipment: Shipment) {
+  report = json.decode<Report>(planner().get(shipment.path).body)
+  expected = trouble_model.findings(report.order, @readings, @now, report.completed_at)
+  notes = expected.troubles.map(current => @note_for(current))
+  expect report.latest == expected.latest
+  expect report.alerts.map(alert => alert.trouble.value) == expected.troubles
+  expect report.alerts.map(alert => alert.acknowledged?.note) == notes
+
+  status = report.order.status().name
+  expect shipment.is_listed("status={status}&alerts=any") == (notes.size > 0)
+  expect shipment.is_listed("status={status}&alerts=new") == notes.any(note => note is none)
+}
+
+test "the whole server's alerts agree with a plain model" (first: List<Sample>, actions: Actions) {
+  set_time_limit(120s)
+  with_shipment(shipment => {
+    var model = Model { now: at("15:10") }
+    set_clock(model.now)
+    model.act(shipment, :send(first))
+    for action in actions {
+      model.act(shipment, action)
+      model.check(shipment)
+    }
+  })
 }

@@ -13,7 +13,9 @@ data Rejection is Json { index: Int, reason: Text }
 data Receipt is Json { added: Int, rejected: List<Rejection> }
 data Saved is Json { id: Text }
 data Issued is Json { key: Text }
-data Report is Json { completed_at: Moment? }
+data Signoff is Json { by: Text }
+data Alert is Json { kind: Text, acknowledged: Signoff? }
+data Report is Json { completed_at: Moment?, alerts: List<Alert> }
 data Page is Json { orders: List<Report>, unjudged: List<Text> }
 data Instruction is Json { mode: Text }
 
@@ -21,6 +23,7 @@ const planner_token = "a-planner-token-for-tests"
 const loaded_at = Moment.from_seconds(1_704_067_200)
 const batch_size = 10_000
 const batch_count = 169
+const most_judged = 2_000_000
 
 const voyage = `{"vessel":"Cape Flora","port":"USPHL","arrives_at":"2025-01-05T00:00:00Z"}`
 
@@ -76,12 +79,27 @@ fn check_longest_batch(unit: web.Client) {
   if receipt != (Receipt { added: batch_size / 2, rejected }) { panic("the receipt is wrong") }
 }
 
+// The order has the most readings that can be judged, and they're all in one warm run.
+fn check_longest_alert(planner: web.Client, id: Str) {
+  until = loaded_at + 17_280ms * (most_judged - 1)
+  seen = json.object().put("kind", "too_warm").put("probe", 1).put("celsius", 4)
+  body = seen.put("since", loaded_at).put("until", until).put("note", "Told the ship").finish()
+  report = planner.post_json<Report>("/orders/{id}/acknowledgements", body)
+  if report.alerts[0] != (Alert { kind: "too_warm", acknowledged: Signoff { by: "pat" } }) {
+    panic("it isn't acknowledged")
+  }
+
+  page = planner.get_json<Page>("/orders?alerts=new&container=ABCU0000002")
+  if page.orders != [report] { panic("its lost probes aren't listed") }
+}
+
 fn check_forgotten_order(url: Url, planner: web.Client, treated: Report) {
   id = planner.post_json<Saved>("/orders", order.replace("ABCU0000001", "ABCU0000002")).id
   key = planner.post_json<Issued>("/containers/ABCU0000002/key", "\{}").key
   unit = web.Client { site: web.site(url), auth: web.bearer_from_secret(copy key, url) }
   for number in 0..300 {
     _ = unit.post_json<Receipt>("/containers/ABCU0000002/readings", json.encode(warm_batch(number)))
+    if (number + 1) * batch_size == most_judged { check_longest_alert(planner, id) }
   }
 
   page = planner.get_json<Page>("/orders?outlook=on_track")
