@@ -3,6 +3,11 @@ import json { Json }
 import ./plan { Order }
 import ./progress
 import ./treatment { Celsius, Probe, Reading }
+import ./trouble_lemmas as lemmas
+import ./trouble_spec {
+  is_damage, is_last_heard, is_latest, is_lost, is_required, is_in_order, lists_latest, is_silence,
+  is_trouble, is_warm_run, rank, starts_final_run, taken_aboard, was_warm,
+}
 
 // How far above its holding temperature treated fruit may go.
 const holding_margin: Celsius = 2
@@ -10,6 +15,9 @@ const holding_margin: Celsius = 2
 const max_silence = 24h
 
 pub type Kind = too_cold | too_warm | probe_lost | silent
+
+// The kinds that each required probe can have, in the order that they're listed.
+const probe_kinds: [Kind; 3] = [:too_cold, :too_warm, :probe_lost]
 
 pub data Trouble {
   kind: Kind,
@@ -30,37 +38,138 @@ pub data Findings {
 
 // The readings may be in any order, and may repeat or contradict each other.
 pub fn inspect(order: Order, readings: [Reading], now: Moment, completed_at: Moment?) -> Findings {
-  cutoff = progress.counts_until(order, now)
-  lasts = last_readings(readings, order.loaded_at, cutoff)
-  probes = order.terms.probes.sorted()
-  latest = probes.filter_map(probe => lasts[probe - 1])
-
-  damaging = readings.filter(reading => {
-    reading.celsius < order.temperatures.damage_limit_celsius
-      and order.loaded_at <= reading.at <= cutoff
-  })
-
-  var troubles = probes.filter_map(probe => too_cold(damaging, probe))
-  if order.status() is :unloaded { return Findings { latest, troubles } }
-
-  troubles += latest.filter_map(last => too_warm(order, completed_at, readings, last))
-
-  heard_at = lasts.filter_map(last => last?.at).max() else order.loaded_at
-  if completed_at is none {
-    troubles += probes.filter_map(probe => probe_lost(order, probe, lasts[probe - 1], heard_at))
+  spec aboard = taken_aboard(order, readings, now)
+  claim lists_latest(order, aboard, result.latest)
+  claim is_in_order(result.troubles)
+  claim every found: Trouble {
+    result.troubles.has(found) == is_trouble(order, aboard, now, completed_at, found)
   }
 
-  if now - heard_at > max_silence { troubles.push(Trouble { kind: :silent, since: heard_at }) }
+  lasts = last_readings(order, readings, now)
+  prove every reading: Reading {
+    is_latest(aboard, reading) == (lasts[reading.probe - 1] == reading)
+  }
 
-  Findings { latest, troubles }
+  var latest = List<Reading>()
+  for done, last in lasts {
+    invariant every j in 0..latest.size {
+      every i in 0..j { latest[i].probe < latest[j].probe }
+    }
+
+    invariant every reading: Reading {
+      latest.has(reading)
+        == (reading.probe <= done
+          and order.terms.probes.has(reading.probe)
+          and lasts[reading.probe - 1] == reading)
+    }
+
+    if last is some(reading) and order.terms.probes.has(reading.probe) { latest.push(reading) }
+  }
+
+  Findings { latest, troubles: find_troubles(order, readings, now, completed_at, lasts) }
 }
 
-// Each probe's last reading from `from` to `until`, or its warmest if it has several at that time.
-// Probe 1's is first.
-fn last_readings(readings: [Reading], from: Moment, until: Moment) -> [Reading?; 8] {
+fn find_troubles(
+  order: Order,
+  readings: [Reading],
+  now: Moment,
+  completed_at: Moment?,
+  lasts: [Reading?; 8],
+) -> List<Trouble> {
+  spec aboard = taken_aboard(order, readings, now)
+  proved require are_lasts(aboard, lasts)
+  claim is_in_order(result)
+  claim every found: Trouble {
+    result.has(found) == is_trouble(order, aboard, now, completed_at, found)
+  }
+
+  is_open = order.status() is :open
+  limit = order.temperatures.damage_limit_celsius
+  damaging = readings.filter(reading => reading.celsius < limit and counts(order, reading, now))
+  prove every found: Trouble {
+    is_damage(order, damaging, found) == is_damage(order, aboard, found)
+  } by {
+    lemmas.only_cold_readings_damage(order, aboard, damaging, found)
+  }
+
+  heard_at = lasts.filter_map(last => last?.at).max() else order.loaded_at
+  prove every i in 0..8 {
+    if lasts[i] is some(last) { last.at <= heard_at }
+  }
+
+  prove is_last_heard(order, aboard, none, heard_at)
+  prove every reading in aboard { order.loaded_at <= reading.at }
+  prove every at: Moment { is_last_heard(order, aboard, none, at) == (at == heard_at) }
+
+  var troubles = List<Trouble>()
+  for done, kind in probe_kinds {
+    invariant is_in_order(troubles)
+    invariant every each: Trouble {
+      troubles.has(each)
+        == (rank(each) < 10 * done and is_trouble(order, aboard, now, completed_at, each))
+    }
+
+    for probe in 1..9 {
+      invariant is_in_order(troubles)
+      invariant every each: Trouble {
+        troubles.has(each)
+          == (rank(each) < 10 * done + probe and is_trouble(order, aboard, now, completed_at, each))
+      }
+
+      if not order.terms.probes.has(probe) { continue }
+      last = lasts[probe - 1]
+      prove every at: Moment {
+        is_last_heard(order, aboard, probe, at) == (at == (last?.at else order.loaded_at))
+      }
+
+      found: Trouble? = match kind {
+        :too_cold => too_cold(order, damaging, probe)
+        :too_warm if is_open and last is some(reading) =>
+          too_warm(order, readings, now, completed_at, reading)
+        :probe_lost if is_open and completed_at is none => probe_lost(order, probe, last, heard_at)
+        else => none
+      }
+
+      prove every each: Trouble {
+        (found == each)
+          == (each.kind == kind
+            and each.probe == probe
+            and is_trouble(order, aboard, now, completed_at, each))
+      }
+
+      if found is some(trouble) { troubles.push(trouble) }
+    }
+  }
+
+  if is_open and now - heard_at > max_silence {
+    troubles.push(Trouble { kind: :silent, since: heard_at })
+  }
+
+  troubles
+}
+
+fn counts(order: Order, reading: Reading, now: Moment) -> Bool {
+  order.loaded_at <= reading.at <= progress.counts_until(order, now)
+}
+
+// Each probe's last reading, or its warmest if it has several at that time. Probe 1's is first.
+fn last_readings(order: Order, readings: [Reading], now: Moment) -> [Reading?; 8] {
+  spec aboard = taken_aboard(order, readings, now)
+  claim are_lasts(aboard, result)
+
   var lasts: [Reading?; 8] = [none; 8]
-  for reading in readings {
-    if not from <= reading.at <= until { continue }
+  for done, reading in readings {
+    invariant every i in 0..8 {
+      if lasts[i] is some(last) { last.probe == i + 1 and aboard.has(last) }
+    }
+
+    invariant every seen in readings[..done] {
+      if counts(order, seen, now) {
+        lasts[seen.probe - 1] is some(last) and (seen.at, seen.celsius) <= (last.at, last.celsius)
+      }
+    }
+
+    if not counts(order, reading, now) { continue }
     last = lasts[reading.probe - 1] else reading
     if (reading.at, reading.celsius) >= (last.at, last.celsius) {
       lasts[reading.probe - 1] = reading
@@ -70,7 +179,22 @@ fn last_readings(readings: [Reading], from: Moment, until: Moment) -> [Reading?;
   lasts
 }
 
-fn too_cold(damaging: [Reading], probe: Probe) -> Trouble? {
+spec fn are_lasts(aboard: [Reading], lasts: [Reading?; 8]) -> Bool {
+  (every reading in aboard { lasts[reading.probe - 1] is not none }) and every i in 0..8 {
+    if lasts[i] is some(last) { last.probe == i + 1 and is_latest(aboard, last) }
+  }
+}
+
+fn too_cold(order: Order, damaging: [Reading], probe: Probe) -> Trouble? {
+  proved require every reading in damaging {
+    reading.celsius < order.temperatures.damage_limit_celsius
+  }
+
+  claim every found: Trouble {
+    (result == found)
+      == (found.kind is :too_cold and found.probe == probe and is_damage(order, damaging, found))
+  }
+
   own = damaging.filter(reading => reading.probe == probe)
   times = own.map(reading => reading.at)
   Trouble {
@@ -82,26 +206,71 @@ fn too_cold(damaging: [Reading], probe: Probe) -> Trouble? {
   }
 }
 
-// `last` is a probe's last reading.
-fn too_warm(order: Order, completed_at: Moment?, readings: [Reading], last: Reading) -> Trouble? {
+fn too_warm(
+  order: Order,
+  readings: [Reading],
+  now: Moment,
+  completed_at: Moment?,
+  last: Reading,
+) -> Trouble? {
+  spec aboard = taken_aboard(order, readings, now)
+  proved require is_latest(aboard, last)
+  claim every found: Trouble {
+    (result == found)
+      == (found.kind is :too_warm
+        and found.probe == last.probe
+        and is_warm_run(order, completed_at, aboard, found))
+  }
+
   if not is_too_warm(order, completed_at, last) { return none }
 
-  var own = readings.filter(reading => {
-    reading.probe == last.probe and order.loaded_at <= reading.at < last.at
-  })
-
+  var own = readings.filter(reading => reading.probe == last.probe and counts(order, reading, now))
   own.sort_by(reading => (reading.at, reading.celsius))
+  prove every each in own { aboard.has(each) and each.probe == last.probe }
+  prove every each in aboard {
+    if each.probe == last.probe { own.has(each) }
+  }
 
   // Going backward, each time's warmest reading comes first, and stands for the rest.
   var since = last.at, highest = last.celsius
-  for reading in reverse own {
+  for left, reading in reverse own {
+    invariant every each in own[..left] { each.at <= since }
+    invariant every each in own[left..] { each.at >= since }
+    invariant was_warm(order, completed_at, aboard, last.probe, since)
+    invariant any each in aboard {
+      each.probe == last.probe and each.at >= since and each.celsius == highest
+    }
+
+    invariant every each in aboard {
+      if each.probe == last.probe and each.at >= since {
+        each.celsius <= highest and was_warm(order, completed_at, aboard, last.probe, each.at)
+      }
+    }
+
     if reading.at == since { continue }
+    prove every each in own {
+      if each.at < since { (each.at, each.celsius) <= (reading.at, reading.celsius) }
+    }
+
     if not is_too_warm(order, completed_at, reading) { break }
     since = reading.at
     highest = max(highest, reading.celsius)
   }
 
-  Trouble { kind: :too_warm, probe: last.probe, since, until: last.at, celsius: highest }
+  prove starts_final_run(order, completed_at, aboard, last.probe, since)
+  run = Trouble { kind: :too_warm, probe: last.probe, since, until: last.at, celsius: highest }
+  prove is_warm_run(order, completed_at, aboard, run)
+  prove every found: Trouble {
+    if found.kind is :too_warm
+        and found.probe == last.probe
+        and is_warm_run(order, completed_at, aboard, found) {
+      found == run
+    }
+  } by {
+    lemmas.one_warm_run(order, completed_at, aboard, found, run)
+  }
+
+  run
 }
 
 fn is_too_warm(order: Order, completed_at: Moment?, reading: Reading) -> Bool {

@@ -1,0 +1,39 @@
+// Consequences of the definitions in trouble_spec.stet, for the proofs in trouble.stet.
+import ./plan { Order }
+import ./treatment { Reading }
+import ./trouble { Trouble }
+import ./trouble_spec { is_damage, is_warm_run, starts_final_run }
+
+pub proof fn one_warm_run(
+  order: Order,
+  completed_at: Moment?,
+  aboard: [Reading],
+  one: Trouble,
+  other: Trouble,
+) {
+  require every reading in aboard { order.loaded_at <= reading.at }
+  require is_warm_run(order, completed_at, aboard, one),
+    is_warm_run(order, completed_at, aboard, other)
+  require one.kind == other.kind, one.probe == other.probe
+  claim one == other
+
+  prove one.since == other.since
+  prove one.until == other.until
+}
+
+pub proof fn only_cold_readings_damage(
+  order: Order,
+  aboard: [Reading],
+  cold: [Reading],
+  found: Trouble,
+) {
+  require every reading in cold {
+    aboard.has(reading) and reading.celsius < order.temperatures.damage_limit_celsius
+  }
+
+  require every reading in aboard {
+    cold.has(reading) or reading.celsius >= order.temperatures.damage_limit_celsius
+  }
+
+  claim is_damage(order, cold, found) == is_damage(order, aboard, found)
+}

@@ -1,0 +1,180 @@
+// What it means for an order to be in trouble. Only claims use this, and it calls none of the code
+// that it judges. It only asks which readings exist, so their order can't matter.
+import ./plan { Order }
+import ./state_spec { is_aboard }
+import ./treatment { Reading }
+import ./trouble { Trouble }
+
+pub spec fn taken_aboard(order: Order, readings: [Reading], now: Moment) -> [Reading] {
+  readings.filter(reading => is_aboard(order, reading.at) and reading.at <= now)
+}
+
+pub spec fn is_latest(aboard: [Reading], reading: Reading) -> Bool {
+  aboard.has(reading) and every other in aboard {
+    if other.probe == reading.probe {
+      other.at < reading.at or (other.at == reading.at and other.celsius <= reading.celsius)
+    }
+  }
+}
+
+// `latest` has each required probe's last reading and no other, by probe number.
+pub spec fn lists_latest(order: Order, aboard: [Reading], latest: [Reading]) -> Bool {
+  (every j in 0..latest.size {
+    every i in 0..j { latest[i].probe < latest[j].probe }
+  })
+    and every reading: Reading {
+      latest.has(reading) == (order.terms.probes.has(reading.probe) and is_latest(aboard, reading))
+    }
+}
+
+pub spec fn is_trouble(
+  order: Order,
+  aboard: [Reading],
+  now: Moment,
+  completed_at: Moment?,
+  found: Trouble,
+) -> Bool {
+  is_open = order.unloaded_at is none
+  match found.kind {
+    :too_cold => is_required(order, found) and is_damage(order, aboard, found)
+    :too_warm =>
+      is_open and is_required(order, found) and is_warm_run(order, completed_at, aboard, found)
+    :probe_lost => is_open
+      and is_required(order, found)
+      and completed_at is none
+      and is_lost(order, aboard, found)
+    :silent => is_open and is_silence(order, aboard, now, found)
+  }
+}
+
+pub spec fn is_required(order: Order, found: Trouble) -> Bool {
+  found.probe is some(probe) and order.terms.probes.has(probe)
+}
+
+// By kind and then by probe number, with no two the same in both.
+pub spec fn is_in_order(troubles: [Trouble]) -> Bool {
+  every j in 0..troubles.size {
+    every i in 0..j { rank(troubles[i]) < rank(troubles[j]) }
+  }
+}
+
+pub spec fn rank(found: Trouble) -> Int {
+  tens = match found.kind {
+    :too_cold => 0
+    :too_warm => 10
+    :probe_lost => 20
+    :silent => 30
+  }
+
+  tens + (found.probe else 1)
+}
+
+pub spec fn is_damage(order: Order, aboard: [Reading], found: Trouble) -> Bool {
+  opaque
+  limit = order.temperatures.damage_limit_celsius
+  found.probe is some(probe)
+    and found.until is some(until)
+    and found.celsius is some(lowest)
+    and (any first in aboard {
+      first.probe == probe and first.at == found.since and first.celsius < limit
+    })
+    and (any last in aboard {
+      last.probe == probe and last.at == until and last.celsius < limit
+    })
+    and (any coldest in aboard { coldest.probe == probe and coldest.celsius == lowest })
+    and every reading in aboard {
+      if reading.probe == probe and reading.celsius < limit {
+        found.since <= reading.at <= until and lowest <= reading.celsius
+      }
+    }
+}
+
+pub spec fn is_warm_run(
+  order: Order,
+  completed_at: Moment?,
+  aboard: [Reading],
+  found: Trouble,
+) -> Bool {
+  opaque
+  found.probe is some(probe)
+    and found.until is some(until)
+    and found.celsius is some(highest)
+    and starts_final_run(order, completed_at, aboard, probe, found.since)
+    and is_last_heard(order, aboard, probe, until)
+    and (any warmest in aboard {
+      warmest.probe == probe and warmest.at >= found.since and warmest.celsius == highest
+    })
+    and every reading in aboard {
+      if reading.probe == probe and reading.at >= found.since { reading.celsius <= highest }
+    }
+}
+
+// The probe was too warm at `since` and each time after it, but not the time before.
+pub spec fn starts_final_run(
+  order: Order,
+  completed_at: Moment?,
+  aboard: [Reading],
+  probe: Int,
+  since: Moment,
+) -> Bool {
+  was_warm(order, completed_at, aboard, probe, since)
+    and (every reading in aboard {
+      if reading.probe == probe and reading.at > since {
+        was_warm(order, completed_at, aboard, probe, reading.at)
+      }
+    })
+    and ((every reading in aboard { reading.probe != probe or reading.at >= since })
+      or any previous in aboard {
+        previous.probe == probe
+          and previous.at < since
+          and not was_warm(order, completed_at, aboard, probe, previous.at)
+          and every reading in aboard {
+            reading.probe != probe or not previous.at < reading.at < since
+          }
+      })
+}
+
+pub spec fn was_warm(
+  order: Order,
+  completed_at: Moment?,
+  aboard: [Reading],
+  probe: Int,
+  at: Moment,
+) -> Bool {
+  any reading in aboard {
+    reading.probe == probe
+      and reading.at == at
+      and if at <= (completed_at else at) {
+        not reading.celsius < order.terms.below_celsius
+      } else {
+        reading.celsius - order.temperatures.holding_celsius > 2
+      }
+  }
+}
+
+pub spec fn is_lost(order: Order, aboard: [Reading], found: Trouble) -> Bool {
+  opaque
+  found.celsius is none
+    and found.until is some(until)
+    and is_last_heard(order, aboard, found.probe, found.since)
+    and is_last_heard(order, aboard, none, until)
+    and until - found.since > 1m * order.terms.max_gap_minutes
+}
+
+pub spec fn is_silence(order: Order, aboard: [Reading], now: Moment, found: Trouble) -> Bool {
+  found.probe is none
+    and found.until is none
+    and found.celsius is none
+    and is_last_heard(order, aboard, none, found.since)
+    and now - found.since > 24h
+}
+
+// `at` is the time of the probe's last reading, or of loading if it has none. With no probe, any
+// will do.
+pub spec fn is_last_heard(order: Order, aboard: [Reading], probe: Int?, at: Moment) -> Bool {
+  (at == order.loaded_at
+      or any last in aboard { last.probe == (probe else last.probe) and last.at == at })
+    and every reading in aboard {
+      if reading.probe == (probe else reading.probe) { reading.at <= at }
+    }
+}
