@@ -17,6 +17,8 @@ pub data Alert { trouble: Flat<Trouble>, acknowledged: Signoff? }
 pub Alert is Json { writes_null = true }
 
 pub fn for_troubles(troubles: [Trouble], saved: [Acknowledgement], now: Moment) -> List<Alert> {
+  claim shows(result, troubles, saved, now)
+
   troubles.map(current => Alert {
     trouble: Flat(current),
     acknowledged: saved.first_where(each => each.applies_to(current, now))?.signoff,
@@ -24,8 +26,15 @@ pub fn for_troubles(troubles: [Trouble], saved: [Acknowledgement], now: Moment) 
 }
 
 fn Acknowledgement.applies_to(self, current: Trouble, now: Moment) -> Bool {
+  claim result == covers(self, current, now)
+
   // Silence has no `until`, so it runs on by the clock.
-  run_on = (current.until else now) - (@seen.until else @signoff.at)
+  run_on = if current.kind is :silent {
+    now - @signoff.at
+  } else {
+    (current.until else return false) - (@seen.until else return false)
+  }
+
   @is_about(current)
     and current.since == @seen.since
     and current.celsius == @seen.celsius
@@ -34,4 +43,33 @@ fn Acknowledgement.applies_to(self, current: Trouble, now: Moment) -> Bool {
 
 pub fn Acknowledgement.is_about(self, current: Trouble) -> Bool {
   @seen.kind == current.kind and @seen.probe == current.probe
+}
+
+pub spec fn covers(made: Acknowledgement, current: Trouble, now: Moment) -> Bool {
+  seen = made.seen
+  (seen.kind, seen.probe, seen.since, seen.celsius)
+      == (current.kind, current.probe, current.since, current.celsius)
+    and if seen.kind is :silent {
+      now - made.signoff.at <= 24h
+    } else {
+      seen.until is some(then) and current.until is some(until) and until - then <= 24h
+    }
+}
+
+// There's an alert for each trouble. It has the signoff of an acknowledgement that covers it, if
+// any does.
+pub spec fn shows(
+  alerts: [Alert],
+  troubles: [Trouble],
+  saved: [Acknowledgement],
+  now: Moment,
+) -> Bool {
+  alerts.size == troubles.size and every i in 0..alerts.size {
+    alerts[i].trouble.value == troubles[i] and match alerts[i].acknowledged {
+      some(signoff) => any made in saved {
+        covers(made, troubles[i], now) and made.signoff == signoff
+      }
+      none => every made in saved { not covers(made, troubles[i], now) }
+    }
+  }
 }

@@ -16,7 +16,8 @@ import ./state { database, State }
 import ./state_spec { has_too_many_readings, is_history, is_valid }
 import ./treatment { Break, Reading }
 import ./treatment_spec
-import ./trouble
+import ./trouble { Trouble }
+import ./trouble_spec { is_trouble, taken_aboard }
 
 // The limits for a route that judges up to `logbook.max_per_order` readings at a time.
 pub const judging = http.Options { cpu: 5s, memory: 512 << 20 }
@@ -119,14 +120,14 @@ fn find_page(state: State, search: Search, now: Moment, max_readings: Int) -> Pa
     is_in_range(id, search.after, result.next) and is_unjudged(state, search, id, now)
   }
 
-  // Of the other orders in its range, it has every one that has one of the outlooks, and no other.
+  // Of the other orders in its range, it has just those with the outlook and alerts asked for.
   claim every id: Text {
     if is_valid(state)
         and state.orders.row(id) is some(order)
         and is_in_scope(search, order)
         and is_in_range(id, search.after, result.next) {
       result.unjudged.has(id)
-        or is_right_choice(state, search, order, now, lists(result.orders, id))
+        or is_right_choice(state, search, id, order, now, lists(result.orders, id))
     }
   }
 
@@ -162,7 +163,7 @@ fn find_page(state: State, search: Search, now: Moment, max_readings: Int) -> Pa
           and state.orders.row(id) is some(order)
           and is_in_scope(search, order)
           and search.after < id <= (last_id else search.after) {
-        unjudged.has(id) or is_right_choice(state, search, order, now, lists(orders, id))
+        unjudged.has(id) or is_right_choice(state, search, id, order, now, lists(orders, id))
       }
     }
 
@@ -174,7 +175,12 @@ fn find_page(state: State, search: Search, now: Moment, max_readings: Int) -> Pa
 
     if state.readings_for(order, now) is some(readings) {
       found = report(state, id, order, readings, now)
-      prove search.wants(found) == has_outlook(state, search, order, readings, now)
+      prove search.wants_outlook(found) == has_outlook(state, search, order, readings, now)
+      proof alerts_decide(state, search, found, readings, now)
+      prove if is_valid(state) {
+        is_right_choice(state, search, id, order, now, search.wants(found))
+      }
+
       prove not lists(orders, id)
       if search.wants(found) { orders.push(found) }
       judged += readings.size
@@ -263,6 +269,23 @@ fn Search.wants_alerts(self, found: Report) -> Bool {
   }
 }
 
+proof fn alerts_decide(
+  state: State,
+  search: Search,
+  found: Report,
+  readings: [Reading],
+  now: Moment,
+) {
+  require alerts.shows(
+    found.alerts,
+    trouble.inspect(found.order, readings, now, found.completed_at).troubles,
+    acknowledged(state, found.id),
+    now,
+  )
+  claim search.wants_alerts(found)
+    == has_alerts(state, search, found.id, found.order, readings, now, found.completed_at)
+}
+
 fn report(state: State, id: Str, order: Order, readings: [Reading], now: Moment) -> Report {
   // So whichever route asks, the claims below are about the stored order and its stored readings.
   proved require state.orders.row(id) == order
@@ -292,6 +315,15 @@ fn report(state: State, id: Str, order: Order, readings: [Reading], now: Moment)
 
   claim result.port == port_outlook(state, order, readings, now)
   claim result.connection == connection_outlook(state, order, readings, now)
+
+  claim treatment_spec.is_completion(order, readings, now, result.completed_at)
+  claim result.latest == trouble.inspect(order, readings, now, result.completed_at).latest
+  claim alerts.shows(
+    result.alerts,
+    trouble.inspect(order, readings, now, result.completed_at).troubles,
+    acknowledged(state, id),
+    now,
+  )
 
   voyage = state.voyages.get(order.voyage) else panic("an order's voyage exists")
   assessed = progress.assess(order, readings, now)

@@ -47,18 +47,44 @@ spec fn has_outlook(
   }
 }
 
+spec fn has_alerts(
+  state: State,
+  search: Search,
+  id: Str,
+  order: Order,
+  readings: [Reading],
+  now: Moment,
+  completed_at: Moment?,
+) -> Bool {
+  opaque
+  search.alerts is none or any current: Trouble {
+    is_trouble(order, taken_aboard(order, readings, now), now, completed_at, current)
+      and (search.alerts is some(:any)
+        or every made in acknowledged(state, id) { not alerts.covers(made, current, now) })
+  }
+}
+
+spec fn acknowledged(state: State, id: Str) -> [alerts.Acknowledgement] {
+  state.acknowledgements.row(id) else []
+}
+
 // Whether it's right that the order is listed, or that it's left out, by its stored readings.
 spec fn is_right_choice(
   state: State,
   search: Search,
+  id: Str,
   order: Order,
   now: Moment,
   is_listed: Bool,
 ) -> Bool {
   opaque
   any readings: List<Reading> {
-    is_history(state, order, readings, now)
-      and is_listed == has_outlook(state, search, order, readings, now)
+    is_history(state, order, readings, now) and any completed_at: Moment? {
+      treatment_spec.is_completion(order, readings, now, completed_at)
+        and is_listed
+          == (has_outlook(state, search, order, readings, now)
+            and has_alerts(state, search, id, order, readings, now, completed_at))
+    }
   }
 }
 

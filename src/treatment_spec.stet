@@ -9,6 +9,24 @@ pub spec fn is_treated(order: Order, readings: [Reading], now: Moment) -> Bool {
   }
 }
 
+// `completed_at` is the end of the first stretch that qualifies, or none if there isn't one.
+pub spec fn is_completion(
+  order: Order,
+  readings: [Reading],
+  now: Moment,
+  completed_at: Moment?,
+) -> Bool {
+  opaque
+  done = completed_at else return not is_treated(order, readings, now)
+  (aboard, length) = (counted(order, readings, now), 1h * order.terms.hours)
+  (any start: Moment {
+    qualifies(order.terms, order.loaded_at, aboard, start) and done - start == length
+  })
+    and every start: Moment {
+      if qualifies(order.terms, order.loaded_at, aboard, start) { done - start <= length }
+    }
+}
+
 // A stretch that the readings don't rule out ends by the deadline, and by any unloading.
 pub spec fn can_finish(order: Order, readings: [Reading], now: Moment, deadline: Moment) -> Bool {
   any start: Moment {
