@@ -40,6 +40,23 @@ fn acknowledge(planner: Planner, request: Request, id: Str, sent: NewAcknowledge
 
 // Returns the report with the acknowledgement in it.
 fn save(edit state: State, report: Report, made: Acknowledgement, now: Moment) -> Report {
+  claim succeeds == any alert in report.alerts { alert.trouble.value == made.seen }
+  claim if fails { identical(state, old state) }
+  claim if succeeds {
+    state.acknowledgements.row(report.id) is some(kept) and every each: Acknowledgement {
+      kept.has(each)
+        == if (each.seen.kind, each.seen.probe) == (made.seen.kind, made.seen.probe) {
+          each == made
+        } else {
+          (old state).acknowledgements.row(report.id) is some(before) and before.has(each)
+        }
+    }
+  }
+
+  // Nothing changes that a verdict or an instruction is made from.
+  claim identical(state, State { ..old state, acknowledgements: state.acknowledgements })
+  claim state.acknowledgements.differs_only_at(old state.acknowledgements, report.id)
+
   troubles = report.alerts.map(alert => alert.trouble.value)
   if not troubles.has(made.seen) {
     fail error.conflict("The order has no alert with those values now.", code: "alert_changed")

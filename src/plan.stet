@@ -72,6 +72,11 @@ fn Order.ends_before(self, other: Order) -> Bool {
 
 // Whether what a planner said of this order's alerts still stands once it's been changed.
 pub fn Order.keeps_acknowledgements(self, changed: Order) -> Bool {
+  // The routes and `State.rules` both call this, so only this claim would notice a mistake in it.
+  claim result
+    == ((@container, @terms, @temperatures)
+      == (changed.container, changed.terms, changed.temperatures))
+
   @container == changed.container
     and @terms == changed.terms
     and @temperatures == changed.temperatures

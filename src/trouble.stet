@@ -1,7 +1,10 @@
 // What an order's readings show about its cargo and its probes. No verdict depends on this.
+part trouble_claims
+
 import json { Json }
 import ./plan { Order }
 import ./progress
+import ./state_spec { is_aboard }
 import ./treatment { Celsius, Probe, Reading }
 import ./trouble_lemmas as lemmas
 import ./trouble_spec {
@@ -215,6 +218,7 @@ fn too_warm(
 ) -> Trouble? {
   spec aboard = taken_aboard(order, readings, now)
   proved require is_latest(aboard, last)
+  claim (result is not none) == was_warm(order, completed_at, aboard, last.probe, last.at)
   claim every found: Trouble {
     (result == found)
       == (found.kind is :too_warm

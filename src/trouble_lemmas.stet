@@ -2,7 +2,7 @@
 import ./plan { Order }
 import ./treatment { Reading }
 import ./trouble { Trouble }
-import ./trouble_spec { is_damage, is_warm_run, starts_final_run }
+import ./trouble_spec { is_damage, is_trouble, is_warm_run, starts_final_run }
 
 pub proof fn one_warm_run(
   order: Order,
@@ -36,4 +36,20 @@ pub proof fn only_cold_readings_damage(
   }
 
   claim is_damage(order, cold, found) == is_damage(order, aboard, found)
+}
+
+pub proof fn same_trouble(
+  order: Order,
+  one: [Reading],
+  other: [Reading],
+  now: Moment,
+  completed_at: Moment?,
+  found: Trouble,
+) {
+  require every reading in one { other.has(reading) }, every reading in other { one.has(reading) }
+  claim if is_trouble(order, one, now, completed_at, found) {
+    is_trouble(order, other, now, completed_at, found)
+  } by {
+    cases found.kind
+  }
 }

@@ -1,0 +1,109 @@
+// What planners rely on, beyond what `inspect` itself claims.
+part of trouble
+
+// Findings only depend on which readings were taken with the cargo aboard. They ignore their order
+// and repeats, and the readings of the container's other cargoes.
+pub proof fn same_readings_aboard_give_same_findings(
+  order: Order,
+  one: [Reading],
+  other: [Reading],
+  now: Moment,
+) {
+  require every reading: Reading {
+    if is_aboard(order, reading.at) and reading.at <= now { one.has(reading) == other.has(reading) }
+  }
+
+  spec completed_at = progress.assess(order, one, now).stretch.completed_at(order.terms)
+  claim completed_at == progress.assess(order, other, now).stretch.completed_at(order.terms)
+  claim inspect(order, one, now, completed_at) == inspect(order, other, now, completed_at)
+
+  progress.same_readings_aboard_give_same_verdict(order, one, other, now)
+  (first, second) = (taken_aboard(order, one, now), taken_aboard(order, other, now))
+  prove every reading: Reading { first.has(reading) == second.has(reading) }
+  prove every found: Trouble {
+    is_trouble(order, first, now, completed_at, found)
+      == is_trouble(order, second, now, completed_at, found)
+  } by {
+    lemmas.same_trouble(order, first, second, now, completed_at, found)
+    lemmas.same_trouble(order, second, first, now, completed_at, found)
+  }
+
+  (in_one, in_other) =
+    (inspect(order, one, now, completed_at), inspect(order, other, now, completed_at))
+  same_members_sorted(in_one.latest, in_other.latest, (a, b) => a.probe < b.probe)
+  same_members_sorted(in_one.troubles, in_other.troubles, (a, b) => rank(a) < rank(b))
+}
+
+// No trouble goes unreported. This also shows that the definitions can be met.
+pub proof fn no_trouble_is_missed(
+  order: Order,
+  readings: [Reading],
+  now: Moment,
+  completed_at: Moment?,
+  probe: Probe,
+) {
+  require order.terms.probes.has(probe)
+
+  spec aboard = taken_aboard(order, readings, now)
+  spec troubles = inspect(order, readings, now, completed_at).troubles
+  spec is_open = order.unloaded_at is none
+  claim every reading in aboard {
+    if reading.probe == probe and reading.celsius < order.temperatures.damage_limit_celsius {
+      has_trouble(troubles, :too_cold, probe)
+    }
+  }
+
+  claim every last in aboard {
+    if is_open
+        and last.probe == probe
+        and is_latest(aboard, last)
+        and was_warm(order, completed_at, aboard, probe, last.at) {
+      has_trouble(troubles, :too_warm, probe)
+    }
+  }
+
+  claim every other in aboard {
+    if is_open
+        and completed_at is none
+        and other.at - order.loaded_at > 1m * order.terms.max_gap_minutes
+        and (every own in aboard {
+          own.probe != probe or other.at - own.at > 1m * order.terms.max_gap_minutes
+        }) {
+      has_trouble(troubles, :probe_lost, probe)
+    }
+  }
+
+  claim if is_open
+      and now - order.loaded_at > 24h
+      and (every reading in aboard { now - reading.at > 24h }) {
+    has_trouble(troubles, :silent, none)
+  }
+
+  // These name the troubles that the claims say exist.
+  damaging = aboard.filter(reading => reading.celsius < order.temperatures.damage_limit_celsius)
+  if too_cold(order, damaging, probe) is some(found) {
+    lemmas.only_cold_readings_damage(order, aboard, damaging, found)
+    prove troubles.has(found)
+  }
+
+  if is_open {
+    own_last = last_readings(order, readings, now)[probe - 1]
+    if own_last is some(reading)
+        and too_warm(order, readings, now, completed_at, reading) is some(found) {
+      prove troubles.has(found)
+    }
+
+    heard_at = aboard.map(reading => reading.at).max() else order.loaded_at
+    prove is_last_heard(order, aboard, none, heard_at)
+    prove is_last_heard(order, aboard, probe, own_last?.at else order.loaded_at)
+    if completed_at is none and probe_lost(order, probe, own_last, heard_at) is some(found) {
+      prove troubles.has(found)
+    }
+
+    prove if now - heard_at > 24h { troubles.has(Trouble { kind: :silent, since: heard_at }) }
+  }
+}
+
+spec fn has_trouble(troubles: [Trouble], kind: Kind, probe: Probe?) -> Bool {
+  any found in troubles { found.kind == kind and found.probe == probe }
+}
