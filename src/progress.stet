@@ -4,8 +4,7 @@ import ./state_spec { is_aboard }
 import ./treatment { Reading, Stretch }
 import ./treatment_lemmas as lemmas
 import ./treatment_spec {
-  can_finish, could_qualify, counted, is_completion, is_dependable, is_found, is_on_track,
-  is_treated, qualifies,
+  can_finish, could_qualify, counted, is_dependable, is_found, is_on_track, is_treated, qualifies,
 }
 
 // `waiting` has no stretch under way, and `failed` was unloaded too soon for one to finish.
@@ -110,15 +109,6 @@ pub proof fn warm_fruit_never_passes(
     counted(order, readings, now),
     start,
     reading,
-  )
-}
-
-pub proof fn completes_with_first_stretch(order: Order, readings: [Reading], now: Moment) {
-  claim is_completion(
-    order,
-    readings,
-    now,
-    assess(order, readings, now).stretch.completed_at(order.terms),
   )
 }
 

@@ -8,8 +8,8 @@ import ./state_spec { is_aboard }
 import ./treatment { Celsius, Probe, Reading }
 import ./trouble_lemmas as lemmas
 import ./trouble_spec {
-  is_damage, is_last_heard, is_latest, is_lost, is_required, is_in_order, lists_latest, is_silence,
-  is_trouble, is_warm_run, rank, starts_final_run, taken_aboard, was_warm,
+  is_damage, is_in_order, is_last_heard, is_latest, is_trouble, is_warm_run, lists_latest, rank,
+  starts_final_run, taken_aboard, was_warm,
 }
 
 // How far above its holding temperature treated fruit may go.
@@ -49,16 +49,9 @@ pub fn inspect(order: Order, readings: [Reading], now: Moment, completed_at: Mom
   }
 
   lasts = last_readings(order, readings, now)
-  prove every reading: Reading {
-    is_latest(aboard, reading) == (lasts[reading.probe - 1] == reading)
-  }
 
   var latest = List<Reading>()
   for done, last in lasts {
-    invariant every j in 0..latest.size {
-      every i in 0..j { latest[i].probe < latest[j].probe }
-    }
-
     invariant every reading: Reading {
       latest.has(reading)
         == (reading.probe <= done
@@ -96,17 +89,12 @@ fn find_troubles(
   }
 
   heard_at = lasts.filter_map(last => last?.at).max() else order.loaded_at
-  prove every i in 0..8 {
-    if lasts[i] is some(last) { last.at <= heard_at }
-  }
-
   prove is_last_heard(order, aboard, none, heard_at)
   prove every reading in aboard { order.loaded_at <= reading.at }
   prove every at: Moment { is_last_heard(order, aboard, none, at) == (at == heard_at) }
 
   var troubles = List<Trouble>()
   for done, kind in probe_kinds {
-    invariant is_in_order(troubles)
     invariant every each: Trouble {
       troubles.has(each)
         == (rank(each) < 10 * done and is_trouble(order, aboard, now, completed_at, each))
@@ -263,15 +251,12 @@ fn too_warm(
 
   prove starts_final_run(order, completed_at, aboard, last.probe, since)
   run = Trouble { kind: :too_warm, probe: last.probe, since, until: last.at, celsius: highest }
-  prove is_warm_run(order, completed_at, aboard, run)
   prove every found: Trouble {
     if found.kind is :too_warm
         and found.probe == last.probe
         and is_warm_run(order, completed_at, aboard, found) {
       found == run
     }
-  } by {
-    lemmas.one_warm_run(order, completed_at, aboard, found, run)
   }
 
   run

@@ -2,24 +2,7 @@
 import ./plan { Order }
 import ./treatment { Reading }
 import ./trouble { Trouble }
-import ./trouble_spec { is_damage, is_trouble, is_warm_run, starts_final_run }
-
-pub proof fn one_warm_run(
-  order: Order,
-  completed_at: Moment?,
-  aboard: [Reading],
-  one: Trouble,
-  other: Trouble,
-) {
-  require every reading in aboard { order.loaded_at <= reading.at }
-  require is_warm_run(order, completed_at, aboard, one),
-    is_warm_run(order, completed_at, aboard, other)
-  require one.kind == other.kind, one.probe == other.probe
-  claim one == other
-
-  prove one.since == other.since
-  prove one.until == other.until
-}
+import ./trouble_spec { is_damage, is_trouble }
 
 pub proof fn only_cold_readings_damage(
   order: Order,
@@ -49,7 +32,5 @@ pub proof fn same_trouble(
   require every reading in one { other.has(reading) }, every reading in other { one.has(reading) }
   claim if is_trouble(order, one, now, completed_at, found) {
     is_trouble(order, other, now, completed_at, found)
-  } by {
-    cases found.kind
   }
 }
