@@ -1,6 +1,6 @@
 # Refrigerated container voyage orders
 
-An HTTP service that gives refrigerated containers their temperature programs, and tracks whether each cold treatment can finish before the ship arrives. Planners enter voyages and orders. Containers upload probe readings, however late and in any order, and ask for their settings.
+An HTTP service that gives refrigerated containers their temperature programs, and tracks whether each cold treatment can finish before the ship arrives. Planners enter voyages and orders, and see alerts for containers that are in trouble. Containers upload probe readings, however late and in any order, and ask for their settings.
 
 ## Running it
 
@@ -43,7 +43,8 @@ The planner sees that it's treated in time for its port, but that the ship is to
 | `PATCH /orders/:id` | planner | Changes the fields that are sent. Setting `unloaded_at` closes the order |
 | `DELETE /orders/:id` | planner | Cancels an order. The container's readings stay |
 | `GET /orders/:id` | planner | Shows the order's report |
-| `GET /orders` | planner | Lists reports, by `voyage`, `container`, `outlook` and `status` (`open`, the default, or `unloaded`), up to `limit` a page. Pass `next` as `after` until it's null, even if a page is empty |
+| `GET /orders` | planner | Lists reports, by `voyage`, `container`, `outlook`, `alerts` (`new` or `any`) and `status` (`open`, the default, or `unloaded`), up to `limit` a page. Pass `next` as `after` until it's null, even if a page is empty |
+| `POST /orders/:id/acknowledgements` | planner | Acknowledges one of the order's alerts, and shows its report |
 | `POST`, `DELETE /containers/:number/key` | planner | Issues a key, which replaces the last one, or revokes it |
 | `POST /containers/:number/readings` | that container | Saves a batch's good readings together, and names the entries that it rejects. It's safe to send again |
 | `GET /containers/:number/readings/:date` | planner | Shows a day's readings, in UTC |
@@ -71,17 +72,41 @@ A **report** has:
 - `stretch`, as far as readings confirm it, and `last_break`, which is the probe and the cause (`warm`, `gap` or `loading`) that kept it from starting sooner.
 - `completed_at`, and `earliest_completion`, which supposes that all readings after each probe's last one are cold. That can be in the past if the container has been silent, and a late batch that fills a gap can bring it forward.
 - `port` and `connection`: `will_miss` if even the earliest completion is too late, `unconfirmed` if it depends on readings that are overdue, and otherwise `on_track`.
+- `latest`, which is each required probe's last reading, if any, by probe number, and `alerts`, which are described below.
 
-An order with **too many readings** to judge, which NOTES.md puts a number on, has no report. `GET /orders/:id` answers 409, a list names it in `unjudged` whatever `outlook` was asked for, and its container is told to go on treating. Correcting `loaded_at` or `unloaded_at` to a shorter time brings the report back.
+An order with **too many readings** to judge, which NOTES.md puts a number on, has no report. `GET /orders/:id` and an acknowledgement get 409 `too_many_readings`, a list names it in `unjudged` whatever `outlook` or `alerts` was asked for, and its container is told to go on treating. Correcting `loaded_at` or `unloaded_at` to a shorter time brings the report back.
 
 An **instruction** has a `mode` (`treatment`, `holding` or `transfer`), `setpoint_celsius`, `log_every_seconds`, `log_on_battery` and the `transfers` that haven't ended.
 
 NOTES.md has the finer rules, the limits and the open questions.
 
+## Alerts
+
+An alert changes no verdict or instruction, so frozen fruit can be `on_track`. `GET /orders?alerts=new` lists the orders with an alert that isn't acknowledged, and `alerts=any` those with any alert. Other filters have to match too. Look at `unjudged` as well, since those orders' alerts aren't known.
+
+An alert has `kind`, `probe`, `since`, `until`, `celsius` and `acknowledged`, with null for what doesn't apply. Alerts come in this order, and then by probe number. The first three kinds are for each required probe, and an unloaded order only has the first.
+
+| `kind` | When | `since` and `until` | `celsius` |
+|-|-|-|-|
+| `too_cold` | The probe has ever read below the damage limit | The first and last such readings | The lowest |
+| `too_warm` | Its last reading isn't below the agreed temperature. One that's dated after `completed_at` has to be more than 2 °C above `holding_celsius` instead | Its final run of such readings, across any gaps | Their highest |
+| `probe_lost` | The treatment isn't complete, and `until` is more than the gap limit after `since` | Its last reading, or loading if it has none, and the last reading from any probe | |
+| `silent` | It's over 24 hours after `since` | The last reading from any probe, or loading if there's none. It has no `until` | |
+
+Alerts and `latest` only use readings from loading up to now, or to unloading. For `latest` and `too_warm`, a probe's warmest reading at one time stands for that time.
+
+To **acknowledge** an alert, a planner sends its first five fields as shown, with or without the nulls, and a `note` of 1 to 500 characters.
+
+    planner /orders/$ID/acknowledgements --json '{"kind": "silent", "since": "2027-01-05T11:00:00Z", "note": "Told the ship"}'
+
+The answer is the report, where `acknowledged` has `by`, `at` and `note`. It replaces any acknowledgement for that kind and probe. If no alert has exactly those values now, the answer is 409 `alert_changed`, so read the report again. If an order with nearly too many readings gets more at that same moment, the answer may be 422 `over_cpu`, so send it again. Neither saves anything.
+
+An acknowledgement applies whenever the alert's `since` and `celsius` are as acknowledged, and its `until` has moved on by 24 hours at most. One for `silent` applies for 24 hours at most from when it was made. Changing an order's container, terms or temperatures drops its acknowledgements.
+
 ## What's proved, and what isn't
 
 ### Proved
-src/treatment_spec.stet, src/reports_spec.stet and src/state_spec.stet define the terms, apart from the code. Those for uploads are the `spec` functions in src/receipt.stet, src/logbook.stet and src/rounding.stet.
+src/treatment_spec.stet, src/trouble_spec.stet, src/reports_spec.stet and src/state_spec.stet define the terms, apart from the code. Those for uploads are the `spec` functions in src/receipt.stet, src/logbook.stet and src/rounding.stet, and those for acknowledgements are in src/alerts.stet.
 
 **Verdicts,** for any order and any readings:
 - A report says `complete` exactly when there's an unbroken stretch of the agreed length, between loading and unloading, in which every required probe is cold with no excessive gap. That stretch has no warm reading from a required probe in it.
@@ -89,6 +114,14 @@ src/treatment_spec.stet, src/reports_spec.stet and src/state_spec.stet define th
 - A report says `will_miss` exactly when no such stretch ends by the deadline and by any unloading, or, for a connection, when the ship arrives too late.
 - Otherwise it says `on_track` exactly when one of those stretches is complete, or the cargo is aboard and one has yet to start or is under way. Under way means that every required probe has reported since it began, and within the order's own gap limit of now. The rest are `unconfirmed`.
 - Neither the phase nor the earliest completion changes if readings are reordered or repeated, or if some are added from before loading or after unloading.
+
+**Alerts,** for any order, readings and saved acknowledgements:
+- A report has exactly the `latest` readings and the alerts that are described above, with those values and in that order. An order that's in one of those kinds of trouble always has an alert for it.
+- An alert is shown as acknowledged exactly when one of its order's saved acknowledgements applies to it.
+- `alerts=new` matches exactly the orders that have an alert to which none applies, and `alerts=any` those that have an alert. So an order in trouble that matches the other filters is on a page of `alerts=new`, or in `unjudged`, unless that very trouble was acknowledged, and has neither got worse nor run on for over 24 hours more.
+- Neither `latest` nor the alerts change if the stored readings are reordered or repeated, or if some are added from before loading or after unloading.
+- What's proved of verdicts and instructions holds whatever has been acknowledged.
+- An acknowledgement is saved exactly when the report that it's checked against has that alert. It replaces the one for that kind and probe, and changes no other stored data. That this report is still up to date, and the report in the reply, are only tested.
 
 **Instructions:**
 - No setpoint is below the damage limit. Until the treatment is complete, the setpoint is below the agreed temperature and the mode is never `holding`.
@@ -108,7 +141,8 @@ src/treatment_spec.stet, src/reports_spec.stet and src/state_spec.stet define th
 **The stored data,** for every route, including any that's added later:
 - No stored reading is lost or altered, and each is filed under its own date.
 - A container never has two cargoes aboard at the same moment, and every order's voyage exists.
-- Only a planner changes voyages, orders and keys, and only a container adds to its own readings. These two hold because the caller is checked on every change. What's proved is that no route leaves that check out.
+- No acknowledgement outlasts its order, or a change to that order's container, terms or temperatures.
+- Only a planner changes voyages, orders, keys and acknowledgements, and only a container adds to its own readings. These two hold because the caller is checked on every change. What's proved is that no route leaves that check out.
 
 ### Where the proofs stop
 - A verdict only knows the entries that were taken. A warm reading that was rejected for its time or its probe, or was in a body that was refused whole, doesn't count until it's sent again and taken.
@@ -122,10 +156,11 @@ src/treatment_spec.stet, src/reports_spec.stet and src/state_spec.stet define th
 An order's setpoints are checked against its damage limit as it's read, and the proof about setpoints rests on that. The rules on the stored data are also checked on every change, except that a reading is filed under its own date.
 
 ### Only tested
-- Reading requests and writing replies. src/main.tests compares the whole server's reports, lists and instructions with a plain model.
-- Sign-in and who may read what, including that a key which is revoked or replaced in the middle of an upload adds nothing.
+- Reading requests and writing replies. src/main.tests compares the whole server's reports, lists and instructions with a plain model, and src/alerts.tests its alerts.
+- Sign-in and who may read what, including that only planners see alerts, and that a key which is revoked or replaced in the middle of an upload adds nothing.
 - That no reply or refusal tells a container about another's order or readings, and that a key is neither saved nor logged.
 - Keeping acknowledged readings through crashes, power cuts and simultaneous uploads.
+- That an acknowledgement has its planner's name, time and note, outlasts a restart and other changes to its order, and is safe beside an upload, a change of limits or another acknowledgement at the same moment.
 - That the same entries, bad ones among them, give the same report however they're ordered, batched or repeated. The proof about order starts from the stored readings.
 - Refusing a body that isn't a batch or is too large, and that a planner's valid change is accepted and saved as it was sent.
 - That an overfull day stays so, and that whether an order has too many readings doesn't depend on the order of uploads.
