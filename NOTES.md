@@ -1,7 +1,7 @@
 # Notes
 
 ## Open questions about the spec
-- **Should a required probe that dies after the treatment raise an alert?** `probe_lost` ends at completion, and any probe's reading keeps off `silent`. So while a spare probe reports, treated fruit can warm up with no alert, even if every required probe is dead. Only the times in `latest` show it.
+- **What should a pre-cooling do if it would go below the damage limit?** The ticket takes off the whole amount, but SPEC.md and rule 3 forbid that, and they win. The order is accepted, and both `setpoint_celsius` and `precool_setpoint_celsius` stop at the damage limit. So treating at 0.5 with a limit of -1, a pre-cooling by 2 gives -1. Only the instruction shows that it was cut short, and a unit that dips under that setpoint raises `too_cold`. Should planners be warned, or should it stop some way above the limit?
 
 ## Rules that must always hold
 1. Fruit counts as treated only after one unbroken stretch of the agreed length, in which every required probe was below the agreed temperature, with no gap over the agreed limit.
@@ -22,6 +22,9 @@
 16. The same readings give the same alerts, however they're ordered, batched or repeated.
 17. Alerts and acknowledgements change no verdict or instruction, and only planners see or acknowledge alerts.
 18. No acknowledgement outlasts its order, or a change to that order's container, terms or temperatures.
+19. Pre-cooling never makes a setpoint warmer, and when none is under way, `setpoint_celsius` is the usual one.
+20. Entering or changing a pre-cooling changes no verdict, forecast, alert or acknowledgement.
+21. An open order has `probe_lost` for each required probe that's more than the gap limit behind the container's last reading, treated or not.
 
 ## Other rules
 - "Below" is strict, so a reading at exactly the agreed temperature is warm.
@@ -46,6 +49,7 @@
 - `unloaded_at` can't be in the future, and a container's next order has to be loaded after it. So the next order can't be entered while one is open.
 - An order that isn't loaded yet gets the treatment setting, so that the container can cool down first.
 - A transfer never tells the container to stop cooling, doesn't excuse a gap or a warm reading, and doesn't move the forecast.
+- A pre-cooling applies even if the order isn't loaded yet or has too many readings to judge. One that's entered less than 6 hours before its transfer starts at once.
 - A voyage has one port. A ship that calls at several needs a voyage for each. Voyages and readings are never removed.
 - A voyage's id can't have a slash, so 012E/013W needs another spelling.
 - Terms that list a probe twice are refused, since that's likely a slip for another probe.
