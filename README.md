@@ -90,7 +90,7 @@ An alert has `kind`, `probe`, `since`, `until`, `celsius` and `acknowledged`, wi
 |-|-|-|-|
 | `too_cold` | The probe has ever read below the damage limit | The first and last such readings | The lowest |
 | `too_warm` | Its last reading isn't below the agreed temperature. One that's dated after `completed_at` has to be more than 2 °C above `holding_celsius` instead | Its final run of such readings, across any gaps | Their highest |
-| `probe_lost` | The treatment isn't complete, and `until` is more than the gap limit after `since` | Its last reading, or loading if it has none, and the last reading from any probe | |
+| `probe_lost` | `until` is more than the gap limit after `since`, whether or not the treatment is complete | Its last reading, or loading if it has none, and the last reading from any probe | |
 | `silent` | It's over 24 hours after `since` | The last reading from any probe, or loading if there's none. It has no `until` | |
 
 Alerts and `latest` only use readings from loading up to now, or to unloading. For `latest` and `too_warm`, a probe's warmest reading at one time stands for that time.

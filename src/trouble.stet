@@ -117,7 +117,7 @@ fn find_troubles(
         :too_cold => too_cold(order, damaging, probe)
         :too_warm if is_open and last is some(reading) =>
           too_warm(order, readings, now, completed_at, reading)
-        :probe_lost if is_open and completed_at is none => probe_lost(order, probe, last, heard_at)
+        :probe_lost if is_open => probe_lost(order, probe, last, heard_at)
         else => none
       }
 

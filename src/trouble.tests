@@ -32,9 +32,10 @@ test "the latest readings are from loading up to now, or to unloading" {
 }
 
 test "a reading at the moment of completion is still held to the agreed temperature" {
-  expect inspect(sample_order(), [reading(5, 1, 3)], hour(5), hour(4)).troubles.is_empty()
+  expect inspect(sample_order(), [reading(5, 1, 3)], hour(5), hour(4)).troubles
+    == [alert(:probe_lost, 2, hour(0), hour(5), none)]
   expect inspect(sample_order(), [reading(4, 1, 3)], hour(5), hour(4)).troubles
-    == [Trouble { kind: :too_warm, probe: 1, since: hour(4), until: hour(4), celsius: 3 }]
+    == [alert(:too_warm, 1, hour(4), hour(4), 3), alert(:probe_lost, 2, hour(0), hour(4), none)]
 }
 
 test "an order that isn't loaded yet is in no trouble" {
@@ -137,6 +138,29 @@ test "treated fruit may be 2 °C over holding, unless its completion is taken ba
 
     shipment.send(2, 3, at("09:30"))
     expect shipment.alerts() == [alert(:too_warm, 1, at("11:04"), at("11:08"), 6.01)]
+  })
+}
+
+test "a required probe that dies after the treatment is lost, until the order is unloaded" {
+  with_shipment(shipment => {
+    set_clock(at("12:10"))
+    shipment.send_cold_six()
+    shipment.send(4, 15, at("12:00"))
+    expect shipment.alerts().is_empty()
+
+    shipment.send(4, 15, at("12:01"))
+    expect shipment.alerts() == [
+      alert(:probe_lost, 1, at("11:00"), at("12:01"), none),
+      alert(:probe_lost, 2, at("11:00"), at("12:01"), none),
+    ]
+
+    expect shipment.is_listed("alerts=new")
+    expect planner().get(shipment.path).text_at("phase") == "complete"
+    told = shipment.sender.get("/containers/{shipment.sender.name}/instruction")
+    expect told.text_at("mode") == "holding" and told.json_at("setpoint_celsius") == "4.00"
+
+    expect set_time(shipment.path, "unloaded_at", at("12:05")).status() == 200
+    expect planner().get(shipment.path).json_at("alerts") == "[]"
   })
 }
 

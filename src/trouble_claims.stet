@@ -64,7 +64,6 @@ pub proof fn no_trouble_is_missed(
 
   claim every other in aboard {
     if is_open
-        and completed_at is none
         and other.at - order.loaded_at > 1m * order.terms.max_gap_minutes
         and (every own in aboard {
           own.probe != probe or other.at - own.at > 1m * order.terms.max_gap_minutes
@@ -96,9 +95,7 @@ pub proof fn no_trouble_is_missed(
     heard_at = aboard.map(reading => reading.at).max() else order.loaded_at
     prove is_last_heard(order, aboard, none, heard_at)
     prove is_last_heard(order, aboard, probe, own_last?.at else order.loaded_at)
-    if completed_at is none and probe_lost(order, probe, own_last, heard_at) is some(found) {
-      prove troubles.has(found)
-    }
+    if probe_lost(order, probe, own_last, heard_at) is some(found) { prove troubles.has(found) }
 
     prove if now - heard_at > 24h { troubles.has(Trouble { kind: :silent, since: heard_at }) }
   }

@@ -50,7 +50,7 @@ pub fn findings(order: Order, readings: [Reading], now: Moment, completed_at: Mo
 
     since = own.last()?.at else order.loaded_at
     until = aboard.last()?.at else continue
-    if completed_at is none and until > since + 1m * order.terms.max_gap_minutes {
+    if until > since + 1m * order.terms.max_gap_minutes {
       troubles.push(Trouble { kind: :probe_lost, probe, since, until })
     }
   }

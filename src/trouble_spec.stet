@@ -39,10 +39,7 @@ pub spec fn is_trouble(
     :too_cold => is_required(order, found) and is_damage(order, aboard, found)
     :too_warm =>
       is_open and is_required(order, found) and is_warm_run(order, completed_at, aboard, found)
-    :probe_lost => is_open
-      and is_required(order, found)
-      and completed_at is none
-      and is_lost(order, aboard, found)
+    :probe_lost => is_open and is_required(order, found) and is_lost(order, aboard, found)
     :silent => is_open and is_silence(order, aboard, now, found)
   }
 }
