@@ -50,6 +50,7 @@
 - An order that isn't loaded yet gets the treatment setting, so that the container can cool down first.
 - A transfer never tells the container to stop cooling, doesn't excuse a gap or a warm reading, and doesn't move the forecast.
 - A pre-cooling applies even if the order isn't loaded yet or has too many readings to judge. One that's entered less than 6 hours before its transfer starts at once.
+- `precool_by_celsius` may be in quotes, like an order's other temperatures.
 - A voyage has one port. A ship that calls at several needs a voyage for each. Voyages and readings are never removed.
 - A voyage's id can't have a slash, so 012E/013W needs another spelling.
 - Terms that list a probe twice are refused, since that's likely a slip for another probe.

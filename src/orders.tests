@@ -53,6 +53,42 @@ test "neither a new order nor a correction can be unsafe or senseless" {
   })
 }
 
+// The member of an order that has one transfer, with any JSON for its pre-cooling.
+fn precooled_by(amount: Str) -> Text {
+  times = `"from":"2027-03-02T00:00:00Z","until":"2027-03-02T03:00:00Z"`
+  "\"transfers\":[\{{times},\"precool_by_celsius\":{amount}}]"
+}
+
+fn precooled_order(amount: Str) -> Text {
+  order_json(box, hour(-10)).replace(`"cargo"`, precooled_by(amount) + `,"cargo"`)
+}
+
+test "a transfer may be pre-cooled by 0.01 to 5 degrees" {
+  // Like an order's other temperatures, it may be in quotes.
+  (amount, shown) = each(("0.01", "0.01"), ("1.2", "1.20"), ("5", "5.00"), (`"1"`, "1.00"))
+  with_voyage(() => {
+    order = "/orders/{planner().post("/orders", precooled_order(amount)).text_at("id")}"
+    expect planner().get(order).json_at("order.transfers.0.precool_by_celsius") == shown
+
+    expect planner().patch(order, "\{{precooled_by("null")}}").status() == 200
+    expect planner().get(order).json_at("order.transfers")
+      == `[{"from":"2027-03-02T00:00:00.000Z","until":"2027-03-02T03:00:00.000Z"}]`
+  })
+}
+
+test "any other pre-cooling is refused, and nothing is saved" {
+  amount = each("0", "-1", "5.01", "0.555", "0.001", "1e99", "true", `"5.01"`, `"cold"`, "[1]")
+  with_voyage(() => {
+    expect planner().post("/orders", precooled_order(amount)).status() == 400
+    expect planner().get("/orders").json_at("orders") == "[]"
+
+    order = add_order(box, hour(-10))
+    before = planner().get(order).json_at("order")
+    expect planner().patch(order, "\{{precooled_by(amount)}}").status() == 400
+    expect planner().get(order).json_at("order") == before
+  })
+}
+
 test "a container's orders can't overlap" {
   with_voyage(() => {
     first = add_order(box, hour(-10))

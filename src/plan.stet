@@ -31,9 +31,15 @@ pub data Temperatures is Json {
   where damage_limit_celsius <= treatment_celsius and damage_limit_celsius <= holding_celsius,
     "can't be below the damage limit"
 
+pub type PrecoolAmount = Celsius where 0.01 <= it <= 5
+
 // A time when the container is planned to be unplugged.
-pub data Transfer is Json { from: PlannedTime, until: PlannedTime }
-  where from < until, "must end after it starts"
+pub data Transfer is Json {
+  from: PlannedTime,
+  until: PlannedTime,
+  // How much colder than usual to run beforehand.
+  precool_by_celsius: PrecoolAmount? = none,
+} where from < until, "must end after it starts"
 
 pub type Transfers = List<Transfer> where it.size <= 100, "can't be more than 100"
 
