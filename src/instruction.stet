@@ -5,7 +5,7 @@ import server/http { Request }
 import server/verbs { Verbs }
 import ./access { ThisContainerOrPlanner }
 import ./logbook
-import ./plan { ContainerNumber, Order, Transfer }
+import ./plan { ContainerNumber, Order, PrecoolAmount, Transfer }
 import ./progress
 import ./reports
 import ./state { database, State }
@@ -80,19 +80,29 @@ fn for_order(order: Order, readings: [Reading], now: Moment) -> Instruction {
   transfers = order.transfers.filter(transfer => now < transfer.until)
   is_unplugged = transfers.any(transfer => transfer.from <= now)
   temperatures = order.temperatures
+  usual = if is_complete { temperatures.holding_celsius } else { temperatures.treatment_celsius }
+  precooling = transfers
+    .filter(transfer => transfer.precool_from() <= now < transfer.from)
+    .filter_map(transfer => transfer.precool_by_celsius)
+    .max()
 
   Instruction {
     mode: if is_unplugged { :transfer } else if is_complete { :holding } else { :treatment },
-    setpoint_celsius: if is_complete {
-      temperatures.holding_celsius
+    setpoint_celsius: if precooling is some(amount) {
+      precooled(order, usual, amount)
     } else {
-      temperatures.treatment_celsius
+      usual
     },
     // Twice in each allowed gap, so that a reading that's a little late doesn't break the stretch.
     log_every_seconds: order.terms.max_gap().seconds() / 2,
     log_on_battery: is_unplugged,
     transfers,
   }
+}
+
+// The damage limit outranks the amount that a planner asked for.
+fn precooled(order: Order, usual: Celsius, amount: PrecoolAmount) -> Celsius {
+  max(usual - amount, order.temperatures.damage_limit_celsius)
 }
 
 // A container that does as it's told for the agreed time has treated its cargo.

@@ -1,6 +1,9 @@
-import server/scenarios { TestClient, wait }
+import server/scenarios { Reply, TestClient, wait }
+import ./alert_scenes { Shipment, at, set_clock, with_shipment }
+import ./plan { Temperatures }
 import ./scenes {
-  add_order, container, hour, hourly, planner, put_voyage, set_time, upload, with_server,
+  add_order, container, hour, hourly, planner, put_voyage, sample_order, set_time, upload,
+  with_server,
 }
 
 with scenarios
@@ -8,8 +11,9 @@ with scenarios
 const box = "ABCU0000001"
 const path = "/containers/ABCU0000001/instruction"
 
-fn settings_for(client: TestClient) -> Text {
-  reply = client.get(path)
+fn settings_for(client: TestClient) -> Text { settings_in(client.get(path)) }
+
+fn settings_in(reply: Reply) -> Text {
   "{reply.text_at("mode")} at {reply.json_at("setpoint_celsius")}"
 }
 
@@ -87,5 +91,127 @@ test "a container that logs as it's told is treated, even if a reading is lost" 
     wait(5m)
     expect upload(sender, readings).status() == 200
     expect planner().get(order).text_at("completed_at") == "{hour(0)}"
+  })
+}
+
+fn planned(from: Str, until: Str, precool_by_celsius: PrecoolAmount?) -> Transfer {
+  Transfer { from: at(from), until: at(until), precool_by_celsius }
+}
+
+fn Shipment.plan(self, transfers: List<Transfer>) {
+  expect planner().patch(@path, json.object().put("transfers", transfers).finish()).status() == 200
+}
+
+fn Shipment.told(self) -> Reply { @sender.get("/containers/{@sender.name}/instruction") }
+
+fn Shipment.settings(self) -> Text { settings_in(@told()) }
+
+test "a container is pre-cooled for the 6 hours before a transfer" {
+  with_shipment(shipment => {
+    shipment.plan([planned("18:00", "21:00", 1)])
+    for (clock, settings, is_on_battery) in [
+      ("11:59", "treatment at 0.50", false),
+      ("12:00", "treatment at -0.50", false),
+      ("17:59", "treatment at -0.50", false),
+      ("18:00", "transfer at 0.50", true),
+      ("21:00", "treatment at 0.50", false),
+    ] {
+      set_clock(at(clock))
+      expect shipment.settings() == settings
+      expect shipment.told().json_at("log_on_battery") == "{is_on_battery}"
+    }
+
+    expect shipment.told().json_at("transfers") == "[]"
+  })
+}
+
+test "pre-cooling starts and ends to the microsecond" {
+  transfers = [Transfer { from: hour(7), until: hour(8), precool_by_celsius: 1 }]
+  order = Order { ..sample_order(), transfers }
+  times = [hour(1) - 1us, hour(1), hour(7) - 1us, hour(7)]
+  expect times.map(now => for_order(order, [], now).setpoint_celsius) == [0.5, -0.5, -0.5, 0.5]
+}
+
+test "pre-cooling starts from the holding setpoint, unless the completion is taken back" {
+  with_shipment(shipment => {
+    shipment.plan([planned("14:00", "15:00", 1)])
+    shipment.send_cold_six()
+    expect shipment.settings() == "holding at 3.00"
+
+    shipment.send(2, 3, at("09:30"))
+    expect shipment.settings() == "treatment at -0.50"
+  })
+}
+
+test "the largest pre-cooling that's under way applies, even during a transfer" {
+  transfers: List<Transfer> = [
+    planned("12:00", "13:00", 0.25),
+    planned("16:00", "17:00", 1.2),
+    planned("19:00", "20:00", 0.5),
+  ]
+  is_reversed = each(false, true)
+  with_shipment(shipment => {
+    shipment.plan(if is_reversed { transfers.reversed() } else { transfers })
+    for (clock, settings) in [
+      ("11:10", "treatment at -0.70"),
+      ("12:30", "transfer at -0.70"),
+      ("16:30", "transfer at 0.00"),
+      ("17:00", "treatment at 0.00"),
+      ("19:00", "transfer at 0.50"),
+    ] {
+      set_clock(at(clock))
+      expect shipment.settings() == settings
+    }
+  })
+}
+
+test "pre-cooling stops at the damage limit" {
+  with_shipment(shipment => {
+    shipment.plan([planned("14:00", "15:00", 1.49)])
+    expect shipment.settings() == "treatment at -0.99"
+    shipment.plan([planned("14:00", "15:00", 1.51)])
+    expect shipment.settings() == "treatment at -1.00"
+
+    shipment.send_cold_six()
+    expect shipment.settings() == "holding at 2.49"
+    _ = planner().patch(shipment.path, `{"temperatures":{"holding_celsius":0}}`)
+    expect shipment.settings() == "holding at -1.00"
+  })
+}
+
+test "the coldest order that can be entered can be pre-cooled" {
+  order = Order {
+    ..sample_order(),
+    temperatures: Temperatures {
+      damage_limit_celsius: -100,
+      treatment_celsius: -100,
+      holding_celsius: -100,
+    },
+    transfers: [Transfer { from: hour(1), until: hour(2), precool_by_celsius: 5 }],
+  }
+
+  expect for_order(order, [], hour(0)).setpoint_celsius == -100
+}
+
+test "entering or dropping a pre-cooling changes nothing in a report but its order" {
+  amount = each("", `,"precool_by_celsius":null`)
+  plain = `{"from":"2027-01-05T14:00:00.000Z","until":"2027-01-05T15:00:00.000Z"`
+  with_shipment(shipment => {
+    expect planner().patch(shipment.path, "\{\"transfers\":[{plain}{amount}}]}").status() == 200
+    shipment.send_both(8, at("11:00"))
+    for warm in shipment.alerts() { _ = shipment.acknowledge(warm) }
+    expect shipment.acknowledged() == [true, true]
+    expect shipment.settings() == "treatment at 0.50"
+    expect shipment.told().json_at("transfers") == "[{plain}}]"
+    before = planner().get(shipment.path)
+
+    shipment.plan([planned("14:00", "15:00", 0.01)])
+    expect shipment.settings() == "treatment at 0.49"
+    after = planner().get(shipment.path)
+    expect after.body.replace(after.json_at("order"), before.json_at("order")) == before.body
+
+    shipment.plan([planned("14:00", "15:00", none)])
+    expect shipment.settings() == "treatment at 0.50"
+    expect planner().get(shipment.path).body == before.body
   })
 }

@@ -41,6 +41,8 @@ pub data Transfer is Json {
   precool_by_celsius: PrecoolAmount? = none,
 } where from < until, "must end after it starts"
 
+pub fn Transfer.precool_from(self) -> Moment { @from - 6h }
+
 pub type Transfers = List<Transfer> where it.size <= 100, "can't be more than 100"
 
 // One cargo in one container. It's open until it has an `unloaded_at`.
