@@ -26,7 +26,15 @@ data Instruction is Json {
   log_every_seconds: Int,
   log_on_battery: Bool,
   // Those that haven't ended, since the container may be out of reach when the next one starts.
-  transfers: List<Transfer>,
+  transfers: List<ListedTransfer>,
+}
+
+// Only a transfer that's pre-cooled has the last two.
+data ListedTransfer is Json {
+  from: Moment,
+  until: Moment,
+  precool_from: Moment? = none,
+  precool_setpoint_celsius: Celsius? = none,
 }
 
 fn show(_: ThisContainerOrPlanner, request: Request, number: ContainerNumber) -> Instruction {
@@ -69,7 +77,9 @@ fn for_order(order: Order, readings: [Reading], now: Moment) -> Instruction {
 
   // It knows of each transfer that hasn't ended, and goes on logging during one.
   claim every transfer in order.transfers {
-    result.transfers.has(transfer) == (now < transfer.until)
+    (now < transfer.until) == any shown in result.transfers {
+      shown.from == transfer.from and shown.until == transfer.until
+    }
   }
 
   claim result.log_on_battery
@@ -96,7 +106,17 @@ fn for_order(order: Order, readings: [Reading], now: Moment) -> Instruction {
     // Twice in each allowed gap, so that a reading that's a little late doesn't break the stretch.
     log_every_seconds: order.terms.max_gap().seconds() / 2,
     log_on_battery: is_unplugged,
-    transfers,
+    transfers: transfers.map(transfer => listed(order, usual, transfer)),
+  }
+}
+
+fn listed(order: Order, usual: Celsius, transfer: Transfer) -> ListedTransfer {
+  amount = transfer.precool_by_celsius
+  ListedTransfer {
+    from: transfer.from,
+    until: transfer.until,
+    precool_from: amount.map(_ => transfer.precool_from()),
+    precool_setpoint_celsius: amount.map(own => precooled(order, usual, own)),
   }
 }
 

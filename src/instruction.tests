@@ -1,4 +1,4 @@
-import server/scenarios { Reply, TestClient, wait }
+import server/scenarios { Reply, TestClient, power_loss, send_sigterm, start, wait }
 import ./alert_scenes { Shipment, at, set_clock, with_shipment }
 import ./plan { Temperatures }
 import ./scenes {
@@ -106,6 +106,11 @@ fn Shipment.told(self) -> Reply { @sender.get("/containers/{@sender.name}/instru
 
 fn Shipment.settings(self) -> Text { settings_in(@told()) }
 
+fn Shipment.precool_setpoints(self) -> List<Celsius?> {
+  shown = json.decode<List<ListedTransfer>>(@told().json_at("transfers"))
+  shown.map(transfer => transfer.precool_setpoint_celsius)
+}
+
 test "a container is pre-cooled for the 6 hours before a transfer" {
   with_shipment(shipment => {
     shipment.plan([planned("18:00", "21:00", 1)])
@@ -125,6 +130,22 @@ test "a container is pre-cooled for the 6 hours before a transfer" {
   })
 }
 
+test "a container is told of a pre-cooling in advance, even after a restart" {
+  is_clean = each(true, false)
+  with_shipment(shipment => {
+    shipment.plan([planned("18:00", "21:00", 1)])
+    (told, report) = (shipment.told(), planner().get(shipment.path))
+    expect told.json_at("transfers")
+      == `[{"from":"2027-01-05T18:00:00.000Z","until":"2027-01-05T21:00:00.000Z",`
+        + `"precool_from":"2027-01-05T12:00:00.000Z","precool_setpoint_celsius":-0.50}]`
+    expect report.json_at("order.transfers.0.precool_by_celsius") == "1.00"
+
+    if is_clean { send_sigterm() } else { power_loss() }
+    start([])
+    expect shipment.told().body == told.body and planner().get(shipment.path).body == report.body
+  })
+}
+
 test "pre-cooling starts and ends to the microsecond" {
   transfers = [Transfer { from: hour(7), until: hour(8), precool_by_celsius: 1 }]
   order = Order { ..sample_order(), transfers }
@@ -136,10 +157,10 @@ test "pre-cooling starts from the holding setpoint, unless the completion is tak
   with_shipment(shipment => {
     shipment.plan([planned("14:00", "15:00", 1)])
     shipment.send_cold_six()
-    expect shipment.settings() == "holding at 3.00"
+    expect shipment.settings() == "holding at 3.00" and shipment.precool_setpoints() == [3]
 
     shipment.send(2, 3, at("09:30"))
-    expect shipment.settings() == "treatment at -0.50"
+    expect shipment.settings() == "treatment at -0.50" and shipment.precool_setpoints() == [-0.5]
   })
 }
 
@@ -165,17 +186,31 @@ test "the largest pre-cooling that's under way applies, even during a transfer" 
   })
 }
 
+test "each transfer is listed with its own pre-cooling, until it ends" {
+  with_shipment(shipment => {
+    shipment.plan([
+      planned("12:00", "13:00", 0.25),
+      planned("16:00", "17:00", 1.2),
+      planned("19:00", "20:00", 0.5),
+      planned("14:00", "15:00", none),
+    ])
+    expect shipment.precool_setpoints() == [0.25, -0.7, 0, none]
+    set_clock(at("16:30"))
+    expect shipment.precool_setpoints() == [-0.7, 0]
+  })
+}
+
 test "pre-cooling stops at the damage limit" {
   with_shipment(shipment => {
     shipment.plan([planned("14:00", "15:00", 1.49)])
     expect shipment.settings() == "treatment at -0.99"
     shipment.plan([planned("14:00", "15:00", 1.51)])
-    expect shipment.settings() == "treatment at -1.00"
+    expect shipment.settings() == "treatment at -1.00" and shipment.precool_setpoints() == [-1]
 
     shipment.send_cold_six()
     expect shipment.settings() == "holding at 2.49"
     _ = planner().patch(shipment.path, `{"temperatures":{"holding_celsius":0}}`)
-    expect shipment.settings() == "holding at -1.00"
+    expect shipment.settings() == "holding at -1.00" and shipment.precool_setpoints() == [-1]
   })
 }
 
