@@ -63,11 +63,31 @@ fn for_container(state: State, number: Str, now: Moment) -> Instruction {
 }
 
 fn for_order(order: Order, readings: [Reading], now: Moment) -> Instruction {
-  claim result.setpoint_celsius >= order.temperatures.damage_limit_celsius
+  spec limit = order.temperatures.damage_limit_celsius
+  spec warmest = usual_setpoint(order, readings, now)
+
+  // No setpoint, for now or for later, damages the cargo or is warmer than the usual one.
+  claim limit <= result.setpoint_celsius <= warmest
+  claim every shown in result.transfers {
+    if shown.precool_setpoint_celsius is some(setpoint) { limit <= setpoint <= warmest }
+  }
+
   claim if is_treated(order, readings, now) {
-    result.mode is not :treatment and result.setpoint_celsius == order.temperatures.holding_celsius
+    result.mode is not :treatment
   } else {
     result.mode is not :holding and result.setpoint_celsius < order.terms.below_celsius
+  }
+
+  // It's the coldest that a pre-cooling under way asks for, or the usual one if there's none.
+  claim every transfer in order.transfers {
+    if is_precooling(transfer, now) {
+      result.setpoint_celsius <= setpoint_before(transfer, warmest, limit)
+    }
+  }
+
+  claim result.setpoint_celsius == warmest or any transfer in order.transfers {
+    is_precooling(transfer, now)
+      and result.setpoint_celsius == setpoint_before(transfer, warmest, limit)
   }
 
   // The stretch survives a reading that's lost, and a year of all eight probes can be judged.
@@ -76,11 +96,9 @@ fn for_order(order: Order, readings: [Reading], now: Moment) -> Instruction {
   claim 400 * 8 * (86_400 / result.log_every_seconds + 1) <= logbook.max_per_order
 
   // It knows of each transfer that hasn't ended, and goes on logging during one.
-  claim every transfer in order.transfers {
-    (now < transfer.until) == any shown in result.transfers {
-      shown.from == transfer.from and shown.until == transfer.until
-    }
-  }
+  spec ahead = order.transfers.filter(transfer => now < transfer.until)
+  claim result.transfers.size == ahead.size
+  claim every i in 0..ahead.size { describes(result.transfers[i], ahead[i], warmest, limit) }
 
   claim result.log_on_battery
     == any transfer in order.transfers { transfer.from <= now < transfer.until }
@@ -125,6 +143,40 @@ fn precooled(order: Order, usual: Celsius, amount: PrecoolAmount) -> Celsius {
   max(usual - amount, order.temperatures.damage_limit_celsius)
 }
 
+spec fn usual_setpoint(order: Order, readings: [Reading], now: Moment) -> Celsius {
+  if is_treated(order, readings, now) {
+    order.temperatures.holding_celsius
+  } else {
+    order.temperatures.treatment_celsius
+  }
+}
+
+spec fn is_precooling(transfer: Transfer, now: Moment) -> Bool {
+  transfer.precool_by_celsius is not none and 0s < transfer.from - now <= 6h
+}
+
+spec fn setpoint_before(transfer: Transfer, usual: Celsius, limit: Celsius) -> Celsius {
+  amount = transfer.precool_by_celsius else return usual
+  if usual - limit <= amount { limit } else { usual - amount }
+}
+
+spec fn describes(
+  shown: ListedTransfer,
+  transfer: Transfer,
+  usual: Celsius,
+  limit: Celsius,
+) -> Bool {
+  shown.from == transfer.from
+    and shown.until == transfer.until
+    and if transfer.precool_by_celsius is none {
+      shown.precool_from is none and shown.precool_setpoint_celsius is none
+    } else {
+      shown.precool_from is some(start)
+        and transfer.from - start == 6h
+        and shown.precool_setpoint_celsius == setpoint_before(transfer, usual, limit)
+    }
+}
+
 // A container that does as it's told for the agreed time has treated its cargo.
 pub proof fn obeying_completes_the_treatment(
   order: Order,
@@ -150,13 +202,14 @@ pub proof fn obeying_completes_the_treatment(
 }
 
 // From `start` until a reading at or after the end of the agreed time, the required probes are no
-// warmer than the setpoint, and report at least as often as they're asked to.
+// warmer than the treatment setpoint, and report at least as often as they're asked to. Pre-cooling
+// only lowers that setpoint, so this covers a container that starts and stops it on the way.
 spec fn obeys(told: Instruction, order: Order, readings: [Reading], start: Moment) -> Bool {
   interval = 1s * told.log_every_seconds
   every probe in order.terms.probes {
     (every reading in readings {
       if reading.probe == probe and 0s <= reading.at - start < 1h * order.terms.hours + interval {
-        reading.celsius <= told.setpoint_celsius
+        reading.celsius <= order.temperatures.treatment_celsius
       }
     })
       and every time: Moment {

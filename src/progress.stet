@@ -1,5 +1,5 @@
 // How far an order's treatment has got, and whether it will be done in time.
-import ./plan { Order, PlannedTime, Voyage }
+import ./plan { Order, PlannedTime, Transfers, Voyage }
 import ./state_spec { is_aboard }
 import ./treatment { Reading, Stretch }
 import ./treatment_lemmas as lemmas
@@ -165,6 +165,16 @@ pub proof fn same_readings_aboard_give_same_verdict(
   (in_first, in_second) = (assess(order, one, now).stretch, assess(order, other, now).stretch)
   lemmas.found_no_later(order.terms, order.loaded_at, first, second, in_first, in_second)
   lemmas.found_no_later(order.terms, order.loaded_at, second, first, in_second, in_first)
+}
+
+// Verdicts and forecasts ignore an order's transfers, and so their pre-cooling.
+pub proof fn transfers_change_no_verdict(
+  order: Order,
+  transfers: Transfers,
+  readings: [Reading],
+  now: Moment,
+) {
+  claim assess(Order { ..order, transfers }, readings, now) == assess(order, readings, now)
 }
 
 // `unconfirmed` only makes it if readings that haven't been uploaded yet turn out to be cold.

@@ -2,7 +2,7 @@
 part trouble_claims
 
 import json { Json }
-import ./plan { Order }
+import ./plan { Order, Transfers }
 import ./progress
 import ./state_spec { is_aboard }
 import ./treatment { Celsius, Probe, Reading }

@@ -34,6 +34,23 @@ pub proof fn same_readings_aboard_give_same_findings(
   same_members_sorted(in_one.troubles, in_other.troubles, (a, b) => rank(a) < rank(b))
 }
 
+// Findings ignore an order's transfers, and so their pre-cooling.
+pub proof fn transfers_change_no_finding(
+  order: Order,
+  transfers: Transfers,
+  readings: [Reading],
+  now: Moment,
+  completed_at: Moment?,
+) {
+  spec changed = Order { ..order, transfers }
+  claim inspect(changed, readings, now, completed_at) == inspect(order, readings, now, completed_at)
+
+  (before, after) =
+    (inspect(order, readings, now, completed_at), inspect(changed, readings, now, completed_at))
+  same_members_sorted(before.latest, after.latest, (a, b) => a.probe < b.probe)
+  same_members_sorted(before.troubles, after.troubles, (a, b) => rank(a) < rank(b))
+}
+
 // No trouble goes unreported. This also shows that the definitions can be met.
 pub proof fn no_trouble_is_missed(
   order: Order,
