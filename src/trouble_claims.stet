@@ -44,11 +44,6 @@ pub proof fn transfers_change_no_finding(
 ) {
   spec changed = Order { ..order, transfers }
   claim inspect(changed, readings, now, completed_at) == inspect(order, readings, now, completed_at)
-
-  (before, after) =
-    (inspect(order, readings, now, completed_at), inspect(changed, readings, now, completed_at))
-  same_members_sorted(before.latest, after.latest, (a, b) => a.probe < b.probe)
-  same_members_sorted(before.troubles, after.troubles, (a, b) => rank(a) < rank(b))
 }
 
 // No trouble goes unreported. This also shows that the definitions can be met.
