@@ -6,6 +6,8 @@ import json { Json }
 import settings
 import web
 
+type Celsius = Decimal(2)
+
 data Reading is Json { at: Moment, probe: Int, celsius: Int }
 data ExactReading is Json { at: Moment, probe: Int, celsius: Text }
 data Batch is Json { readings: List<Reading> }
@@ -17,7 +19,9 @@ data Signoff is Json { by: Text }
 data Alert is Json { kind: Text, acknowledged: Signoff? }
 data Report is Json { completed_at: Moment?, alerts: List<Alert> }
 data Page is Json { orders: List<Report>, unjudged: List<Text> }
-data Instruction is Json { mode: Text }
+data Transfer is Json { from: Moment, until: Moment, precool_by_celsius: Int }
+data ListedTransfer is Json { precool_setpoint_celsius: Celsius }
+data Instruction is Json { mode: Text, setpoint_celsius: Celsius, transfers: List<ListedTransfer> }
 
 const planner_token = "a-planner-token-for-tests"
 const loaded_at = Moment.from_seconds(1_704_067_200)
@@ -93,6 +97,23 @@ fn check_longest_alert(planner: web.Client, id: Str) {
   if page.orders != [report] { panic("its lost probes aren't listed") }
 }
 
+// The treated order gets the most transfers that it may have, and all are being pre-cooled.
+fn check_most_precoolings(planner: web.Client, id: Str) {
+  soon = Clock.now() + 1h
+  transfers = List.filled_by(100, i => {
+    Transfer { from: soon + 1m * i, until: soon + 3h, precool_by_celsius: 1 + i % 4 }
+  })
+
+  body = json.object().put("transfers", transfers).finish()
+  _ = planner.request("/orders/{id}", web.Request { method: "PATCH", body: :json(body) })
+  told = planner.get_json<Instruction>("/containers/ABCU0000001/instruction")
+  expected =
+    List.filled_by(100, i => ListedTransfer { precool_setpoint_celsius: Celsius(3 - i % 4) })
+  if told != (Instruction { mode: "holding", setpoint_celsius: 0, transfers: expected }) {
+    panic("it isn't pre-cooled")
+  }
+}
+
 fn check_forgotten_order(url: Url, planner: web.Client, treated: Report) {
   id = planner.post_json<Saved>("/orders", order.replace("ABCU0000001", "ABCU0000002")).id
   key = planner.post_json<Issued>("/containers/ABCU0000002/key", "\{}").key
@@ -144,6 +165,7 @@ fn main() {
   instruction = unit.get_json<Instruction>("/containers/ABCU0000001/instruction")
   if instruction.mode != "holding" { panic("it isn't told to hold") }
 
+  check_most_precoolings(planner, id)
   check_forgotten_order(url, planner, report)
   if exec.stop(server, :term, 10s) is not :exited(0) { panic("the server didn't stop cleanly") }
 }
