@@ -80,6 +80,17 @@ An **instruction** has a `mode` (`treatment`, `holding` or `transfer`), `setpoin
 
 NOTES.md has the finer rules, the limits and the open questions.
 
+## Pre-cooling
+
+To run a container colder before it's unplugged, a planner gives the transfer a `precool_by_celsius`, from 0.01 to 5 with at most two decimals. Leaving it out or sending null means none. A `PATCH` replaces the whole list of transfers.
+
+From exactly 6 hours before the transfer's `from`, and until `from`, `setpoint_celsius` is that much below the usual setpoint, which is `treatment_celsius`, or `holding_celsius` once the treatment is complete. Where pre-coolings overlap, only the largest applies, even during another transfer. **It stops at the damage limit,** so the order above gets -1 °C at the coldest.
+
+The container may be out of reach when the time comes, so its instruction lists such a transfer with when its pre-cooling starts, and the usual setpoint as it is now, less that transfer's own amount. That stops at the damage limit too. Where several overlap, the container uses the coldest.
+
+    {"from": "2027-01-12T04:00:00.000Z", "until": "2027-01-12T07:00:00.000Z",
+     "precool_from": "2027-01-11T22:00:00.000Z", "precool_setpoint_celsius": -0.50}
+
 ## Alerts
 
 An alert changes no verdict or instruction, so frozen fruit can be `on_track`. `GET /orders?alerts=new` lists the orders with an alert that isn't acknowledged, and `alerts=any` those with any alert. Other filters have to match too. Look at `unjudged` as well, since those orders' alerts aren't known.
@@ -106,7 +117,7 @@ An acknowledgement applies whenever the alert's `since` and `celsius` are as ack
 ## What's proved, and what isn't
 
 ### Proved
-src/treatment_spec.stet, src/trouble_spec.stet, src/reports_spec.stet and src/state_spec.stet define the terms, apart from the code. Those for uploads are the `spec` functions in src/receipt.stet, src/logbook.stet and src/rounding.stet, and those for acknowledgements are in src/alerts.stet.
+src/treatment_spec.stet, src/trouble_spec.stet, src/reports_spec.stet and src/state_spec.stet define the terms, apart from the code. Those for uploads are the `spec` functions in src/receipt.stet, src/logbook.stet and src/rounding.stet, those for acknowledgements are in src/alerts.stet, and those for pre-cooling in src/instruction.stet.
 
 **Verdicts,** for any order and any readings:
 - A report says `complete` exactly when there's an unbroken stretch of the agreed length, between loading and unloading, in which every required probe is cold with no excessive gap. That stretch has no warm reading from a required probe in it.
@@ -124,10 +135,12 @@ src/treatment_spec.stet, src/trouble_spec.stet, src/reports_spec.stet and src/st
 - An acknowledgement is saved exactly when the report that it's checked against has that alert. It replaces the one for that kind and probe, and changes no other stored data. That this report is still up to date, and the report in the reply, are only tested.
 
 **Instructions:**
-- No setpoint is below the damage limit. Until the treatment is complete, the setpoint is below the agreed temperature and the mode is never `holding`.
+- No setpoint, including a transfer's `precool_setpoint_celsius`, is below the damage limit or above the usual setpoint. Until the treatment is complete, they're all below the agreed temperature and the mode is never `holding`.
+- `setpoint_celsius` is the usual one when no pre-cooling is under way. Otherwise it's lower by the largest amount that is, as far as the damage limit allows.
+- From the same readings, an order gets the same verdict, forecast and alerts whatever its transfers and their pre-cooling are. That changing them keeps its acknowledgements is only tested.
 - A container that stays at or below its treatment setpoint for the agreed time and until its next reading, and logs as often as it's told, completes its treatment once those readings are in. This supposes that the order isn't changed meanwhile.
 - It's told to log at least twice in each allowed gap, but never so often that eight probes would overfill a day, or be too many to judge within 400 days.
-- It's told of each transfer that hasn't ended, and to log on its battery exactly when it's in one.
+- It's told of exactly the transfers that haven't ended, each with its own pre-cooling's start and setpoint if it has one, and to log on its battery exactly when it's in one.
 
 **From an upload to a verdict:**
 - A number is taken as a temperature exactly when it's from -100 to 100 as sent, however many digits it has. Once it's rounded, it's below any agreed temperature exactly when it was as sent. The library's splitting of a number into its sign, digits and exponent is only tested.
@@ -153,7 +166,7 @@ src/treatment_spec.stet, src/trouble_spec.stet, src/reports_spec.stet and src/st
 - They say nothing of a request that panics, or runs out of time or memory.
 
 ### Checked at run time
-An order's setpoints are checked against its damage limit as it's read, and the proof about setpoints rests on that. The rules on the stored data are also checked on every change, except that a reading is filed under its own date.
+An order's setpoints are checked against its damage limit as it's read, and a pre-cooling against its range. The proof about setpoints rests on that. The rules on the stored data are also checked on every change, except that a reading is filed under its own date.
 
 ### Only tested
 - Reading requests and writing replies. src/main.tests compares the whole server's reports, lists and instructions with a plain model, and src/alerts.tests its alerts.
@@ -162,6 +175,6 @@ An order's setpoints are checked against its damage limit as it's read, and the 
 - Keeping acknowledged readings through crashes, power cuts and simultaneous uploads.
 - That an acknowledgement has its planner's name, time and note, outlasts a restart and other changes to its order, and is safe beside an upload, a change of limits or another acknowledgement at the same moment.
 - That the same entries, bad ones among them, give the same report however they're ordered, batched or repeated. The proof about order starts from the stored readings.
-- Refusing a body that isn't a batch or is too large, and that a planner's valid change is accepted and saved as it was sent.
+- Refusing a body that isn't a batch or is too large, or a pre-cooling that's out of range, and that a planner's valid change is accepted and saved as it was sent.
 - That an overfull day stays so, and that whether an order has too many readings doesn't depend on the order of uploads.
 - `last_break`, the `stretch` of an unfinished treatment, telling `waiting`, `running` and `failed` apart, a receipt's `added`, and showing a day's readings.
