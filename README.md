@@ -120,10 +120,10 @@ An acknowledgement applies whenever the alert's `since` and `celsius` are as ack
 src/treatment_spec.stet, src/trouble_spec.stet, src/reports_spec.stet and src/state_spec.stet define the terms, apart from the code. Those for uploads are the `spec` functions in src/receipt.stet, src/logbook.stet and src/rounding.stet, those for acknowledgements are in src/alerts.stet, and those for pre-cooling in src/instruction.stet.
 
 **Verdicts,** for any order and any readings:
-- A report says `complete` exactly when there's an unbroken stretch of the agreed length, between loading and unloading, in which every required probe is cold with no excessive gap. That stretch has no warm reading from a required probe in it.
+- A report says `complete` exactly when there's an unbroken stretch of the agreed length, between loading and unloading, in which every required probe is cold with no excessive gap. No required probe has a warm reading in that stretch. Each one's first reading at or after its end has to be cold too, and taken by unloading.
 - The earliest completion is the end of the first stretch that the readings so far don't rule out. A gap between two readings rules one out until it's filled.
-- A report says `will_miss` exactly when no such stretch ends by the deadline and by any unloading, or, for a connection, when the ship arrives too late.
-- Otherwise it says `on_track` exactly when one of those stretches is complete, or the cargo is aboard and one has yet to start or is under way. Under way means that every required probe has reported since it began, and within the order's own gap limit of now. The rest are `unconfirmed`.
+- A report says `will_miss` exactly when the earliest completion is after the deadline, or the cargo was unloaded too soon to finish. A connection is also missed if it leaves before the ship arrives.
+- Otherwise it says `on_track` exactly when a stretch that ends in time is complete or, if the order is still open, is under way or could yet start. Under way means that every required probe has reported since the stretch began, and no longer ago than the gap limit. The rest are `unconfirmed`.
 - Neither the phase nor the earliest completion changes if readings are reordered or repeated, or if some are added from before loading or after unloading.
 
 **Alerts,** for any order, readings and saved acknowledgements:
@@ -132,35 +132,35 @@ src/treatment_spec.stet, src/trouble_spec.stet, src/reports_spec.stet and src/st
 - `alerts=new` matches exactly the orders that have an alert to which none applies, and `alerts=any` those that have an alert. So an order in trouble that matches the other filters is on a page of `alerts=new`, or in `unjudged`, unless that very trouble was acknowledged, and has neither got worse nor run on for over 24 hours more.
 - Neither `latest` nor the alerts change if the stored readings are reordered or repeated, or if some are added from before loading or after unloading.
 - What's proved of verdicts and instructions holds whatever has been acknowledged.
-- An acknowledgement is saved exactly when the report that it's checked against has that alert. It replaces the one for that kind and probe, and changes no other stored data. That this report is still up to date, and the report in the reply, are only tested.
+- An acknowledgement is checked against a report, and saved exactly when that report has the alert. It replaces the one for that kind and probe, and changes no other stored data. It's only tested that the check uses the order's current report, and that the reply is right.
 
 **Instructions:**
 - No setpoint, including a transfer's `precool_setpoint_celsius`, is below the damage limit or above the usual setpoint. Until the treatment is complete, they're all below the agreed temperature and the mode is never `holding`.
 - `setpoint_celsius` is the usual one when no pre-cooling is under way. Otherwise it's lower by the largest amount that is, as far as the damage limit allows.
 - From the same readings, an order gets the same verdict, forecast and alerts whatever its transfers and their pre-cooling are. That changing them keeps its acknowledgements is only tested.
-- A container that stays at or below its treatment setpoint for the agreed time and until its next reading, and logs as often as it's told, completes its treatment once those readings are in. This supposes that the order isn't changed meanwhile.
+- A container completes its treatment if every required probe logs as often as it's told, and reads `treatment_celsius` or colder for the agreed time and one logging interval more. This supposes that those readings are uploaded, and that the order isn't changed or closed meanwhile.
 - It's told to log at least twice in each allowed gap, but never so often that eight probes would overfill a day, or be too many to judge within 400 days.
 - It's told of exactly the transfers that haven't ended, each with its own pre-cooling's start and setpoint if it has one, and to log on its battery exactly when it's in one.
 
 **From an upload to a verdict:**
-- A number is taken as a temperature exactly when it's from -100 to 100 as sent, however many digits it has. Once it's rounded, it's below any agreed temperature exactly when it was as sent. The library's splitting of a number into its sign, digits and exponent is only tested.
-- Once a container's own batch has been read, no entry gets it refused. The reply is a 200, and every entry is either filed or named in `rejected`.
-- Every valid entry that's at most 5 minutes ahead is filed under that container, unless it's new for a day that was already overfull. No other reading is added or removed. `rejected` has exactly the other entries, in order, each with the first reason that applies. Reading an entry's fields, which decides whether it's valid, is only tested.
+- A number is taken as a temperature exactly when it's from -100 to 100 as sent, however many digits it has. Rounding never moves it across the agreed temperature. The library's splitting of a number into its sign, digits and exponent is only tested.
+- Once a container's own batch has been read, no bad entry gets it refused. The reply is a 200, and every entry is either filed or named in `rejected`. A batch that's too much work can still get 413 or 422, as described above.
+- Every valid entry that's at most 5 minutes ahead is filed under that container, unless it's new for a day that was already overfull, meaning that it had over 100,000 readings. No other reading is added or removed. `rejected` has exactly the other entries, in order, each with the first reason that applies. Reading an entry's fields, which decides whether it's valid, is only tested.
 - No report or instruction is made from an overfull day's readings.
-- Every report and instruction is made from a stored order and, for the time that its cargo has been aboard, from all of that container's stored readings and no others. The exception is an order with too many readings, and none is treated so unless it has.
+- Every report and instruction is made from a stored order, and from exactly the readings that its container has stored for the time that the cargo has been aboard. The only exception is an order that really has too many readings.
 - A container gets an instruction exactly when it has an open order, and it's for that order.
 - A page of `GET /orders` has exactly the matching orders whose ids are after `after` and up to `next`, once each, apart from those that it names in `unjudged`, and `next` always moves on. So the pages together have each order once. Each page is judged when it's read, so an order that starts to match after its page was read is only in the next list.
 
 **The stored data,** for every route, including any that's added later:
 - No stored reading is lost or altered, and each is filed under its own date.
 - A container never has two cargoes aboard at the same moment, and every order's voyage exists.
-- No acknowledgement outlasts its order, or a change to that order's container, terms or temperatures.
+- Canceling an order, or changing its container, terms or temperatures, drops the acknowledgements that it has. It isn't proved that one sent at that same moment can't be saved afterward.
 - Only a planner changes voyages, orders, keys and acknowledgements, and only a container adds to its own readings. These two hold because the caller is checked on every change. What's proved is that no route leaves that check out.
 
 ### Where the proofs stop
 - A verdict only knows the entries that were taken. A warm reading that was rejected for its time or its probe, or was in a body that was refused whole, doesn't count until it's sent again and taken.
-- An order with too many readings gets no verdict, even if its container did as it was told.
-- They start from a request that has been read and signed in, and end at the reply's value, before it's written as JSON. They take the clock and the caller's name and role as given, and don't show that a GET handler passes on the id, search and time that it should.
+- An order with too many readings gets no verdict or alerts, even if its container did as it was told. Whole days are counted, so readings from before loading or after unloading can cause that if they're on the same day.
+- The proofs start from a request that has been read and signed in, and end at the reply's value, before it's written as JSON. They take the clock and the caller's name and role as given, and don't show that a route other than the upload passes on the id, search, acknowledgement and time that it should, or that `GET /orders/:id` answers whenever it could.
 - They take the store's word for what its tables and indexes do, and that a change is saved whole before its reply is sent.
 - They suppose that the data was written by these routes. Nothing checks a data folder that was edited by other means.
 - They say nothing of a request that panics, or runs out of time or memory.
