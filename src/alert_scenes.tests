@@ -32,6 +32,15 @@ pub fn with_shipment(scene: fn(Shipment)) {
   })
 }
 
+// The same, but only probe 1 is required, and it's now 18:10.
+pub fn with_one_probe(scene: fn(Shipment)) {
+  with_shipment(shipment => {
+    set_clock(at("18:10"))
+    expect planner().patch(shipment.path, `{"terms":{"probes":[1]}}`).status() == 200
+    scene(shipment)
+  })
+}
+
 pub fn Shipment.send(self, probe: Probe, celsius: Celsius, taken_at: Moment) {
   expect upload(@sender, [Reading { at: taken_at, probe, celsius }]).int_at("added") == 1
 }
@@ -43,6 +52,11 @@ pub fn Shipment.send_both(self, celsius: Celsius, taken_at: Moment) {
 // These complete the treatment at 11:00.
 pub fn Shipment.send_cold_six(self) {
   for clock in ["09:00", "10:00", "11:00"] { @send_both(0.5, at(clock)) }
+}
+
+// So do these, if only probe 1 is required.
+pub fn Shipment.send_cold_three(self) {
+  for clock in ["09:00", "10:00", "11:00"] { @send(1, 0.5, at(clock)) }
 }
 
 // Returns the one alert that these raise.

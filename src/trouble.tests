@@ -1,5 +1,5 @@
-import server/scenarios
-import ./alert_scenes { alert, at, set_clock, with_shipment }
+import server/scenarios { send_sigterm, start }
+import ./alert_scenes { alert, at, set_clock, with_one_probe, with_shipment }
 import ./scenes { hour, planner, sample_order, set_time }
 import ./treatment { Terms }
 import ./trouble_model { Sample }
@@ -138,6 +138,32 @@ test "treated fruit may be 2 °C over holding, unless its completion is taken ba
 
     shipment.send(2, 3, at("09:30"))
     expect shipment.alerts() == [alert(:too_warm, 1, at("11:04"), at("11:08"), 6.01)]
+  })
+}
+
+test "fruit that overheated and cooled again keeps its verdict, and has an alert" {
+  with_one_probe(shipment => {
+    shipment.send_cold_three()
+    shipment.send(1, 30, at("12:00"))
+    shipment.send(1, 4, at("13:00"))
+    shipment.send(1, 6.01, at("14:00"))
+    shipment.send(1, 6, at("15:00"))
+    shipment.send(1, 4, at("16:00"))
+    report = planner().get(shipment.path)
+    expect report.json_at("alerts")
+      == `[{"kind":"overheated","probe":1,"since":"2027-01-05T12:00:00.000Z",`
+        + `"until":"2027-01-05T14:00:00.000Z","celsius":30.00,"acknowledged":null}]`
+    expect shipment.is_listed("alerts=new")
+    expect report.text_at("phase") == "complete" and report.text_at("port") == "on_track"
+    expect report.text_at("completed_at") == "{at("11:00")}"
+    told = shipment.sender.get("/containers/{shipment.sender.name}/instruction")
+    expect told.text_at("mode") == "holding" and told.json_at("setpoint_celsius") == "4.00"
+
+    expect shipment.acknowledge(shipment.alerts()[0]).status() == 200
+    expect shipment.is_listed("alerts=any") and not shipment.is_listed("alerts=new")
+    send_sigterm()
+    start([])
+    expect shipment.is_listed("alerts=any") and not shipment.is_listed("alerts=new")
   })
 }
 
