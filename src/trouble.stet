@@ -9,7 +9,7 @@ import ./treatment { Celsius, Probe, Reading }
 import ./trouble_lemmas as lemmas
 import ./trouble_spec {
   is_damage, is_in_order, is_last_heard, is_latest, is_trouble, is_warm_run, lists_latest, rank,
-  starts_final_run, taken_aboard, was_warm,
+  starts_final_run, taken_aboard, was_cold, was_warm,
 }
 
 // How far above its holding temperature treated fruit may go.

@@ -113,6 +113,30 @@ pub proof fn no_trouble_is_missed(
   }
 }
 
+// Once a required probe has been cold, planners hear of each hot reading from it, whatever it reads
+// afterward and whether or not the order is still open.
+pub proof fn no_heat_is_forgotten(
+  order: Order,
+  readings: [Reading],
+  now: Moment,
+  completed_at: Moment?,
+  cold_at: Moment,
+  hot: Reading,
+) {
+  spec aboard = taken_aboard(order, readings, now)
+
+  require aboard.has(hot), order.terms.probes.has(hot.probe)
+  require was_cold(order, aboard, hot.probe, cold_at), cold_at < hot.at
+  require hot.celsius >= order.terms.below_celsius
+  require hot.celsius - order.temperatures.holding_celsius > 2
+
+  claim any found in inspect(order, readings, now, completed_at).troubles {
+    found.probe == hot.probe
+      and (found.until is some(until) and found.since <= hot.at <= until)
+      and (found.celsius is some(highest) and highest >= hot.celsius)
+  }
+}
+
 spec fn has_trouble(troubles: [Trouble], kind: Kind, probe: Probe?) -> Bool {
   any found in troubles { found.kind == kind and found.probe == probe }
 }

@@ -149,6 +149,14 @@ pub spec fn was_warm(
   }
 }
 
+// The probe has a reading at that time, and even its warmest is below the agreed temperature.
+pub spec fn was_cold(order: Order, aboard: [Reading], probe: Int, at: Moment) -> Bool {
+  (any reading in aboard { reading.probe == probe and reading.at == at })
+    and every reading in aboard {
+      if reading.probe == probe and reading.at == at { reading.celsius < order.terms.below_celsius }
+    }
+}
+
 pub spec fn is_lost(order: Order, aboard: [Reading], found: Trouble) -> Bool {
   opaque
   found.celsius is none
