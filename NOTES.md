@@ -18,13 +18,14 @@
 12. No verdict is made from a day that has turned a reading away for lack of room.
 13. Every entry of an acknowledged batch is either stored or named in `rejected`, and a bad entry never keeps a good one out.
 14. Rounding never turns a warm reading cold, or a cold one warm.
-15. An open order that's too cold or too warm, has lost a probe or is silent is always in `alerts=new` or `unjudged`, unless a planner acknowledged that very trouble, and it has neither got worse nor run on for over 24 hours more.
+15. An open order that's too cold or too warm, has overheated, has lost a probe or is silent is always in `alerts=new` or `unjudged`, unless a planner acknowledged that very trouble, and it has neither got worse nor run on for over 24 hours more.
 16. The same readings give the same alerts, however they're ordered, batched or repeated.
 17. Alerts and acknowledgements change no verdict or instruction, and only planners see or acknowledge alerts.
 18. No acknowledgement outlasts its order, or a change to that order's container, terms or temperatures.
 19. Pre-cooling never makes a setpoint warmer, and when none is under way, `setpoint_celsius` is the usual one.
 20. Entering or changing a pre-cooling changes no verdict, forecast, alert or acknowledgement.
 21. An open order has `probe_lost` for each required probe that's more than the gap limit behind the container's last reading, treated or not.
+22. If, with the cargo aboard, a required probe has been cold, and later reads both warm and more than 2 °C above holding, the report has `too_warm` or `overheated` for it, even once it has cooled again or been unloaded.
 
 ## Other rules
 - "Below" is strict, so a reading at exactly the agreed temperature is warm.
@@ -58,6 +59,7 @@
 - An order isn't judged if the days from its loading to its unloading, or to now, have more than 2,000,000 readings, or if one of them is overfull.
 - The batch that takes a day over its limit is kept, and the day is then overfull. A new reading for that day in a later batch is rejected as `day_full`, but a repeat isn't.
 - A planned transfer doesn't excuse an alert.
+- A probe that has never been cold has no `overheated`, so once it's unloaded, its heat has no alert.
 - An acknowledgement still applies if its alert's `until` moves back, as when `unloaded_at` is corrected. One that stopped applying does so again if the alert returns to its values.
 - Listing the same probes in another order is a change of terms, and drops the acknowledgements.
 - Limits: temperatures from -100 to 100 °C (in an order, with at most two decimals), probes 1 to 8, treatments of 1 to 8,760 hours, gap limits of 5 to 1,440 minutes, 100 transfers an order, 10,000 entries and 2,000,000 bytes a batch, and 100,000 readings for a container in a day.

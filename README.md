@@ -95,16 +95,17 @@ The container may be out of reach when the time comes, so its instruction lists 
 
 An alert changes no verdict or instruction, so frozen fruit can be `on_track`. `GET /orders?alerts=new` lists the orders with an alert that isn't acknowledged, and `alerts=any` those with any alert. Other filters have to match too. Look at `unjudged` as well, since those orders' alerts aren't known.
 
-An alert has `kind`, `probe`, `since`, `until`, `celsius` and `acknowledged`, with null for what doesn't apply. Alerts come in this order, and then by probe number. The first three kinds are for each required probe, and an unloaded order only has the first.
+An alert has `kind`, `probe`, `since`, `until`, `celsius` and `acknowledged`, with null for what doesn't apply. Alerts come in this order, and then by probe number. The first four kinds are for each required probe, and an unloaded order only has `too_cold` and `overheated`.
 
 | `kind` | When | `since` and `until` | `celsius` |
 |-|-|-|-|
 | `too_cold` | The probe has ever read below the damage limit | The first and last such readings | The lowest |
 | `too_warm` | Its last reading isn't below the agreed temperature. One that's dated after `completed_at` has to be more than 2 °C above `holding_celsius` instead | Its final run of such readings, across any gaps | Their highest |
+| `overheated` | After its first reading below the agreed temperature, it had one that wasn't, and was more than 2 °C above `holding_celsius`. Readings in its `too_warm` alert don't count | The first and last such readings | Their highest |
 | `probe_lost` | `until` is more than the gap limit after `since`, whether or not the treatment is complete | Its last reading, or loading if it has none, and the last reading from any probe | |
 | `silent` | It's over 24 hours after `since` | The last reading from any probe, or loading if there's none. It has no `until` | |
 
-Alerts and `latest` only use readings from loading up to now, or to unloading. For `latest` and `too_warm`, a probe's warmest reading at one time stands for that time.
+Alerts and `latest` only use readings from loading up to now, or to unloading. For `latest`, `too_warm` and `overheated`, a probe's warmest reading at one time stands for that time.
 
 To **acknowledge** an alert, a planner sends its first five fields as shown, with or without the nulls, and a `note` of 1 to 500 characters.
 
@@ -128,6 +129,7 @@ src/treatment_spec.stet, src/trouble_spec.stet, src/reports_spec.stet and src/st
 
 **Alerts,** for any order, readings and saved acknowledgements:
 - A report has exactly the `latest` readings and the alerts that are described above, with those values and in that order. An order that's in one of those kinds of trouble always has an alert for it.
+- Once a required probe has been cold, each later reading from it that's both warm and more than 2 °C above holding is inside one of that probe's alerts, whose `celsius` is at least as high. That holds after it has cooled again, and after unloading.
 - An alert is shown as acknowledged exactly when one of its order's saved acknowledgements applies to it.
 - `alerts=new` matches exactly the orders that have an alert to which none applies, and `alerts=any` those that have an alert. So an order in trouble that matches the other filters is on a page of `alerts=new`, or in `unjudged`, unless that very trouble was acknowledged, and has neither got worse nor run on for over 24 hours more.
 - Neither `latest` nor the alerts change if the stored readings are reordered or repeated, or if some are added from before loading or after unloading.

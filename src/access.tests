@@ -45,9 +45,11 @@ fn set_up_container(name: Str) -> Customer {
 fn acknowledge_each_kind(sender: TestClient, note: Str) {
   shipment = Shipment { path: add_order(sender.name, hour(-60)), sender }
   shipment.send(1, -6, hour(-59))
+  shipment.send(1, 30, hour(-58))
+  shipment.send(1, 0, hour(-57))
   shipment.send(1, 8, hour(-50))
   expect shipment.alerts().map(seen => shipment.acknowledge(seen, note).status())
-    == [200, 200, 200, 200]
+    == [200, 200, 200, 200, 200]
   _ = set_time(shipment.path, "unloaded_at", hour(-40))
 }
 

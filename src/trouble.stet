@@ -8,19 +8,19 @@ import ./state_spec { is_aboard }
 import ./treatment { Celsius, Probe, Reading }
 import ./trouble_lemmas as lemmas
 import ./trouble_spec {
-  is_damage, is_in_order, is_last_heard, is_latest, is_trouble, is_warm_run, lists_latest, rank,
-  starts_final_run, taken_aboard, was_cold, was_warm,
+  is_damage, is_in_order, is_in_too_warm, is_last_heard, is_latest, is_overheating, is_past_heat,
+  is_trouble, is_warm_run, lists_latest, rank, starts_final_run, taken_aboard, was_cold, was_warm,
 }
 
-// How far above its holding temperature treated fruit may go.
+// How far above its holding temperature fruit may go.
 const holding_margin: Celsius = 2
 
 const max_silence = 24h
 
-pub type Kind = too_cold | too_warm | probe_lost | silent
+pub type Kind = too_cold | too_warm | overheated | probe_lost | silent
 
 // The kinds that each required probe can have, in the order that they're listed.
-const probe_kinds: [Kind; 3] = [:too_cold, :too_warm, :probe_lost]
+const probe_kinds: [Kind; 4] = [:too_cold, :too_warm, :overheated, :probe_lost]
 
 pub data Trouble {
   kind: Kind,
@@ -117,6 +117,10 @@ fn find_troubles(
         :too_cold => too_cold(order, damaging, probe)
         :too_warm if is_open and last is some(reading) =>
           too_warm(order, readings, now, completed_at, reading)
+        :overheated => {
+          run = troubles.first_where(each => each.kind is :too_warm and each.probe == probe)
+          overheated(order, readings, now, proof_only(completed_at), probe, run?.since)
+        }
         :probe_lost if is_open => probe_lost(order, probe, last, heard_at)
         else => none
       }
@@ -268,6 +272,108 @@ fn is_too_warm(order: Order, completed_at: Moment?, reading: Reading) -> Bool {
   } else {
     reading.celsius >= order.terms.below_celsius
   }
+}
+
+// `warm_since` is when the probe's `too_warm` starts, if it has one.
+fn overheated(
+  order: Order,
+  readings: [Reading],
+  now: Moment,
+  completed_at: ProofOnly<Moment?>,
+  probe: Probe,
+  warm_since: Moment?,
+) -> Trouble? {
+  spec aboard = taken_aboard(order, readings, now)
+  proved require every at: Moment {
+    (warm_since is some(since) and since <= at)
+      == is_in_too_warm(order, completed_at, aboard, probe, at)
+  }
+
+  claim every found: Trouble {
+    (result == found)
+      == (found.kind is :overheated
+        and found.probe == probe
+        and is_overheating(order, completed_at, aboard, found))
+  }
+
+  hot = readings.filter(reading => {
+    reading.probe == probe
+      and is_hot(order, reading)
+      and counts(order, reading, now)
+      and not (warm_since is some(since) and since <= reading.at)
+  })
+
+  prove every reading in aboard {
+    if is_past_heat(order, completed_at, aboard, probe, reading) { hot.has(reading) }
+  }
+
+  last_hot_at = try hot.map(reading => reading.at).max()
+  cooled_at = try first_cold_time(order, readings, now, probe, last_hot_at)
+  heat = hot.filter(reading => reading.at > cooled_at)
+  prove every reading in heat {
+    aboard.has(reading) and is_past_heat(order, completed_at, aboard, probe, reading)
+  }
+
+  prove every reading in aboard {
+    if is_past_heat(order, completed_at, aboard, probe, reading) { heat.has(reading) }
+  }
+
+  times = heat.map(reading => reading.at)
+  spell = Trouble {
+    kind: :overheated,
+    probe,
+    since: try times.min(),
+    until: times.max(),
+    celsius: heat.map(reading => reading.celsius).max(),
+  }
+
+  prove is_overheating(order, completed_at, aboard, spell) by {
+    unfold is_overheating(order, completed_at, aboard, spell)
+  }
+
+  spell
+}
+
+fn is_hot(order: Order, reading: Reading) -> Bool {
+  reading.celsius >= order.terms.below_celsius
+    and reading.celsius > order.temperatures.holding_celsius + holding_margin
+}
+
+// A time is only cold if its warmest reading is. This looks no further than `until`, since most
+// fruit is only hot in its first hours aboard.
+fn first_cold_time(
+  order: Order,
+  readings: [Reading],
+  now: Moment,
+  probe: Probe,
+  until: Moment,
+) -> Moment? {
+  spec aboard = taken_aboard(order, readings, now)
+  claim if result is some(first) { was_cold(order, aboard, probe, first) }
+  claim every reading in aboard {
+    if reading.at < until and was_cold(order, aboard, probe, reading.at) {
+      result is some(first) and first <= reading.at
+    }
+  }
+
+  own = readings.filter(reading => {
+    reading.at < until and reading.probe == probe and counts(order, reading, now)
+  })
+
+  warm = own.filter(reading => reading.celsius >= order.terms.below_celsius)
+  warm_times = Set.of(warm.map(reading => reading.at))
+  prove every reading in own { aboard.has(reading) }
+  prove every reading in aboard {
+    if reading.at < until and reading.probe == probe { own.has(reading) }
+  }
+
+  prove every reading in own {
+    if warm_times.has(reading.at) {
+      any other in warm { other.at == reading.at }
+    }
+  }
+
+  own.map(reading => reading.at).filter(at => not warm_times.has(at)).min()
 }
 
 // `heard_at` is the time of the last reading from any probe. Comparing with that, and not with the

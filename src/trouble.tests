@@ -38,6 +38,17 @@ test "a reading at the moment of completion is still held to the agreed temperat
     == [alert(:too_warm, 1, hour(4), hour(4), 3), alert(:probe_lost, 2, hour(0), hour(4), none)]
 }
 
+test "a probe hasn't been cold at a time when it also read warm" {
+  readings = [
+    reading(0, 1, 0),
+    reading(0, 1, 3),
+    reading(1, 1, 20),
+    reading(2, 1, 0),
+    reading(2, 2, 0),
+  ]
+  expect inspect(sample_order(), readings, hour(2), none).troubles.is_empty()
+}
+
 test "an order that isn't loaded yet is in no trouble" {
   findings = inspect(sample_order(), [reading(-90, 1, -6), reading(-60, 2, 9)], hour(-30), none)
   expect findings == Findings { latest: [], troubles: [] }
@@ -57,9 +68,13 @@ test "findings agree with a plain model, in any order and with repeats" (
   unloaded: Hour?,
   asked: Hour,
   is_next_day: Bool,
+  holds_cold: Bool,
 ) {
+  // Holding at -1, a reading can be more than 2 °C over that and still be cold.
+  holding_celsius: Celsius = if holds_cold { -1 } else { 4 }
   order = Order {
     ..sample_order(),
+    temperatures: plan.Temperatures { ..sample_order().temperatures, holding_celsius },
     terms: Terms { ..sample_order().terms, probes: [2, 1] },
     unloaded_at: unloaded.map(count => hour(count)),
   }
@@ -120,10 +135,11 @@ test "too_warm spans the final run of warm times, and a probe that lags is lost"
     expect planner().get(shipment.path).json_at("latest.0.celsius") == "1.11"
 
     shipment.send(1, 0.5, at("10:00"))
-    expect shipment.alerts() == [alert(:too_warm, 1, at("11:00"), at("11:00"), 1.11)]
+    heat = alert(:overheated, 1, at("09:30"), at("09:30"), 8)
+    expect shipment.alerts() == [alert(:too_warm, 1, at("11:00"), at("11:00"), 1.11), heat]
 
     shipment.send(1, 0.5, at("11:05"))
-    expect shipment.alerts() == [alert(:probe_lost, 2, at("10:00"), at("11:05"), none)]
+    expect shipment.alerts() == [heat, alert(:probe_lost, 2, at("10:00"), at("11:05"), none)]
   })
 }
 
@@ -164,6 +180,42 @@ test "fruit that overheated and cooled again keeps its verdict, and has an alert
     send_sigterm()
     start([])
     expect shipment.is_listed("alerts=any") and not shipment.is_listed("alerts=new")
+  })
+}
+
+test "heat is overheated once it's no longer in a too_warm, as after unloading" {
+  with_one_probe(shipment => {
+    shipment.send_cold_three()
+    shipment.send(1, 30, at("12:00"))
+    expect shipment.alerts() == [alert(:too_warm, 1, at("12:00"), at("12:00"), 30)]
+
+    shipment.send(1, 4, at("13:00"))
+    shipment.send(1, 9, at("14:00"))
+    expect shipment.alerts() == [
+      alert(:too_warm, 1, at("14:00"), at("14:00"), 9),
+      alert(:overheated, 1, at("12:00"), at("12:00"), 30),
+    ]
+
+    expect set_time(shipment.path, "unloaded_at", at("15:00")).status() == 200
+    expect shipment.alerts() == [alert(:overheated, 1, at("12:00"), at("14:00"), 30)]
+    expect shipment.is_listed("status=unloaded&alerts=new")
+  })
+}
+
+test "heat during the treatment is overheated, but cooling down after loading isn't" {
+  with_one_probe(shipment => {
+    shipment.send(1, 25, at("08:00"))
+    shipment.send(1, 0.5, at("09:00"))
+    shipment.send(1, 3, at("09:30"))
+    shipment.send(1, 0.5, at("10:00"))
+    expect shipment.alerts().is_empty()
+
+    shipment.send(1, 20, at("10:30"))
+    shipment.send(1, 0.5, at("11:00"))
+    expect shipment.alerts() == [alert(:overheated, 1, at("10:30"), at("10:30"), 20)]
+    report = planner().get(shipment.path)
+    expect report.text_at("phase") == "waiting"
+    expect report.text_at("earliest_completion") == "{at("13:00")}"
   })
 }
 

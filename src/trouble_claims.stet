@@ -135,6 +135,22 @@ pub proof fn no_heat_is_forgotten(
       and (found.until is some(until) and found.since <= hot.at <= until)
       and (found.celsius is some(highest) and highest >= hot.celsius)
   }
+
+  // This names the trouble that the claim says exists, if `too_warm` doesn't have the reading.
+  heat = aboard.filter(reading => is_past_heat(order, completed_at, aboard, hot.probe, reading))
+  times = heat.map(reading => reading.at)
+  if not is_in_too_warm(order, completed_at, aboard, hot.probe, hot.at) {
+    prove heat.has(hot)
+    found = Trouble {
+      kind: :overheated,
+      probe: hot.probe,
+      since: times.min() else hot.at,
+      until: times.max(),
+      celsius: heat.map(reading => reading.celsius).max(),
+    }
+
+    prove is_overheating(order, completed_at, aboard, found)
+  }
 }
 
 spec fn has_trouble(troubles: [Trouble], kind: Kind, probe: Probe?) -> Bool {

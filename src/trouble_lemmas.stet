@@ -2,7 +2,7 @@
 import ./plan { Order }
 import ./treatment { Reading }
 import ./trouble { Trouble }
-import ./trouble_spec { is_damage, is_trouble }
+import ./trouble_spec { is_damage, is_in_too_warm, is_past_heat, is_trouble, is_warm_run, was_cold }
 
 pub proof fn only_cold_readings_damage(
   order: Order,
@@ -32,5 +32,29 @@ pub proof fn same_trouble(
   require every reading in one { other.has(reading) }, every reading in other { one.has(reading) }
   claim if is_trouble(order, one, now, completed_at, found) {
     is_trouble(order, other, now, completed_at, found)
+  }
+
+  if found.kind is :overheated and found.probe is some(probe) {
+    prove every reading: Reading {
+      is_past_heat(order, completed_at, one, probe, reading)
+        == is_past_heat(order, completed_at, other, probe, reading)
+    } by {
+      same_too_warm(order, one, other, completed_at, probe, reading.at)
+      same_too_warm(order, other, one, completed_at, probe, reading.at)
+    }
+  }
+}
+
+proof fn same_too_warm(
+  order: Order,
+  one: [Reading],
+  other: [Reading],
+  completed_at: Moment?,
+  probe: Int,
+  at: Moment,
+) {
+  require every reading in one { other.has(reading) }, every reading in other { one.has(reading) }
+  claim if is_in_too_warm(order, completed_at, one, probe, at) {
+    is_in_too_warm(order, completed_at, other, probe, at)
   }
 }

@@ -48,6 +48,18 @@ pub fn findings(order: Order, readings: [Reading], now: Moment, completed_at: Mo
       troubles.push(spanning(:too_warm, probe, run, highest))
     }
 
+    first_cold =
+      warmest.find_where(each => each.celsius < order.terms.below_celsius) else warmest.size
+    heat = warmest[first_cold..].filter(each => {
+      each.celsius >= order.terms.below_celsius
+        and each.celsius - order.temperatures.holding_celsius > 2
+        and not (order.unloaded_at is none and run.has(each))
+    })
+
+    if heat.map(each => each.celsius).max() is some(highest) {
+      troubles.push(spanning(:overheated, probe, heat, highest))
+    }
+
     since = own.last()?.at else order.loaded_at
     until = aboard.last()?.at else continue
     if until > since + 1m * order.terms.max_gap_minutes {
@@ -57,7 +69,9 @@ pub fn findings(order: Order, readings: [Reading], now: Moment, completed_at: Mo
 
   since = aboard.last()?.at else order.loaded_at
   if now > since + 24h { troubles.push(Trouble { kind: :silent, since }) }
-  if order.unloaded_at is not none { troubles.retain(each => each.kind is :too_cold) }
+  if order.unloaded_at is not none {
+    troubles.retain(each => each.kind is :too_cold | :overheated)
+  }
 
   Findings {
     latest: latest.sorted_by(each => each.probe),

@@ -39,6 +39,7 @@ pub spec fn is_trouble(
     :too_cold => is_required(order, found) and is_damage(order, aboard, found)
     :too_warm =>
       is_open and is_required(order, found) and is_warm_run(order, completed_at, aboard, found)
+    :overheated => is_required(order, found) and is_overheating(order, completed_at, aboard, found)
     :probe_lost => is_open and is_required(order, found) and is_lost(order, aboard, found)
     :silent => is_open and is_silence(order, aboard, now, found)
   }
@@ -59,8 +60,9 @@ pub spec fn rank(found: Trouble) -> Int {
   tens = match found.kind {
     :too_cold => 0
     :too_warm => 10
-    :probe_lost => 20
-    :silent => 30
+    :overheated => 20
+    :probe_lost => 30
+    :silent => 40
   }
 
   tens + (found.probe else 1)
@@ -146,6 +148,65 @@ pub spec fn was_warm(
       } else {
         reading.celsius - order.temperatures.holding_celsius > 2
       }
+  }
+}
+
+pub spec fn is_overheating(
+  order: Order,
+  completed_at: Moment?,
+  aboard: [Reading],
+  found: Trouble,
+) -> Bool {
+  opaque
+  found.probe is some(probe)
+    and found.until is some(until)
+    and found.celsius is some(highest)
+    and (any first in aboard {
+      is_past_heat(order, completed_at, aboard, probe, first) and first.at == found.since
+    })
+    and (any last in aboard {
+      is_past_heat(order, completed_at, aboard, probe, last) and last.at == until
+    })
+    and (any warmest in aboard {
+      is_past_heat(order, completed_at, aboard, probe, warmest) and warmest.celsius == highest
+    })
+    and every reading in aboard {
+      if is_past_heat(order, completed_at, aboard, probe, reading) {
+        found.since <= reading.at <= until and reading.celsius <= highest
+      }
+    }
+}
+
+pub spec fn is_past_heat(
+  order: Order,
+  completed_at: Moment?,
+  aboard: [Reading],
+  probe: Int,
+  reading: Reading,
+) -> Bool {
+  reading.probe == probe
+    and not reading.celsius < order.terms.below_celsius
+    and reading.celsius - order.temperatures.holding_celsius > 2
+    and (any earlier in aboard {
+      earlier.at < reading.at and was_cold(order, aboard, probe, earlier.at)
+    })
+    and not is_in_too_warm(order, completed_at, aboard, probe, reading.at)
+}
+
+// The probe has a `too_warm` that starts by then. It always runs to the probe's last reading.
+pub spec fn is_in_too_warm(
+  order: Order,
+  completed_at: Moment?,
+  aboard: [Reading],
+  probe: Int,
+  at: Moment,
+) -> Bool {
+  opaque
+  order.unloaded_at is none and any run: Trouble {
+    run.kind is :too_warm
+      and run.probe == probe
+      and run.since <= at
+      and is_warm_run(order, completed_at, aboard, run)
   }
 }
 
