@@ -119,6 +119,25 @@ test "a warm reading with an alarm field counts" {
   })
 }
 
+test "a warm reading whose probe is in quotes restarts the treatment" {
+  with_order((sender, order) => {
+    _ = upload_entries(sender, cold_three())
+    sent = [`"1"`, `"9"`, `"01"`, `" 1"`, `"one"`].map(probe => {
+      `{"at":"2027-01-05T10:15:00Z","probe":PROBE,"celsius":3}`.replace("PROBE", probe)
+    })
+
+    last_four = List.filled_by(4, index => (1 + index, Reason.invalid))
+    expect_receipt(upload_entries(sender, sent), 5, 1, last_four)
+    report = planner().get(order)
+    expect report.text_at("phase") == "waiting"
+    expect report.text_at("earliest_completion") == "{at("13:00")}"
+    told = sender.get("/containers/{box}/instruction")
+    expect told.text_at("mode") == "treatment" and told.json_at("setpoint_celsius") == "0.50"
+
+    expect_receipt(upload_entries(sender, [entry("10:15", "3")]), 1, 0)
+  })
+}
+
 test "an error code isn't warm" {
   with_order((sender, order) => {
     sent = cold_three() + [entry("09:30", "null"), entry("10:30", "999")]
