@@ -29,6 +29,41 @@ test "a probe's number may be written with a point" {
   expect read_fields(`"probe":1.5,"celsius":3.12`) is none
 }
 
+type Spelling = bare | quoted | escaped
+
+fn Spelling.write(self, number: Str) -> Text {
+  match self {
+    :bare => number
+    :quoted => json.quote(number)
+    :escaped => `"` + number.bytes.map(byte => `\u` + Int(byte).hex(4)).join("") + `"`
+  }
+}
+
+type OffsetHours = Int where -12 <= it <= 14
+
+test "any reading is read back, however its logger spells each field" (
+  probe: Probe,
+  celsius: treatment.Celsius,
+  offset: OffsetHours,
+  probe_spelling: Spelling,
+  celsius_spelling: Spelling,
+) {
+  sign = if offset < 0 { "-" } else { "+" }
+  at = "{hour(offset)}".replace("Z", "{sign}{offset.abs().zero_pad(2)}:00")
+  body = `{"readings":[{"at":"TIME","probe":PROBE,"celsius":CELSIUS}]}`
+    .replace("TIME", at)
+    .replace("PROBE", probe_spelling.write("{probe}"))
+    .replace("CELSIUS", celsius_spelling.write(celsius.text()))
+  expect read_entries(body) == [some(Reading { at: hour(0), probe, celsius })]
+}
+
+test "a text is a probe exactly when it's one digit from 1 to 8" {
+  pieces = `|0|1|2|3|4|5|6|7|8|9| |+|-|.0|e0|١|"`.split('|').list()
+  text = "{each(pieces)}{each(pieces)}"
+  expected = ["1", "2", "3", "4", "5", "6", "7", "8"].find(text).map(index => index + 1)
+  expect read_fields(`"celsius":3,"probe":` + json.quote(text))?.probe == expected
+}
+
 test "a batch may have 10,000 entries, counting bad ones" {
   expect read_entries("\{\"readings\":[{"5,".repeat(9_999)}5]}").size == 10_000
   expect read_entries("\{\"readings\":[{"5,".repeat(10_000)}5]}") fails json.Error { .. }
