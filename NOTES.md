@@ -43,7 +43,7 @@
 - A container is told to log twice in each allowed gap, so one lost reading doesn't break its stretch, as long as the next isn't late.
 - Readings are taken whether or not the container has an order. They count for the order that it carried at their time, even if that was entered later or has been closed.
 - A key has no limit on its rate, or on the age of its readings. Planners revoke a key that's misused.
-- A temperature in quotes may have a plus sign, leading zeros and spaces around it. A probe in quotes, a time without its offset, or an entry that has `at`, `probe` or `celsius` twice is `invalid`.
+- A temperature in quotes may have a plus sign, leading zeros and spaces around it. A time without its offset, or an entry that has `at`, `probe` or `celsius` twice, is `invalid`.
 - A body with any field beside `readings`, or with that twice, gets 400.
 - A reading that's up to 5 minutes ahead is taken, and counts once its time has come.
 - A planner may correct any field of an order, including its terms, and the same readings are then judged again.

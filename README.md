@@ -61,7 +61,7 @@ A batch's **receipt** comes with 200, even if no entry was taken. `received` cou
 | `future` | It's more than 5 minutes ahead | Checks its clock, and sends it again once its time has come. If it uses an `idempotency-key`, that takes a new one |
 | `day_full` | It's new, and its day had over 100,000 readings before this batch | Doesn't send it again, and logs less often. An order that spans that day has too many readings to judge |
 
-A rejected entry isn't stored, and is neither warm nor cold, so the gap limit decides. A temperature may be in quotes, and is rounded down, toward the colder, to hundredths. Fields of an entry other than `at`, `probe` and `celsius` are ignored.
+A rejected entry isn't stored, and is neither warm nor cold, so the gap limit decides. A probe may be in quotes if it's exactly `"1"` to `"8"`. A temperature may be in quotes, and is rounded down, toward the colder, to hundredths. Fields of an entry other than `at`, `probe` and `celsius` are ignored.
 
 A body that isn't JSON, has no list of `readings` or has over 10,000 entries gets 400. **A batch that gets 413 has to be split** and sent again. It's over 2,000,000 bytes, or it touches very many full days. Split one that gets 422 `over_cpu` too, as hundreds of overfull days can. Nothing of a refused batch is stored. A bare `NaN` or `Infinity` isn't JSON, so it gets 400 too, and the logger must resend that batch with null in its place.
 

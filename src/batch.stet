@@ -21,12 +21,20 @@ pub fn read_entries(body: Str) -> List<Reading?> {
   batch.at("readings").list(max_items: max_entries, entry => read_entry(entry))
 }
 
-data Entry is Json { at: json.RawJson, probe: Probe, celsius: json.RawJson }
+data Entry is Json { at: json.RawJson, probe: json.RawJson, celsius: json.RawJson }
 
 fn read_entry(node: json.Node) -> Reading? {
   // The lenient reader skips other fields whatever they hold, but would take a number for a time.
   entry = node.decode<Entry>() catch _ { return none }
   at = json.decode_strict<Moment>(entry.at.text()) catch _ { return none }
+  probe = try read_probe(entry.probe.text())
   number = json.unquote(entry.celsius.text()) else entry.celsius.text()
-  Reading { at, probe: entry.probe, celsius: try rounding.read_celsius(number.trim()) }
+  Reading { at, probe, celsius: try rounding.read_celsius(number.trim()) }
+}
+
+// In quotes, a probe has to be just its digit.
+fn read_probe(sent: Str) -> Probe? {
+  text = json.unquote(sent) else return json.try_decode<Probe>(sent)
+  if text.size != 1 { return none }
+  Probe.of(try text.to_int())
 }

@@ -199,9 +199,11 @@ const bad_entries: List<Text> = [
   `{}`,
   `{"at":"x","probe":1,"celsius":9}`,
   `{"at":1803880800,"probe":1,"celsius":9}`,
+  `{"at":"2027-03-01T02:00:00","probe":1,"celsius":9}`,
   `{"at":TIME,"probe":0,"celsius":9}`,
   `{"at":TIME,"probe":9,"celsius":9}`,
-  `{"at":TIME,"probe":"1","celsius":9}`,
+  `{"at":TIME,"probe":"01","celsius":9}`,
+  `{"at":TIME,"probe":null,"celsius":9}`,
   `{"at":TIME,"probe":1}`,
   `{"at":TIME,"probe":1,"celsius":-999}`,
   `{"at":TIME,"probe":1,"celsius":1e999999}`,
