@@ -1,6 +1,6 @@
 import tasks
 import server/scenarios { anonymous, power_loss, send_sigterm, start }
-import ./alert_scenes { acknowledgement_json, alert, at, set_clock, with_shipment }
+import ./alert_scenes { acknowledgement_json, alert, at, set_clock, with_one_probe, with_shipment }
 import ./scenes { other_planner, planner, set_time, upload }
 import ./treatment { Reading }
 
@@ -53,6 +53,27 @@ test "each probe's alert is acknowledged by itself, for 24 hours more of reading
     expect shipment.acknowledged() == [true, true]
     shipment.send(1, 7, at("09:01", day: 6))
     expect shipment.acknowledged() == [false, true]
+  })
+}
+
+test "a too_warm has to be acknowledged again once its probe has risen by more than 2 °C" {
+  with_one_probe(shipment => {
+    shipment.send(1, 25, at("08:00"))
+    shipment.send(1, 8, at("09:00"))
+    _ = shipment.acknowledge(shipment.alerts()[0])
+    shipment.send(1, 1.5, at("10:00"))
+    shipment.send(1, 2.5, at("11:00"))
+    shipment.send(1, 3.5, at("12:00"))
+    expect shipment.acknowledged() == [true]
+
+    shipment.send(1, 3.51, at("13:00"))
+    expect shipment.alerts() == [alert(:too_warm, 1, at("08:00"), at("13:00"), 25)]
+    expect shipment.acknowledged() == [false] and shipment.is_listed("alerts=new")
+
+    shipment.send(1, 2, at("14:00"))
+    expect shipment.acknowledged() == [false]
+    _ = shipment.acknowledge(shipment.alerts()[0])
+    expect shipment.acknowledged() == [true] and not shipment.is_listed("alerts=new")
   })
 }
 
