@@ -17,7 +17,7 @@ import ./state_spec { has_too_many_readings, is_history, is_valid }
 import ./treatment { Break, Reading }
 import ./treatment_spec
 import ./trouble { Trouble }
-import ./trouble_spec { is_trouble, taken_aboard }
+import ./trouble_spec { has_risen, is_trouble, taken_aboard }
 
 // The limits for a route that judges up to `logbook.max_per_order` readings at a time.
 pub const judging = http.Options { cpu: 5s, memory: 512 << 20 }
@@ -324,6 +324,18 @@ fn report(state: State, id: Str, order: Order, readings: [Reading], now: Moment)
     acknowledged(state, id),
     now,
   )
+
+  // No acknowledgement hides a probe that has warmed up since the last reading that it was about.
+  claim every alert in result.alerts {
+    if alert.trouble.value is Trouble { kind: :too_warm, probe: some(probe), .. }
+        and alert.acknowledged is some(signoff) {
+      any made in acknowledged(state, id) {
+        made.signoff == signoff
+          and made.seen.until is some(seen_until)
+          and not has_risen(taken_aboard(order, readings, now), probe, seen_until)
+      }
+    }
+  }
 
   voyage = state.voyages.get(order.voyage) else panic("an order's voyage exists")
   assessed = progress.assess(order, readings, now)

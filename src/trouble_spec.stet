@@ -218,6 +218,22 @@ pub spec fn was_cold(order: Order, aboard: [Reading], probe: Int, at: Moment) ->
     }
 }
 
+// From `since` on, the probe has read more than 2 °C above its warmest reading of an earlier time.
+pub spec fn has_risen(aboard: [Reading], probe: Int, since: Moment) -> Bool {
+  opaque
+  any low in aboard {
+    low.probe == probe and low.at >= since and is_warmest(aboard, low) and any high in aboard {
+      high.probe == probe and high.at > low.at and high.celsius - low.celsius > 2
+    }
+  }
+}
+
+pub spec fn is_warmest(aboard: [Reading], reading: Reading) -> Bool {
+  every other in aboard {
+    if other.probe == reading.probe and other.at == reading.at { other.celsius <= reading.celsius }
+  }
+}
+
 pub spec fn is_lost(order: Order, aboard: [Reading], found: Trouble) -> Bool {
   opaque
   found.celsius is none
