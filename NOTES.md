@@ -26,6 +26,7 @@
 20. Entering or changing a pre-cooling changes no verdict, forecast, alert or acknowledgement.
 21. An open order has `probe_lost` for each required probe that's more than the gap limit behind the container's last reading, treated or not.
 22. If, with the cargo aboard, a required probe has been cold, and later reads both warm and more than 2 °C above holding, the report has `too_warm` or `overheated` for it, even once it has cooled again or been unloaded.
+23. No acknowledgement hides a `too_warm` whose probe has since risen by more than 2 °C.
 
 ## Other rules
 - "Below" is strict, so a reading at exactly the agreed temperature is warm.
@@ -60,6 +61,6 @@
 - The batch that takes a day over its limit is kept, and the day is then overfull. A new reading for that day in a later batch is rejected as `day_full`, but a repeat isn't.
 - A planned transfer doesn't excuse an alert.
 - A probe that has never been cold has no `overheated`, so once it's unloaded, its heat has no alert.
-- An acknowledgement still applies if its alert's `until` moves back, as when `unloaded_at` is corrected. One that stopped applying does so again if the alert returns to its values.
+- An acknowledgement still applies if its alert's `until` moves back, as when `unloaded_at` is corrected. One that stopped applying does so again if the alert returns to its values, and the readings that count show no rise. So a late, warmer reading for the time that a rise began can bring one back.
 - Listing the same probes in another order is a change of terms, and drops the acknowledgements.
 - Limits: temperatures from -100 to 100 °C (in an order, with at most two decimals), probes 1 to 8, treatments of 1 to 8,760 hours, gap limits of 5 to 1,440 minutes, 100 transfers an order, 10,000 entries and 2,000,000 bytes a batch, and 100,000 readings for a container in a day.

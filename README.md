@@ -113,7 +113,7 @@ To **acknowledge** an alert, a planner sends its first five fields as shown, wit
 
 The answer is the report, where `acknowledged` has `by`, `at` and `note`. It replaces any acknowledgement for that kind and probe. If no alert has exactly those values now, the answer is 409 `alert_changed`, so read the report again. If an order with nearly too many readings gets more at that same moment, the answer may be 422 `over_cpu`, so send it again. Neither saves anything.
 
-An acknowledgement applies whenever the alert's `since` and `celsius` are as acknowledged, and its `until` has moved on by 24 hours at most. One for `silent` applies for 24 hours at most from when it was made. Changing an order's container, terms or temperatures drops its acknowledgements.
+An acknowledgement applies whenever the alert's `since` and `celsius` are as acknowledged, and its `until` has moved on by 24 hours at most. One for `too_warm` also stops applying if, among its probe's readings at or after the acknowledged `until`, one is more than 2 °C above an earlier one. Here too the warmest at one time stands for that time. One for `silent` applies for 24 hours at most from when it was made. Changing an order's container, terms or temperatures drops its acknowledgements.
 
 ## What's proved, and what isn't
 
@@ -131,6 +131,7 @@ src/treatment_spec.stet, src/trouble_spec.stet, src/reports_spec.stet and src/st
 - A report has exactly the `latest` readings and the alerts that are described above, with those values and in that order. An order that's in one of those kinds of trouble always has an alert for it.
 - Once a required probe has been cold, each later reading from it that's both warm and more than 2 °C above holding is inside one of that probe's alerts, whose `celsius` is at least as high. That holds after it has cooled again, and after unloading.
 - An alert is shown as acknowledged exactly when one of its order's saved acknowledgements applies to it.
+- No acknowledgement hides a `too_warm` whose probe has risen by more than 2 °C since the acknowledged `until`.
 - `alerts=new` matches exactly the orders that have an alert to which none applies, and `alerts=any` those that have an alert. So an order in trouble that matches the other filters is on a page of `alerts=new`, or in `unjudged`, unless that very trouble was acknowledged, and has neither got worse nor run on for over 24 hours more.
 - Neither `latest` nor the alerts change if the stored readings are reordered or repeated, or if some are added from before loading or after unloading.
 - What's proved of verdicts and instructions holds whatever has been acknowledged.

@@ -65,5 +65,5 @@ fn save(edit state: State, report: Report, made: Acknowledgement, now: Moment) -
   earlier = state.acknowledgements.get(report.id) else []
   saved = earlier.filter(each => not each.is_about(made.seen)) + [made]
   state.acknowledgements.put(report.id, saved)
-  Report { ..report, alerts: alerts.for_troubles(troubles, saved, now) }
+  Report { ..report, alerts: alerts.for_troubles(troubles, report.rises, saved, now) }
 }

@@ -77,6 +77,37 @@ test "a too_warm has to be acknowledged again once its probe has risen by more t
   })
 }
 
+test "a rise counts from the acknowledged until, by the warmest reading at each time" {
+  with_one_probe(shipment => {
+    shipment.send(1, 25, at("08:00"))
+    shipment.send(1, 2, at("09:00") - 1us)
+    shipment.send(1, 8, at("09:00"))
+    _ = shipment.acknowledge(shipment.alerts()[0])
+    shipment.send(1, 2, at("10:00"))
+    shipment.send(1, 10, at("10:00"))
+    expect shipment.acknowledged() == [true]
+
+    shipment.send(1, 10.01, at("11:00"))
+    expect shipment.acknowledged() == [false]
+    shipment.send(1, 8.01, at("09:00"))
+    expect shipment.acknowledged() == [true]
+  })
+}
+
+test "a rise only ends its own probe's too_warm acknowledgement, in a reply too" {
+  with_shipment(shipment => {
+    shipment.send_both(-6, at("08:00"))
+    shipment.send_both(25, at("09:00"))
+    for seen in shipment.alerts() { _ = shipment.acknowledge(seen) }
+    shipment.send_both(8, at("10:00"))
+    shipment.send(1, 20, at("11:00"))
+    expect shipment.acknowledged() == [true, true, false, true]
+
+    reply = shipment.acknowledge(shipment.alerts()[3])
+    expect reply.json_at("alerts.2.acknowledged") == "null" and not reply.contains("rises")
+  })
+}
+
 test "silence is acknowledged for 24 hours, with or without its nulls" {
   nulls = each("", `"probe":null,"until":null,"celsius":null,`)
   with_shipment(shipment => {

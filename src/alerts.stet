@@ -1,7 +1,9 @@
 // Decides which of an order's troubles a planner has already seen.
 import format { Flat }
 import json { Json }
-import ./trouble { Trouble }
+import ./treatment { Reading }
+import ./trouble { Rises, Trouble }
+import ./trouble_spec { are_rises, has_risen }
 
 // How much longer a trouble may run before planners are asked about it again.
 const grace = 24h
@@ -16,18 +18,23 @@ pub data Acknowledgement { seen: Trouble, signoff: Signoff }
 pub data Alert { trouble: Flat<Trouble>, acknowledged: Signoff? }
 pub Alert is Json { writes_null = true }
 
-pub fn for_troubles(troubles: [Trouble], saved: [Acknowledgement], now: Moment) -> List<Alert> {
-  claim shows(result, troubles, saved, now)
+pub fn for_troubles(
+  troubles: [Trouble],
+  rises: Rises,
+  saved: [Acknowledgement],
+  now: Moment,
+) -> List<Alert> {
+  claim every aboard: List<Reading> {
+    if are_rises(aboard, troubles, rises) { shows(result, troubles, saved, aboard, now) }
+  }
 
   troubles.map(current => Alert {
     trouble: Flat(current),
-    acknowledged: saved.first_where(each => each.applies_to(current, now))?.signoff,
+    acknowledged: saved.first_where(each => each.applies_to(current, rises, now))?.signoff,
   })
 }
 
-fn Acknowledgement.applies_to(self, current: Trouble, now: Moment) -> Bool {
-  claim result == covers(self, current, now)
-
+fn Acknowledgement.applies_to(self, current: Trouble, rises: Rises, now: Moment) -> Bool {
   // Silence has no `until`, so it runs on by the clock.
   run_on = if current.kind is :silent {
     now - @signoff.at
@@ -35,24 +42,40 @@ fn Acknowledgement.applies_to(self, current: Trouble, now: Moment) -> Bool {
     (current.until else return false) - (@seen.until else return false)
   }
 
+  has_warmed_up = current.kind is :too_warm
+    and current.probe is some(probe)
+    and @seen.until is some(seen_until)
+    and rises.has_one_since(probe, seen_until)
+
   @is_about(current)
     and current.since == @seen.since
     and current.celsius == @seen.celsius
     and run_on <= grace
+    and not has_warmed_up
 }
 
 pub fn Acknowledgement.is_about(self, current: Trouble) -> Bool {
   @seen.kind == current.kind and @seen.probe == current.probe
 }
 
-pub spec fn covers(made: Acknowledgement, current: Trouble, now: Moment) -> Bool {
+pub spec fn covers(
+  made: Acknowledgement,
+  current: Trouble,
+  aboard: [Reading],
+  now: Moment,
+) -> Bool {
   seen = made.seen
   (seen.kind, seen.probe, seen.since, seen.celsius)
       == (current.kind, current.probe, current.since, current.celsius)
     and if seen.kind is :silent {
       now - made.signoff.at <= 24h
     } else {
-      seen.until is some(then) and current.until is some(until) and until - then <= 24h
+      seen.until is some(then)
+        and current.until is some(until)
+        and until - then <= 24h
+        and not (seen.kind is :too_warm
+          and seen.probe is some(probe)
+          and has_risen(aboard, probe, then))
     }
 }
 
@@ -62,14 +85,15 @@ pub spec fn shows(
   alerts: [Alert],
   troubles: [Trouble],
   saved: [Acknowledgement],
+  aboard: [Reading],
   now: Moment,
 ) -> Bool {
   alerts.size == troubles.size and every i in 0..alerts.size {
     alerts[i].trouble.value == troubles[i] and match alerts[i].acknowledged {
       some(signoff) => any made in saved {
-        covers(made, troubles[i], now) and made.signoff == signoff
+        covers(made, troubles[i], aboard, now) and made.signoff == signoff
       }
-      none => every made in saved { not covers(made, troubles[i], now) }
+      none => every made in saved { not covers(made, troubles[i], aboard, now) }
     }
   }
 }

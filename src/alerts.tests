@@ -16,7 +16,7 @@ fn silence() -> Trouble { Trouble { kind: :silent, since: hour(0) } }
 // The alert for `current`, after `seen` was acknowledged at hour 30.
 fn alert_after(seen: Trouble, current: Trouble, now: Moment = hour(99)) -> Alert {
   signoff = Signoff { by: "pat", at: hour(30), note: "Told the ship" }
-  for_troubles([current], [Acknowledgement { seen, signoff }], now)[0]
+  for_troubles([current], Rises {}, [Acknowledgement { seen, signoff }], now)[0]
 }
 
 test "an acknowledgement applies until its trouble has run on for over 24 hours" {
@@ -107,7 +107,7 @@ fn Model.acknowledge(edit self, shipment: Shipment, alert: Alert) {
   @history.push(Acknowledgement { seen: alert.trouble.value, signoff })
 }
 
-fn Model.note_for(self, current: Trouble) -> Note? {
+fn Model.note_for(self, current: Trouble, rises: Rises) -> Note? {
   last = try @history.last_where(
     each => (each.seen.kind, each.seen.probe) == (current.kind, current.probe)
   )
@@ -117,13 +117,21 @@ fn Model.note_for(self, current: Trouble) -> Note? {
     return none
   }
 
+  rose_from = rises.last_from[(current.probe else 1) - 1]
+  if current.kind is :too_warm
+      and rose_from is some(from)
+      and last.seen.until is some(then)
+      and then <= from {
+    return none
+  }
+
   last.signoff.note
 }
 
 fn Model.check(self, shipment: Shipment) {
   report = json.decode<Report>(planner().get(shipment.path).body)
   expected = trouble_model.findings(report.order, @readings, @now, report.completed_at)
-  notes = expected.troubles.map(current => @note_for(current))
+  notes = expected.troubles.map(current => @note_for(current, expected.rises))
   expect report.latest == expected.latest
   expect report.alerts.map(alert => alert.trouble.value) == expected.troubles
   expect report.alerts.map(alert => alert.acknowledged?.note) == notes

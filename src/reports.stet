@@ -16,7 +16,7 @@ import ./state { database, State }
 import ./state_spec { has_too_many_readings, is_history, is_valid }
 import ./treatment { Break, Reading }
 import ./treatment_spec
-import ./trouble { Trouble }
+import ./trouble { Rises, Trouble }
 import ./trouble_spec { has_risen, is_trouble, taken_aboard }
 
 // The limits for a route that judges up to `logbook.max_per_order` readings at a time.
@@ -44,9 +44,14 @@ pub data Report {
   connection: Outlook?,
   latest: List<Reading>,
   alerts: List<Alert>,
+  // This isn't shown, but acknowledging needs it to make the alerts again.
+  rises: Rises = Rises {},
 }
 
-pub Report is Json { writes_null = true }
+pub Report is Json {
+  writes_null = true
+  skip rises
+}
 
 fn show(_: Planner, request: Request, id: Str) -> Report {
   now = Clock.now()
@@ -280,6 +285,7 @@ proof fn alerts_decide(
     found.alerts,
     trouble.inspect(found.order, readings, now, found.completed_at).troubles,
     acknowledged(state, found.id),
+    taken_aboard(found.order, readings, now),
     now,
   )
   claim search.wants_alerts(found)
@@ -322,6 +328,7 @@ fn report(state: State, id: Str, order: Order, readings: [Reading], now: Moment)
     result.alerts,
     trouble.inspect(order, readings, now, result.completed_at).troubles,
     acknowledged(state, id),
+    taken_aboard(order, readings, now),
     now,
   )
 
@@ -343,6 +350,7 @@ fn report(state: State, id: Str, order: Order, readings: [Reading], now: Moment)
   completed_at = stretch.completed_at(order.terms)
   until = completed_at else stretch.heard_until
   findings = trouble.inspect(order, readings, now, completed_at)
+  saved = state.acknowledgements.get(id) else []
 
   // For each deadline, the earliest completion decides `will_miss`, and the cautious one
   // `on_track`.
@@ -364,6 +372,7 @@ fn report(state: State, id: Str, order: Order, readings: [Reading], now: Moment)
     port: assessed.for_port(voyage),
     connection: order.connection_leaves_at.map(leaves => assessed.for_connection(voyage, leaves)),
     latest: findings.latest,
-    alerts: alerts.for_troubles(findings.troubles, state.acknowledgements.get(id) else [], now),
+    alerts: alerts.for_troubles(findings.troubles, findings.rises, saved, now),
+    rises: findings.rises,
   }
 }

@@ -57,10 +57,11 @@ spec fn has_alerts(
   completed_at: Moment?,
 ) -> Bool {
   opaque
+  aboard = taken_aboard(order, readings, now)
   search.alerts is none or any current: Trouble {
-    is_trouble(order, taken_aboard(order, readings, now), now, completed_at, current)
+    is_trouble(order, aboard, now, completed_at, current)
       and (search.alerts is some(:any)
-        or every made in acknowledged(state, id) { not alerts.covers(made, current, now) })
+        or every made in acknowledged(state, id) { not alerts.covers(made, current, aboard, now) })
   }
 }
 

@@ -8,12 +8,16 @@ import ./state_spec { is_aboard }
 import ./treatment { Celsius, Probe, Reading }
 import ./trouble_lemmas as lemmas
 import ./trouble_spec {
-  is_damage, is_in_order, is_in_too_warm, is_last_heard, is_latest, is_overheating, is_past_heat,
-  is_trouble, is_warm_run, lists_latest, rank, starts_final_run, taken_aboard, was_cold, was_warm,
+  are_rises, has_risen, has_trouble, is_damage, is_in_order, is_in_too_warm, is_last_heard,
+  is_latest, is_overheating, is_past_heat, is_trouble, is_warm_run, is_warmest, lists_latest, rank,
+  starts_final_run, taken_aboard, was_cold, was_warm,
 }
 
 // How far above its holding temperature fruit may go.
 const holding_margin: Celsius = 2
+
+// How much a probe that's too warm may warm up before planners are asked about it again.
+const max_rise: Celsius = 2
 
 const max_silence = 24h
 
@@ -32,11 +36,20 @@ pub data Trouble {
 
 pub Trouble is Json { writes_null = true }
 
+// For each probe that has `too_warm`, the last time from which it has risen by more than
+// `max_rise`. Probe 1's is first.
+pub data Rises { last_from: [Moment?; 8] = [none; 8] }
+
+pub fn Rises.has_one_since(self, probe: Probe, since: Moment) -> Bool {
+  @last_from[probe - 1] is some(from) and from >= since
+}
+
 pub data Findings {
   // Each required probe's last reading, if it has one, by probe number.
   latest: List<Reading>,
   // By kind, and then by probe number.
   troubles: List<Trouble>,
+  rises: Rises,
 }
 
 // The readings may be in any order, and may repeat or contradict each other.
@@ -47,6 +60,8 @@ pub fn inspect(order: Order, readings: [Reading], now: Moment, completed_at: Mom
   claim every found: Trouble {
     result.troubles.has(found) == is_trouble(order, aboard, now, completed_at, found)
   }
+
+  claim are_rises(aboard, result.troubles, result.rises)
 
   lasts = last_readings(order, readings, now)
 
@@ -62,7 +77,8 @@ pub fn inspect(order: Order, readings: [Reading], now: Moment, completed_at: Mom
     if last is some(reading) and order.terms.probes.has(reading.probe) { latest.push(reading) }
   }
 
-  Findings { latest, troubles: find_troubles(order, readings, now, completed_at, lasts) }
+  troubles = find_troubles(order, readings, now, completed_at, lasts)
+  Findings { latest, troubles, rises: find_rises(order, readings, now, troubles) }
 }
 
 fn find_troubles(
@@ -180,6 +196,25 @@ spec fn are_lasts(aboard: [Reading], lasts: [Reading?; 8]) -> Bool {
   }
 }
 
+// One probe's readings, by time and then by temperature.
+fn sorted_readings(order: Order, readings: [Reading], now: Moment, probe: Probe) -> List<Reading> {
+  spec aboard = taken_aboard(order, readings, now)
+  claim every each in result { aboard.has(each) and each.probe == probe }
+  claim every each in aboard {
+    if each.probe == probe { result.has(each) }
+  }
+
+  claim every j in 0..result.size {
+    every i in 0..j {
+      (result[i].at, result[i].celsius) <= (result[j].at, result[j].celsius)
+    }
+  }
+
+  var own = readings.filter(reading => reading.probe == probe and counts(order, reading, now))
+  own.sort_by(reading => (reading.at, reading.celsius))
+  own
+}
+
 fn too_cold(order: Order, damaging: [Reading], probe: Probe) -> Trouble? {
   proved require every reading in damaging {
     reading.celsius < order.temperatures.damage_limit_celsius
@@ -220,12 +255,7 @@ fn too_warm(
 
   if not is_too_warm(order, completed_at, last) { return none }
 
-  var own = readings.filter(reading => reading.probe == last.probe and counts(order, reading, now))
-  own.sort_by(reading => (reading.at, reading.celsius))
-  prove every each in own { aboard.has(each) and each.probe == last.probe }
-  prove every each in aboard {
-    if each.probe == last.probe { own.has(each) }
-  }
+  own = sorted_readings(order, readings, now, last.probe)
 
   // Going backward, each time's warmest reading comes first, and stands for the rest.
   var since = last.at, highest = last.celsius
@@ -382,4 +412,68 @@ fn probe_lost(order: Order, probe: Probe, last: Reading?, heard_at: Moment) -> T
   since = last?.at else order.loaded_at
   if heard_at - since <= order.terms.max_gap() { return none }
   Trouble { kind: :probe_lost, probe, since, until: heard_at }
+}
+
+fn find_rises(order: Order, readings: [Reading], now: Moment, troubles: [Trouble]) -> Rises {
+  spec aboard = taken_aboard(order, readings, now)
+  claim are_rises(aboard, troubles, result)
+
+  var rises = Rises {}
+  for probe in 1..9 {
+    invariant every each: Probe {
+      every since: Moment {
+        rises.has_one_since(each, since)
+          == (each < probe
+            and has_trouble(troubles, :too_warm, each)
+            and has_risen(aboard, each, since))
+      }
+    }
+
+    if troubles.any(each => each.kind is :too_warm and each.probe == probe) {
+      rises.last_from[probe - 1] = last_rise(order, readings, now, probe)
+    }
+  }
+
+  rises
+}
+
+fn last_rise(order: Order, readings: [Reading], now: Moment, probe: Probe) -> Moment? {
+  spec aboard = taken_aboard(order, readings, now)
+  claim every since: Moment {
+    (result is some(from) and from >= since) == has_risen(aboard, probe, since)
+  }
+
+  own = sorted_readings(order, readings, now, probe)
+  last = try own.last()
+
+  // Going backward, each time's warmest reading comes first, and stands for the rest.
+  var reached = last.at, highest = last.celsius
+  for left, reading in reverse own {
+    invariant every each in own[..left] { each.at <= reached }
+    invariant every each in own[left..] { each.at >= reached }
+    invariant any each in own { each.at >= reached and each.celsius == highest }
+    invariant every each in own {
+      if each.at >= reached { each.celsius <= highest }
+    }
+
+    invariant every low in own {
+      every high in own {
+        if reached <= low.at < high.at and is_warmest(aboard, low) {
+          high.celsius - low.celsius <= 2
+        }
+      }
+    }
+
+    if reading.at == reached { continue }
+    prove every each in own {
+      if each.at < reached { (each.at, each.celsius) <= (reading.at, reading.celsius) }
+    }
+
+    prove aboard.has(reading) and is_warmest(aboard, reading)
+    if highest - reading.celsius > max_rise { return reading.at }
+    reached = reading.at
+    highest = max(highest, reading.celsius)
+  }
+
+  none
 }

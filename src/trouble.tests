@@ -51,7 +51,7 @@ test "a probe hasn't been cold at a time when it also read warm" {
 
 test "an order that isn't loaded yet is in no trouble" {
   findings = inspect(sample_order(), [reading(-90, 1, -6), reading(-60, 2, 9)], hour(-30), none)
-  expect findings == Findings { latest: [], troubles: [] }
+  expect findings == Findings { latest: [], troubles: [], rises: Rises {} }
 }
 
 test "exactly 24 hours of silence are allowed" {

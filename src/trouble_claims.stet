@@ -32,6 +32,7 @@ pub proof fn same_readings_aboard_give_same_findings(
     (inspect(order, one, now, completed_at), inspect(order, other, now, completed_at))
   same_members_sorted(in_one.latest, in_other.latest, (a, b) => a.probe < b.probe)
   same_members_sorted(in_one.troubles, in_other.troubles, (a, b) => rank(a) < rank(b))
+  lemmas.same_rises(first, second, in_one.troubles, in_one.rises, in_other.rises)
 }
 
 // Findings ignore an order's transfers, and so their pre-cooling.
@@ -151,8 +152,4 @@ pub proof fn no_heat_is_forgotten(
 
     prove is_overheating(order, completed_at, aboard, found)
   }
-}
-
-spec fn has_trouble(troubles: [Trouble], kind: Kind, probe: Probe?) -> Bool {
-  any found in troubles { found.kind == kind and found.probe == probe }
 }

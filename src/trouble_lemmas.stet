@@ -1,8 +1,10 @@
 // Consequences of the definitions in trouble_spec.stet, for the proofs in trouble.stet.
 import ./plan { Order }
 import ./treatment { Reading }
-import ./trouble { Trouble }
-import ./trouble_spec { is_damage, is_in_too_warm, is_past_heat, is_trouble, is_warm_run, was_cold }
+import ./trouble { Rises, Trouble }
+import ./trouble_spec {
+  are_rises, has_risen, is_damage, is_in_too_warm, is_past_heat, is_trouble, is_warm_run, was_cold,
+}
 
 pub proof fn only_cold_readings_damage(
   order: Order,
@@ -56,5 +58,28 @@ proof fn same_too_warm(
   require every reading in one { other.has(reading) }, every reading in other { one.has(reading) }
   claim if is_in_too_warm(order, completed_at, one, probe, at) {
     is_in_too_warm(order, completed_at, other, probe, at)
+  }
+}
+
+pub proof fn same_rises(
+  one: [Reading],
+  other: [Reading],
+  troubles: [Trouble],
+  in_one: Rises,
+  in_other: Rises,
+) {
+  require every reading in one { other.has(reading) }, every reading in other { one.has(reading) }
+  require are_rises(one, troubles, in_one), are_rises(other, troubles, in_other)
+  claim in_one == in_other
+
+  prove every probe: Int {
+    every since: Moment {
+      has_risen(one, probe, since) == has_risen(other, probe, since)
+    }
+  }
+
+  prove every i in 0..8 { in_one.last_from[i] == in_other.last_from[i] } by {
+    prove if in_one.last_from[i] is some(from) { has_risen(one, i + 1, from) }
+    prove if in_other.last_from[i] is some(from) { has_risen(other, i + 1, from) }
   }
 }

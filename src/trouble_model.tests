@@ -1,7 +1,7 @@
 // A slow, plain model of an order's troubles, which shares no code with trouble.stet.
 import ./plan { Order }
 import ./treatment { Celsius, Probe, Reading }
-import ./trouble { Findings, Trouble }
+import ./trouble { Findings, Rises, Trouble }
 
 // These are at and around the limits of `scenes.sample_order`.
 pub table Level     | celsius: Celsius {
@@ -30,7 +30,7 @@ pub fn findings(order: Order, readings: [Reading], now: Moment, completed_at: Mo
     .filter(each => order.loaded_at <= each.at <= now and each.at <= (order.unloaded_at else now))
     .sorted_by(each => each.at)
 
-  var latest = List<Reading>(), troubles = List<Trouble>()
+  var latest = List<Reading>(), troubles = List<Trouble>(), rises = Rises {}
   for probe in order.terms.probes {
     own = aboard.filter(each => each.probe == probe)
     cold = own.filter(each => each.celsius < order.temperatures.damage_limit_celsius)
@@ -46,6 +46,7 @@ pub fn findings(order: Order, readings: [Reading], now: Moment, completed_at: Mo
     run = warmest[last_fine + 1..]
     if run.map(each => each.celsius).max() is some(highest) {
       troubles.push(spanning(:too_warm, probe, run, highest))
+      if order.unloaded_at is none { rises.last_from[probe - 1] = last_rise(warmest) }
     }
 
     first_cold =
@@ -76,7 +77,14 @@ pub fn findings(order: Order, readings: [Reading], now: Moment, completed_at: Mo
   Findings {
     latest: latest.sorted_by(each => each.probe),
     troubles: troubles.sorted_by(each => (Int(each.kind), each.probe else 1)),
+    rises,
   }
+}
+
+fn last_rise(warmest: [Reading]) -> Moment? {
+  warmest.last_where(
+    low => warmest.any(high => high.at > low.at and high.celsius > low.celsius + 2)
+  )?.at
 }
 
 fn is_fine(order: Order, completed_at: Moment?, reading: Reading) -> Bool {

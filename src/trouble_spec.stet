@@ -2,8 +2,8 @@
 // that it judges. It only asks which readings exist, so their order can't matter.
 import ./plan { Order }
 import ./state_spec { is_aboard }
-import ./treatment { Reading }
-import ./trouble { Trouble }
+import ./treatment { Probe, Reading }
+import ./trouble { Kind, Rises, Trouble }
 
 pub spec fn taken_aboard(order: Order, readings: [Reading], now: Moment) -> [Reading] {
   readings.filter(reading => is_aboard(order, reading.at) and reading.at <= now)
@@ -43,6 +43,10 @@ pub spec fn is_trouble(
     :probe_lost => is_open and is_required(order, found) and is_lost(order, aboard, found)
     :silent => is_open and is_silence(order, aboard, now, found)
   }
+}
+
+pub spec fn has_trouble(troubles: [Trouble], kind: Kind, probe: Probe?) -> Bool {
+  any found in troubles { found.kind == kind and found.probe == probe }
 }
 
 pub spec fn is_required(order: Order, found: Trouble) -> Bool {
@@ -216,6 +220,15 @@ pub spec fn was_cold(order: Order, aboard: [Reading], probe: Int, at: Moment) ->
     and every reading in aboard {
       if reading.probe == probe and reading.at == at { reading.celsius < order.terms.below_celsius }
     }
+}
+
+pub spec fn are_rises(aboard: [Reading], troubles: [Trouble], rises: Rises) -> Bool {
+  every probe: Probe {
+    every since: Moment {
+      (rises.last_from[probe - 1] is some(from) and from >= since)
+        == (has_trouble(troubles, :too_warm, probe) and has_risen(aboard, probe, since))
+    }
+  }
 }
 
 // From `since` on, the probe has read more than 2 °C above its warmest reading of an earlier time.
