@@ -24,6 +24,13 @@ test "a silent container is unconfirmed, unless it has time to start over" {
   expect assess(sample_order(), hourly(0, 1, 0), hour(500)).phase == :running
 }
 
+test "a container can't start over at a warm reading" {
+  second = (hourly(1, 4, 0) + hourly(5, 5, 9)).filter(reading => reading.probe == 2)
+  progress = assess(sample_order(), hourly(0, 0, 0) + second, hour(5))
+  expect progress.earliest_completion == hour(4) and progress.cautious_completion == hour(9) + 1us
+  expect progress.for_port(ship(9)) == :unconfirmed
+}
+
 test "readings are overdue just after the order's own gap limit" {
   minutes: treatment.GapMinutes = each(5, 60, 1_440)
   terms = treatment.Terms { ..sample_order().terms, hours: 48, max_gap_minutes: minutes }

@@ -1,5 +1,5 @@
 import server/scenarios { wait }
-import ./alert_scenes { Shipment }
+import ./alert_scenes { Shipment, at, with_one_probe }
 import ./logbook
 import ./plan { Voyage }
 import ./scenes {
@@ -53,6 +53,53 @@ test "each of a container's cargoes is judged by its own readings" {
   })
 }
 
+data Forecast is Json { phase: Phase, port: Outlook, earliest_completion: Moment? }
+
+fn forecast(shipment: Shipment) -> (Phase, Outlook, Moment?) {
+  shown = json.decode<Forecast>(planner().get(shipment.path).body)
+  (shown.phase, shown.port, shown.earliest_completion)
+}
+
+test "a stretch can't start until a microsecond after a warm last reading" {
+  with_one_probe(shipment => {
+    _ = put_voyage("CF12", at("11:00"))
+    shipment.send(1, 9, at("09:00"))
+    expect forecast(shipment) == (:waiting, :will_miss, some(at("11:00") + 1us))
+    expect planner().get(shipment.path).text_at("earliest_completion")
+      == "2027-01-05T11:00:00.000001Z"
+    expect shipment.is_listed("outlook=will_miss")
+
+    _ = put_voyage("CF12", at("12:00"))
+    expect forecast(shipment) == (:waiting, :unconfirmed, some(at("11:00") + 1us))
+    _ = set_time(shipment.path, "unloaded_at", at("11:00"))
+    expect forecast(shipment) == (:failed, :will_miss, none)
+  })
+}
+
+test "a stretch can start at a cold last reading" {
+  with_one_probe(shipment => {
+    shipment.send(1, 0.5, at("09:00"))
+    for arrival in ["11:00", "12:00"] {
+      _ = put_voyage("CF12", at(arrival))
+      expect forecast(shipment) == (:waiting, :unconfirmed, some(at("11:00")))
+    }
+
+    _ = set_time(shipment.path, "unloaded_at", at("11:00"))
+    expect forecast(shipment) == (:waiting, :unconfirmed, some(at("11:00")))
+  })
+}
+
+test "a stretch that starts after one probe's warm reading can run into another's" {
+  with_one_probe(shipment => {
+    _ = put_voyage("CF12", at("12:00"))
+    _ = planner().patch(shipment.path, `{"terms":{"probes":[1,2]}}`)
+    shipment.send(1, 9, at("09:00"))
+    for clock in ["09:00", "10:00", "11:00"] { shipment.send(2, 0.5, at(clock)) }
+    shipment.send(2, 9, at("11:30"))
+    expect forecast(shipment) == (:waiting, :will_miss, some(at("13:30") + 1us))
+  })
+}
+
 type Hour = Int where -14 <= it <= -5
 type Batches = List<List<(Hour, Bool)>> where it.size <= 4
 
@@ -64,7 +111,8 @@ test "the same readings give the same report, however they're uploaded" (batches
 
     var all = List<Reading>()
     for batch in batches {
-      readings = batch.flat_map(((at, is_warm)) => hourly(at, at + 1, if is_warm { 5 } else { 0 }))
+      readings =
+        batch.flat_map(((from, is_warm)) => hourly(from, from + 1, if is_warm { 5 } else { 0 }))
       expect upload(one, readings).status() == 200
       all.extend(readings)
     }
