@@ -4,7 +4,8 @@ import ./state_spec { is_aboard }
 import ./treatment { Reading, Stretch }
 import ./treatment_lemmas as lemmas
 import ./treatment_spec {
-  can_finish, could_qualify, counted, is_dependable, is_found, is_on_track, is_treated, qualifies,
+  can_finish, could_qualify, counted, goes_on_cold, is_completion, is_dependable, is_found,
+  is_on_track, is_treated, qualifies,
 }
 
 // `waiting` has no stretch under way, and `failed` was unloaded too soon for one to finish.
@@ -110,6 +111,41 @@ pub proof fn warm_fruit_never_passes(
     start,
     reading,
   )
+}
+
+// Nor does either forecast rest on such a stretch.
+pub proof fn warm_fruit_is_in_no_forecast(
+  order: Order,
+  readings: [Reading],
+  now: PlannedTime,
+  reading: Reading,
+  done: Moment,
+) {
+  spec progress = assess(order, readings, now)
+
+  require progress.earliest_completion == done or progress.cautious_completion == done
+  require counted(order, readings, now).has(reading), order.terms.probes.has(reading.probe)
+  require 0s <= done - reading.at <= 1h * order.terms.hours
+
+  claim reading.celsius < order.terms.below_celsius
+}
+
+// If every required probe reads cold from its last reading on, the earliest completion comes true.
+pub proof fn cold_readings_meet_the_forecast(
+  order: Order,
+  known: [Reading],
+  asked_at: PlannedTime,
+  done: Moment,
+  readings: [Reading],
+  now: Moment,
+) {
+  spec before = counted(order, known, asked_at)
+  spec after = counted(order, readings, now)
+
+  require assess(order, known, asked_at).earliest_completion == done
+  require goes_on_cold(order.terms, order.loaded_at, before, after, done)
+
+  claim is_completion(order, readings, now, done)
 }
 
 pub proof fn earliest_means_can_finish(

@@ -1,4 +1,5 @@
 import ./scenes { hour, hourly, sample_order }
+import ./trouble_model { Sample }
 
 fn ship(arrival_hour: Int) -> Voyage {
   Voyage { vessel: "Cape Flora", port: "USPHL", arrives_at: hour(arrival_hour) }
@@ -75,4 +76,32 @@ test "late readings can still complete an order that has been unloaded" {
   order = Order { ..sample_order(), unloaded_at: hour(4) }
   expect assess(order, hourly(0, 3, 0), hour(4)).for_port(ship(100)) == :unconfirmed
   expect assess(order, hourly(0, 4, 0), hour(9)).for_port(ship(100)) == :on_track
+}
+
+type Hour = Int where 0 <= it <= 6
+
+test "cold readings after each probe's last one bring about the earliest completion" (
+  samples: List<Sample>,
+  unloaded: Hour?,
+) {
+  order = Order {
+    ..sample_order(),
+    terms: treatment.Terms { ..sample_order().terms, hours: 2 },
+    unloaded_at: unloaded.map(count => hour(count)),
+  }
+
+  end = hour(unloaded else 9)
+  var readings = samples.map(sample => sample.reading(hour(0))).filter(reading => reading.at <= end)
+  forecast = assess(order, readings, hour(6)).earliest_completion
+  for probe in order.terms.probes {
+    own = readings.filter(reading => reading.probe == probe and reading.at >= hour(0))
+    var at = own.map(reading => reading.at + 1us).max() else hour(0)
+    if at <= end { readings.push(Reading { at: end, probe, celsius: 0 }) }
+    while at < end {
+      readings.push(Reading { at, probe, celsius: 0 })
+      at += 1h
+    }
+  }
+
+  expect assess(order, readings, hour(9)).stretch.completed_at(order.terms) == forecast
 }

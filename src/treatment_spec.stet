@@ -90,6 +90,41 @@ pub spec fn could_qualify(
   }
 }
 
+// `after` is `before` with cold readings added after each probe's last one. For each required
+// probe, they begin at once, and go on to `until` with no excessive gap.
+pub spec fn goes_on_cold(
+  terms: Terms,
+  loaded_at: Moment,
+  before: [Reading],
+  after: [Reading],
+  until: Moment,
+) -> Bool {
+  (every reading in before { after.has(reading) })
+    and (every reading in after {
+      before.has(reading)
+        or (is_after_last(before, reading) and reading.celsius < terms.below_celsius)
+    })
+    and every probe in terms.probes {
+      every time: Moment {
+        if loaded_at <= time < until and is_unheard(before, probe, time) {
+          any earlier in after {
+            any later in after {
+              earlier.probe == probe
+                and later.probe == probe
+                and loaded_at <= earlier.at <= time < later.at
+                and later.at - earlier.at <= 1m * terms.max_gap_minutes
+                and (earlier.at == time or is_after_last(before, earlier))
+            }
+          }
+        }
+      }
+    }
+}
+
+pub spec fn is_after_last(readings: [Reading], added: Reading) -> Bool {
+  every reading in readings { reading.probe != added.probe or reading.at < added.at }
+}
+
 // `stretch` has the first start that could qualify, and the first time when some probe is unheard.
 pub spec fn is_found(
   terms: Terms,
