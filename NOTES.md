@@ -27,19 +27,22 @@
 21. An open order has `probe_lost` for each required probe that's more than the gap limit behind the container's last reading, treated or not.
 22. If, with the cargo aboard, a required probe has been cold, and later reads both warm and more than 2 °C above holding, the report has `too_warm` or `overheated` for it, even once it has cooled again or been unloaded.
 23. No acknowledgement hides a `too_warm` whose probe has since risen by more than 2 °C.
+24. An unfinished order's earliest completion is one that cold readings after each probe's last one could really bring about.
+25. No forecast rests on a stretch that has a required probe's warm reading in it, even at its start.
 
 ## Other rules
 - "Below" is strict, so a reading at exactly the agreed temperature is warm.
 - A reading that's in range and below the damage limit counts as cold, even if it comes from a faulty probe. From a required probe, it also raises `too_cold`.
 - A gap is measured for each probe, from one reading to the next, and one of exactly the limit is allowed. Probes needn't report at the same moments.
 - A stretch starts at a cold reading, and needs one from each probe at or after its end.
+- The break for a warm last reading, as `last_break` shows it, ends a microsecond after that reading.
 - If two readings have the same probe and time, both are kept unless they round to the same temperature, and a warm one breaks the stretch.
 - A gap between two readings is a break until a late batch fills it, so an order can show `will_miss`, or `failed` once it's unloaded, and later turn `on_track` or `complete`. Silence after a probe's last reading isn't a break yet.
 - The first stretch that's long enough completes the treatment. A warm spell after it doesn't undo that.
 - A late warm reading from inside the stretch takes back a completed treatment, even if the container has been told to hold.
 - A connection is the onward departure from the voyage's port. To make it, the ship has to be in and the treatment complete. A change of ship on the way is entered as an unplugged transfer.
 - Finishing exactly at the arrival, or as the connection leaves, is in time. A treatment goes on after the ship arrives, until the order is closed.
-- A container whose stretch isn't under way, or that has been silent for longer than the gap limit, is `on_track` only if a stretch that started now would be in time.
+- A container whose stretch isn't under way, or that has been silent for longer than the gap limit, is `on_track` only if a stretch that started now would be in time. If a required probe has a warm reading at this very moment, that stretch starts a microsecond later.
 - An order that was unloaded is never `on_track` unless its treatment is complete. It's `unconfirmed` if readings after each probe's last one could still complete it in time.
 - A container is told to log twice in each allowed gap, so one lost reading doesn't break its stretch, as long as the next isn't late.
 - Readings are taken whether or not the container has an order. They count for the order that it carried at their time, even if that was entered later or has been closed.

@@ -70,7 +70,7 @@ A body that isn't JSON, has no list of `readings` or has over 10,000 entries get
 A **report** has:
 - `phase`: `waiting` for a stretch to start, `running`, `complete`, or `failed` if it was unloaded too soon.
 - `stretch`, as far as readings confirm it, and `last_break`, which is the probe and the cause (`warm`, `gap` or `loading`) that kept it from starting sooner.
-- `completed_at`, and `earliest_completion`, which supposes that all readings after each probe's last one are cold. That can be in the past if the container has been silent, and a late batch that fills a gap can bring it forward.
+- `completed_at`, and `earliest_completion`, which supposes that all readings after each probe's last one are cold. If that one is warm, the soonest start is a microsecond after it. The earliest completion can be in the past if the container has been silent, and a late batch that fills a gap can bring it forward.
 - `port` and `connection`: `will_miss` if even the earliest completion is too late, `unconfirmed` if it depends on readings that are overdue, and otherwise `on_track`.
 - `latest`, which is each required probe's last reading, if any, by probe number, and `alerts`, which are described below.
 
@@ -123,6 +123,8 @@ src/treatment_spec.stet, src/trouble_spec.stet, src/reports_spec.stet and src/st
 **Verdicts,** for any order and any readings:
 - A report says `complete` exactly when there's an unbroken stretch of the agreed length, between loading and unloading, in which every required probe is cold with no excessive gap. No required probe has a warm reading in that stretch. Each one's first reading at or after its end has to be cold too, and taken by unloading.
 - The earliest completion is the end of the first stretch that the readings so far don't rule out. A gap between two readings rules one out until it's filled.
+- Neither the earliest completion nor `on_track` rests on a stretch that has a required probe's warm reading in it, even at its start.
+- The treatment completes at exactly its earliest completion if every required probe reads cold from a microsecond after its last reading, or from loading if it has none, with no excessive gap. This supposes that each has a reading at or after that time and by unloading, and that no older reading arrives late.
 - A report says `will_miss` exactly when the earliest completion is after the deadline, or the cargo was unloaded too soon to finish. A connection is also missed if it leaves before the ship arrives.
 - Otherwise it says `on_track` exactly when a stretch that ends in time is complete or, if the order is still open, is under way or could yet start. Under way means that every required probe has reported since the stretch began, and no longer ago than the gap limit. The rest are `unconfirmed`.
 - Neither the phase nor the earliest completion changes if readings are reordered or repeated, or if some are added from before loading or after unloading.

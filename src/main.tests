@@ -52,6 +52,9 @@ fn Model.verdict(self, cargo: Cargo) -> Verdict {
     done += 1
   }
 
+  // A stretch starts just after a warm last reading, so it's too late for that whole hour.
+  if own.any(entry => entry.is_warm and entry.at == done - treatment_hours) { done += 1 }
+
   is_complete = done <= heard
   is_under_way = heard == 0 and done < treatment_hours
   outlooks = [@arrives, cargo.leaves else @arrives].map(deadline => {

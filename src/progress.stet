@@ -1,11 +1,11 @@
 // How far an order's treatment has got, and whether it will be done in time.
 import ./plan { Order, PlannedTime, Transfers, Voyage }
 import ./state_spec { is_aboard }
-import ./treatment { Reading, Stretch }
+import ./treatment { Reading, Stretch, Terms }
 import ./treatment_lemmas as lemmas
 import ./treatment_spec {
-  can_finish, could_qualify, counted, goes_on_cold, is_completion, is_dependable, is_found,
-  is_on_track, is_treated, qualifies,
+  can_finish, could_qualify, counted, goes_on_cold, is_broken, is_cold, is_completion,
+  is_dependable, is_found, is_on_track, is_treated, qualifies,
 }
 
 // `waiting` has no stretch under way, and `failed` was unloaded too soon for one to finish.
@@ -79,7 +79,7 @@ pub fn assess(order: Order, readings: [Reading], now: Moment) -> Progress {
     :complete => earliest
     _ if order.status() is :unloaded => none
     :running if is_up_to_date => earliest
-    else => max(earliest, now + terms.length())
+    else => max(earliest, soonest_restart(terms, aboard, now) + terms.length())
   }
 
   Progress {
@@ -88,6 +88,14 @@ pub fn assess(order: Order, readings: [Reading], now: Moment) -> Progress {
     earliest_completion: if phase is :failed { none } else { earliest },
     cautious_completion: cautious,
   }
+}
+
+fn soonest_restart(terms: Terms, readings: [Reading], now: Moment) -> Moment {
+  is_warm_now = readings.any(reading => {
+    reading.at == now and reading.celsius >= terms.below_celsius and terms.probes.has(reading.probe)
+  })
+
+  if is_warm_now { now + 1us } else { now }
 }
 
 // Fruit is never passed on a stretch that has a warm reading in it, even at one of its ends.
@@ -128,6 +136,16 @@ pub proof fn warm_fruit_is_in_no_forecast(
   require 0s <= done - reading.at <= 1h * order.terms.hours
 
   claim reading.celsius < order.terms.below_celsius
+
+  (terms, aboard) = (order.terms, counted(order, readings, now))
+  restart = soonest_restart(terms, aboard, now)
+  prove progress.stretch.start <= max(order.loaded_at, now + 1us) by {
+    prove could_qualify(terms, order.loaded_at, aboard, max(order.loaded_at, now + 1us))
+  }
+
+  start = if progress.earliest_completion == done { progress.stretch.start } else { restart }
+  prove done - start == 1h * terms.hours
+  lemmas.nothing_warm_inside(terms, order.loaded_at, aboard, start, reading)
 }
 
 // If every required probe reads cold from its last reading on, the earliest completion comes true.
@@ -146,6 +164,27 @@ pub proof fn cold_readings_meet_the_forecast(
   require goes_on_cold(order.terms, order.loaded_at, before, after, done)
 
   claim is_completion(order, readings, now, done)
+
+  (terms, first) = (order.terms, assess(order, known, asked_at).stretch.start)
+  prove could_qualify(terms, order.loaded_at, before, max(order.loaded_at, asked_at + 1us))
+  prove done - first == 1h * terms.hours
+  prove every time: Moment {
+    every probe in terms.probes {
+      if order.loaded_at <= time < done {
+        is_cold(terms, order.loaded_at, after, probe, time)
+          != is_broken(terms, order.loaded_at, before, probe, time)
+      }
+    }
+  } by {
+    lemmas.cold_unless_broken(terms, order.loaded_at, before, after, done, probe, time)
+  }
+
+  prove qualifies(terms, order.loaded_at, after, first)
+  prove every start: Moment {
+    if start < first and qualifies(terms, order.loaded_at, after, start) {
+      could_qualify(terms, order.loaded_at, before, start)
+    }
+  }
 }
 
 pub proof fn earliest_means_can_finish(
@@ -179,6 +218,10 @@ pub proof fn cautious_means_on_track(
   }
 
   lemmas.under_way_if_heard_lately(terms, order.loaded_at, aboard, stretch, now, stretch.start)
+  restart = soonest_restart(terms, aboard, now)
+  prove if order.unloaded_at is none {
+    is_dependable(order, readings, now, max(stretch.start, restart))
+  }
 }
 
 // A verdict only depends on which readings were taken with the cargo aboard. It ignores their order

@@ -14,7 +14,7 @@ test "a running stretch is on track if it ends by the arrival" {
 test "a warm spell puts the completion back" {
   warm = hourly(0, 1, 0) + hourly(2, 3, 5)
   waiting = assess(sample_order(), warm, hour(3))
-  expect waiting.phase == :waiting and waiting.earliest_completion == hour(7)
+  expect waiting.phase == :waiting and waiting.earliest_completion == hour(7) + 1us
   expect assess(sample_order(), warm + hourly(4, 5, 0), hour(5)).earliest_completion == hour(8)
 }
 

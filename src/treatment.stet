@@ -107,6 +107,7 @@ fn breaks_of(
   for index, until in times {
     invariant from == if index == 0 { loaded_at } else { times[index - 1] }
     invariant every each in breaks { each.from < each.until <= from }
+    invariant if warm_times.has(from) and breaks.last() is some(last) { last.until == from }
     invariant every time: Moment {
       if loaded_at <= time < from {
         is_in_break(breaks, time) == not is_cold(terms, loaded_at, readings, probe, time)
@@ -146,6 +147,13 @@ fn breaks_of(
 
     if from < until and cause is some(why) { breaks.push(Break { probe, cause: why, from, until }) }
     from = until
+  }
+
+  // No stretch can start at a warm last reading, so the break that leads up to it ends just after.
+  just_after = from + 1us  // This is clamped at the last Moment, and a break can't be empty.
+  if from < just_after and warm_times.has(from) {
+    since = breaks.pop()?.from else from
+    breaks.push(Break { probe, cause: :warm, from: since, until: just_after })
   }
 
   (breaks, from)

@@ -34,6 +34,13 @@ test "a warm reading restarts the stretch at the next cold one" {
     == Break { probe: 2, cause: :warm, from: minute(180), until: minute(240) }
 }
 
+test "a warm last reading's break ends a microsecond after it" {
+  expect stretch_of(hourly(1, "ccw")).follows
+    == Break { probe: 1, cause: :warm, from: minute(60), until: minute(120) + 1us }
+  expect stretch_of(hourly(1, "w") + hourly(1, "c")).follows
+    == Break { probe: 1, cause: :warm, from: minute(0), until: minute(0) + 1us }
+}
+
 test "a gap restarts the stretch, and a late reading mends it" {
   readings = hourly(1, "cc.ccc") + hourly(2, "cccccc")
   expect completion(readings) is none

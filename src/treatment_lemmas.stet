@@ -1,6 +1,9 @@
 // Consequences of the definitions in treatment_spec.stet, for the proofs in progress.stet.
-import ./treatment { Reading, Stretch, Terms }
-import ./treatment_spec { could_qualify, is_during, is_found, is_under_way, is_unheard, qualifies }
+import ./treatment { Probe, Reading, Stretch, Terms }
+import ./treatment_spec {
+  could_qualify, goes_on_cold, is_broken, is_cold, is_during, is_found, is_under_way, is_unheard,
+  qualifies,
+}
 
 pub proof fn heard_if_any_qualifies(
   terms: Terms,
@@ -22,7 +25,9 @@ pub proof fn nothing_warm_inside(
   start: Moment,
   reading: Reading,
 ) {
-  require qualifies(terms, loaded_at, readings, start), readings.has(reading)
+  require readings.has(reading)
+  require qualifies(terms, loaded_at, readings, start)
+    or (could_qualify(terms, loaded_at, readings, start) and start < start + 1us)
   claim if terms.probes.has(reading.probe) and 0s <= reading.at - start <= 1h * terms.hours {
     reading.celsius < terms.below_celsius
   }
@@ -30,6 +35,22 @@ pub proof fn nothing_warm_inside(
   if terms.probes.has(reading.probe) and 0s <= reading.at - start <= 1h * terms.hours {
     time = if reading.at == start { start } else { reading.at - 1us }
     prove is_during(terms, start, time)
+  }
+}
+
+pub proof fn cold_unless_broken(
+  terms: Terms,
+  loaded_at: Moment,
+  before: [Reading],
+  after: [Reading],
+  until: Moment,
+  probe: Probe,
+  time: Moment,
+) {
+  require goes_on_cold(terms, loaded_at, before, after, until), terms.probes.has(probe)
+  claim if loaded_at <= time < until {
+    is_cold(terms, loaded_at, after, probe, time)
+      != is_broken(terms, loaded_at, before, probe, time)
   }
 }
 

@@ -186,5 +186,18 @@ pub spec fn is_broken(
   probe: Int,
   time: Moment,
 ) -> Bool {
-  not is_cold(terms, loaded_at, readings, probe, time) and not is_unheard(readings, probe, time)
+  if is_unheard(readings, probe, time) {
+    reads_warm(terms, readings, probe, time)
+  } else {
+    not is_cold(terms, loaded_at, readings, probe, time)
+  }
+}
+
+// `time` is in the microsecond of one of the probe's warm readings.
+pub spec fn reads_warm(terms: Terms, readings: [Reading], probe: Int, time: Moment) -> Bool {
+  any reading in readings {
+    reading.probe == probe
+      and reading.at <= time < reading.at + 1us
+      and not reading.celsius < terms.below_celsius
+  }
 }
