@@ -74,6 +74,8 @@ A **report** has:
 - `port` and `connection`: `will_miss` if even the earliest completion is too late, `unconfirmed` if it depends on readings that are overdue, and otherwise `on_track`.
 - `latest`, which is each required probe's last reading, if any, by probe number, and `alerts`, which are described below.
 
+**Wait for `complete` before unloading.** It isn't enough that `earliest_completion` has passed. Each required probe needs a cold reading at or after the stretch's end, and readings from after `unloaded_at` don't count. So if the stretch ends at 11:00, a probe logs at 10:59 and 11:29, and the fruit is unloaded at 11:20, the order stays `unconfirmed` for good, though every reading was cold.
+
 An order with **too many readings** to judge, which NOTES.md puts a number on, has no report. `GET /orders/:id` and an acknowledgement get 409 `too_many_readings`, a list names it in `unjudged` whatever `outlook` or `alerts` was asked for, and its container is told to go on treating. Correcting `loaded_at` or `unloaded_at` to a shorter time brings the report back.
 
 An **instruction** has a `mode` (`treatment`, `holding` or `transfer`), `setpoint_celsius`, `log_every_seconds`, `log_on_battery` and the `transfers` that haven't ended.

@@ -100,6 +100,20 @@ test "a stretch that starts after one probe's warm reading can run into another'
   })
 }
 
+test "fruit that's unloaded before the reading that would confirm it stays unconfirmed" {
+  with_one_probe(shipment => {
+    for clock in ["09:00", "09:29", "09:59", "10:29", "10:59", "11:29"] {
+      shipment.send(1, 0.5, at(clock))
+    }
+
+    _ = set_time(shipment.path, "unloaded_at", at("11:20"))
+    expect forecast(shipment) == (:running, :unconfirmed, some(at("11:00")))
+    _ = set_time(shipment.path, "unloaded_at", at("11:29"))
+    expect forecast(shipment) == (:complete, :on_track, some(at("11:00")))
+    expect planner().get(shipment.path).text_at("completed_at") == "{at("11:00")}"
+  })
+}
+
 type Hour = Int where -14 <= it <= -5
 type Batches = List<List<(Hour, Bool)>> where it.size <= 4
 
