@@ -1,7 +1,7 @@
 # Notes
 
 ## Open questions about the spec
-- **What should a pre-cooling do if it would go below the damage limit?** The ticket takes off the whole amount, but SPEC.md and rule 3 forbid that, and they win. The order is accepted, and both `setpoint_celsius` and `precool_setpoint_celsius` stop at the damage limit. So treating at 0.5 with a limit of -1, a pre-cooling by 2 gives -1. Only the instruction shows that it was cut short, and a unit that dips under that setpoint raises `too_cold`. Should planners be warned, or should it stop some way above the limit?
+None.
 
 ## Rules that must always hold
 1. Fruit counts as treated only after one unbroken stretch of the agreed length, in which every required probe was below the agreed temperature, with no gap over the agreed limit.
@@ -54,6 +54,7 @@
 - `unloaded_at` can't be in the future, and a container's next order has to be loaded after it. So the next order can't be entered while one is open.
 - An order that isn't loaded yet gets the treatment setting, so that the container can cool down first.
 - A transfer never tells the container to stop cooling, doesn't excuse a gap or a warm reading, and doesn't move the forecast.
+- A pre-cooling that would go below the damage limit is accepted, and stops at that limit, with no margin and no warning.
 - A pre-cooling applies even if the order isn't loaded yet or has too many readings to judge. One that's entered less than 6 hours before its transfer starts at once.
 - `precool_by_celsius` may be in quotes, like an order's other temperatures.
 - A voyage has one port. A ship that calls at several needs a voyage for each. Voyages and readings are never removed.
