@@ -139,12 +139,7 @@ pub proof fn warm_fruit_is_in_no_forecast(
 
   (terms, aboard) = (order.terms, counted(order, readings, now))
   restart = soonest_restart(terms, aboard, now)
-  prove progress.stretch.start <= max(order.loaded_at, now + 1us) by {
-    prove could_qualify(terms, order.loaded_at, aboard, max(order.loaded_at, now + 1us))
-  }
-
   start = if progress.earliest_completion == done { progress.stretch.start } else { restart }
-  prove done - start == 1h * terms.hours
   lemmas.nothing_warm_inside(terms, order.loaded_at, aboard, start, reading)
 }
 
@@ -177,13 +172,6 @@ pub proof fn cold_readings_meet_the_forecast(
     }
   } by {
     lemmas.cold_unless_broken(terms, order.loaded_at, before, after, done, probe, time)
-  }
-
-  prove qualifies(terms, order.loaded_at, after, first)
-  prove every start: Moment {
-    if start < first and qualifies(terms, order.loaded_at, after, start) {
-      could_qualify(terms, order.loaded_at, before, start)
-    }
   }
 }
 

@@ -333,10 +333,6 @@ fn overheated(
       and not (warm_since is some(since) and since <= reading.at)
   })
 
-  prove every reading in aboard {
-    if is_past_heat(order, completed_at, aboard, probe, reading) { hot.has(reading) }
-  }
-
   last_hot_at = try hot.map(reading => reading.at).max()
   cooled_at = try first_cold_time(order, readings, now, probe, last_hot_at)
   heat = hot.filter(reading => reading.at > cooled_at)
@@ -357,10 +353,7 @@ fn overheated(
     celsius: heat.map(reading => reading.celsius).max(),
   }
 
-  prove is_overheating(order, completed_at, aboard, spell) by {
-    unfold is_overheating(order, completed_at, aboard, spell)
-  }
-
+  prove is_overheating(order, completed_at, aboard, spell)
   spell
 }
 

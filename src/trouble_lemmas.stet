@@ -77,9 +77,4 @@ pub proof fn same_rises(
       has_risen(one, probe, since) == has_risen(other, probe, since)
     }
   }
-
-  prove every i in 0..8 { in_one.last_from[i] == in_other.last_from[i] } by {
-    prove if in_one.last_from[i] is some(from) { has_risen(one, i + 1, from) }
-    prove if in_other.last_from[i] is some(from) { has_risen(other, i + 1, from) }
-  }
 }
