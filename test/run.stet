@@ -65,7 +65,8 @@ fn batch(number: Int) -> Batch {
 fn warm_batch(number: Int) -> Batch {
   Batch {
     readings: List.filled_by(batch_size, i => {
-      Reading { at: loaded_at + 17_280ms * (number * batch_size + i), probe: 1, celsius: 4 }
+      at = loaded_at + 17_280ms * (number * batch_size + i)
+      Reading { at, probe: 1, celsius: if at == loaded_at { 3 } else { 4 } }
     }),
   }
 }
@@ -95,6 +96,20 @@ fn check_longest_alert(planner: web.Client, id: Str) {
 
   page = planner.get_json<Page>("/orders?alerts=new&container=ABCU0000002")
   if page.orders != [report] { panic("its lost probes aren't listed") }
+}
+
+// Under new terms, the same order's first reading is cold, and all the rest are hot.
+fn check_longest_overheating(planner: web.Client, id: Str) {
+  patch = `{"terms":{"below_celsius":4},"temperatures":{"holding_celsius":1}}`
+  _ = planner.request("/orders/{id}", web.Request { method: "PATCH", body: :json(patch) })
+
+  (since, until) = (loaded_at + 17_280ms, loaded_at + 17_280ms * (most_judged - 1))
+  seen = json.object().put("kind", "overheated").put("probe", 1).put("celsius", 4)
+  body = seen.put("since", since).put("until", until).put("note", "Told the buyer").finish()
+  report = planner.post_json<Report>("/orders/{id}/acknowledgements", body)
+  if report.alerts != [Alert { kind: "overheated", acknowledged: Signoff { by: "pat" } }] {
+    panic("its heat isn't acknowledged")
+  }
 }
 
 // The treated order gets the most transfers that it may have, and all are being pre-cooled.
@@ -134,6 +149,7 @@ fn check_forgotten_order(url: Url, planner: web.Client, treated: Report) {
   closing = json.object().put("unloaded_at", loaded_at + 24h * 400 - 1s).finish()
   _ = planner.request("/orders/{id}", web.Request { method: "PATCH", body: :json(closing) })
   if planner.get_json<Report>("/orders/{id}").completed_at is not none { panic("it has passed") }
+  check_longest_overheating(planner, id)
 }
 
 fn main() {
