@@ -35,6 +35,14 @@ pub fn for_troubles(
 }
 
 fn Acknowledgement.applies_to(self, current: Trouble, rises: Rises, now: Moment) -> Bool {
+  claim every aboard: List<Reading> {
+    every troubles: List<Trouble> {
+      if troubles.has(current) and are_rises(aboard, troubles, rises) {
+        result == covers(self, current, aboard, now)
+      }
+    }
+  }
+
   // Silence has no `until`, so it runs on by the clock.
   run_on = if current.kind is :silent {
     now - @signoff.at
