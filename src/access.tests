@@ -6,8 +6,8 @@ import server/scenarios { TestClient, anonymous }
 import server/two_worlds
 import ./alert_scenes { Shipment, acknowledgement_json, alert }
 import ./scenes {
-  add_order, container, hour, hourly, order_json, planner, put_voyage, set_time, upload,
-  with_server,
+  add_order, container, enter_order, hour, hourly, order_body, planner, post_order, put_voyage,
+  set_time, upload, with_server, with_voyage,
 }
 
 with scenarios
@@ -20,13 +20,8 @@ fn set_up_container(name: Str) -> Customer {
   _ = planner().get("/voyages/CF12")
   sender = container(number)
   acknowledge_each_kind(sender, "Told {name}'s ship")
-  earlier =
-    order_json(number, hour(-20)).replace(`"cargo"`, "\"unloaded_at\":\"{hour(-15)}\",\"cargo\"")
-  _ = set_time(
-    "/orders/{planner().post("/orders", earlier).text_at("id")}",
-    "unloaded_at",
-    hour(-10),
-  )
+  earlier = enter_order(order_body(number, hour(-20)).put("unloaded_at", hour(-15)))
+  _ = set_time(earlier, "unloaded_at", hour(-10))
   order = add_order(number, hour(-5))
   _ = planner().patch(order, json.object().put("cargo", "{name}'s oranges").finish())
   _ = upload(sender, hourly(-5, -1, 0))
@@ -64,10 +59,9 @@ test "no sequence of requests breaks a rule" (seed: request_search.Seed) {
 
 // The test above can't repeat this request, since a container can only be booked once.
 test "a container can't enter its own order" {
-  with_server(() => {
-    _ = put_voyage("CF12", hour(100))
-    expect container("ABCU0000001").post("/orders", order_json("ABCU0000001", hour(0))).status()
-      == 403
+  with_voyage(() => {
+    order = order_body("ABCU0000001", hour(0)).finish()
+    expect container("ABCU0000001").post("/orders", order).status() == 403
   })
 }
 
@@ -86,7 +80,7 @@ test "no reply or refusal tells a container or a stranger about another's order 
         _ = worlds.secretly(
           owner: planner(),
           outsiders: outsiders,
-          () => planner().post("/orders", order_json(owner.name, hour(-5))),
+          () => post_order(order_body(owner.name, hour(-5))),
         )
       }
       :readings => {

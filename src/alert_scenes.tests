@@ -4,7 +4,7 @@ import json { Json }
 import time
 import server/scenarios { Reply, TestClient, checkpoint, move_clock }
 import ./alerts { Alert }
-import ./scenes { container, order_json, planner, put_voyage, upload, with_server }
+import ./scenes { container, enter_order, order_body, planner, put_voyage, upload, with_server }
 import ./treatment { Celsius, Probe, Reading }
 import ./trouble { Kind, Trouble }
 
@@ -24,10 +24,7 @@ pub fn with_shipment(scene: fn(Shipment)) {
   with_server(() => {
     set_clock(at("11:10"))
     _ = put_voyage("CF12", at("06:00", day: 20))
-    order = order_json("ABCU1234560", at("08:00"))
-      .replace(`"hours":4`, `"hours":2`)
-      .replace("[1,2]", "[2,1]")
-    path = "/orders/{planner().post("/orders", order).text_at("id")}"
+    path = enter_order(order_body("ABCU1234560", at("08:00"), hours: 2, probes: [2, 1]))
     scene(Shipment { path, sender: container("ABCU1234560") })
   })
 }

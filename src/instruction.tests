@@ -3,7 +3,7 @@ import ./alert_scenes { Shipment, at, set_clock, with_shipment }
 import ./plan { Temperatures }
 import ./scenes {
   add_order, container, hour, hourly, planner, put_voyage, sample_order, set_time, upload,
-  with_server,
+  with_server, with_voyage,
 }
 
 with scenarios
@@ -18,8 +18,7 @@ fn settings_in(reply: Reply) -> Text {
 }
 
 test "a container treats, holds once it's done, and treats again if that's taken back" {
-  with_server(() => {
-    _ = put_voyage("CF12", hour(100))
+  with_voyage(() => {
     _ = add_order(box, hour(-4))
     sender = container(box)
     _ = upload(sender, hourly(-4, -1, 0))
@@ -35,8 +34,7 @@ test "a container treats, holds once it's done, and treats again if that's taken
 }
 
 test "a transfer keeps the setpoint, and logs on the battery" {
-  with_server(() => {
-    _ = put_voyage("CF12", hour(100))
+  with_voyage(() => {
     (order, sender) = (add_order(box, hour(-4)), container(box))
     transfers = [Transfer { from: hour(1), until: hour(3) }]
     _ = planner().patch(order, json.object().put("transfers", transfers).finish())
@@ -57,8 +55,7 @@ test "a transfer keeps the setpoint, and logs on the battery" {
 }
 
 test "an instruction is for the open order, and only for that container and the planners" {
-  with_server(() => {
-    _ = put_voyage("CF12", hour(100))
+  with_voyage(() => {
     (first, sender) = (add_order(box, hour(-9)), container(box))
     _ = upload(sender, hourly(-9, -5, 0))
     _ = set_time(first, "unloaded_at", hour(-5))
@@ -73,8 +70,7 @@ test "an instruction is for the open order, and only for that container and the 
 
 test "a container that logs as it's told is treated, even if a reading is lost" {
   minutes = each(5, 7, 60, 1_440)
-  with_server(() => {
-    _ = put_voyage("CF12", hour(100))
+  with_voyage(() => {
     (order, sender) = (add_order(box, hour(-48)), container(box))
     terms = json.object().put("hours", 48).put("max_gap_minutes", minutes)
     _ = planner().patch(order, json.object().object("terms", terms).finish())

@@ -4,7 +4,8 @@
 import json
 import server/scenarios { TestClient, power_loss, start }
 import ./scenes {
-  container, hour, hourly, order_json, planner, put_voyage, set_time, upload, with_server,
+  container, hour, hourly, order_body, planner, post_order, put_voyage, set_time, upload,
+  with_server,
 }
 
 with scenarios
@@ -99,7 +100,7 @@ fn Model.act(edit self, senders: [TestClient], action: Action) {
     }
     :load(unit, loaded) => {
       is_free = @cargoes.all(cargo => cargo.unit != unit or (cargo.unloaded else loaded) < loaded)
-      reply = planner().post("/orders", order_json(numbers[unit], hour(loaded)))
+      reply = post_order(order_body(numbers[unit], hour(loaded)))
       expect reply.status() == if is_free { 201 } else { 409 }
       if is_free {
         @cargoes.push(Cargo { id: reply.text_at("id"), unit, loaded })

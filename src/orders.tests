@@ -1,17 +1,13 @@
 import tasks
 import server/scenarios
-import ./scenes { add_order, hour, order_json, planner, put_voyage, set_time, with_server }
+import ./scenes {
+  add_order, enter_order, hour, order_body, planner, post_order, put_voyage, set_time, with_server,
+  with_voyage,
+}
 
 with scenarios
 
 const box = "ABCU0000001"
-
-fn with_voyage(scene: fn()) {
-  with_server(() => {
-    _ = put_voyage("CF12", hour(100))
-    scene()
-  })
-}
 
 test "an order can be entered, corrected and canceled" {
   with_voyage(() => {
@@ -26,8 +22,7 @@ test "an order can be entered, corrected and canceled" {
 
 test "neither a new order nor a correction can be unsafe or senseless" {
   with_voyage(() => {
-    too_cold = order_json(box, hour(-10)).replace("0.5", "-1.01")
-    expect planner().post("/orders", too_cold).status() == 400
+    expect post_order(order_body(box, hour(-10), treatment_celsius: -1.01)).status() == 400
 
     order = add_order(box, hour(-10))
     before = planner().get(order).json_at("order")
@@ -53,24 +48,20 @@ test "neither a new order nor a correction can be unsafe or senseless" {
   })
 }
 
-// The member of an order that has one transfer, with any JSON for its pre-cooling.
-fn precooled_by(amount: Str) -> Text {
-  times = `"from":"2027-03-02T00:00:00Z","until":"2027-03-02T03:00:00Z"`
-  "\"transfers\":[\{{times},\"precool_by_celsius\":{amount}}]"
-}
-
-fn precooled_order(amount: Str) -> Text {
-  order_json(box, hour(-10)).replace(`"cargo"`, precooled_by(amount) + `,"cargo"`)
+// Adds one transfer to an order or a patch, with any JSON for its pre-cooling.
+fn precooled(take body: json.Writer, amount: Str) -> json.Writer {
+  times = json.object().put("from", "2027-03-02T00:00:00Z").put("until", "2027-03-02T03:00:00Z")
+  body.raw_list("transfers", [times.raw("precool_by_celsius", amount).finish()])
 }
 
 test "a transfer may be pre-cooled by 0.01 to 5 degrees" {
   // Like an order's other temperatures, it may be in quotes.
   (amount, shown) = each(("0.01", "0.01"), ("1.2", "1.20"), ("5", "5.00"), (`"1"`, "1.00"))
   with_voyage(() => {
-    order = "/orders/{planner().post("/orders", precooled_order(amount)).text_at("id")}"
+    order = enter_order(precooled(order_body(box, hour(-10)), amount))
     expect planner().get(order).json_at("order.transfers.0.precool_by_celsius") == shown
 
-    expect planner().patch(order, "\{{precooled_by("null")}}").status() == 200
+    expect planner().patch(order, precooled(json.object(), "null").finish()).status() == 200
     expect planner().get(order).json_at("order.transfers")
       == `[{"from":"2027-03-02T00:00:00.000Z","until":"2027-03-02T03:00:00.000Z"}]`
   })
@@ -79,12 +70,12 @@ test "a transfer may be pre-cooled by 0.01 to 5 degrees" {
 test "any other pre-cooling is refused, and nothing is saved" {
   amount = each("0", "-1", "5.01", "0.555", "0.001", "1e99", "true", `"5.01"`, `"cold"`, "[1]")
   with_voyage(() => {
-    expect planner().post("/orders", precooled_order(amount)).status() == 400
+    expect post_order(precooled(order_body(box, hour(-10)), amount)).status() == 400
     expect planner().get("/orders").json_at("orders") == "[]"
 
     order = add_order(box, hour(-10))
     before = planner().get(order).json_at("order")
-    expect planner().patch(order, "\{{precooled_by(amount)}}").status() == 400
+    expect planner().patch(order, precooled(json.object(), amount).finish()).status() == 400
     expect planner().get(order).json_at("order") == before
   })
 }
@@ -92,9 +83,9 @@ test "any other pre-cooling is refused, and nothing is saved" {
 test "a container's orders can't overlap" {
   with_voyage(() => {
     first = add_order(box, hour(-10))
-    expect planner().post("/orders", order_json(box, hour(500))).status() == 409
+    expect post_order(order_body(box, hour(500))).status() == 409
     expect set_time(first, "unloaded_at", hour(-5)).status() == 200
-    expect planner().post("/orders", order_json(box, hour(-5))).status() == 409
+    expect post_order(order_body(box, hour(-5))).status() == 409
 
     second = add_order(box, hour(-4))
     expect set_time(second, "loaded_at", hour(-6)).status() == 409
@@ -105,7 +96,7 @@ test "a container's orders can't overlap" {
 test "when two planners book one container at once, only one gets it" {
   with_voyage(() => {
     statuses = simulate(only: [], () => {
-      tasks.map_index(2, i => planner().post("/orders", order_json(box, hour(i))).status())
+      tasks.map_index(2, i => post_order(order_body(box, hour(i))).status())
     })
 
     expect statuses.sorted() == [201, 409]

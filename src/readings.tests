@@ -2,7 +2,7 @@ import tasks
 import server/scenarios { Reply, TestClient, power_loss, start, wait }
 import ./scenes {
   add_order, container, entry_json, hour, hourly, planner, put_voyage, set_time, upload,
-  upload_entries, with_server,
+  upload_entries, with_server, with_voyage,
 }
 
 with scenarios
@@ -46,8 +46,7 @@ test "a reading from the future is rejected by itself, and is taken when it's se
 }
 
 test "a warm reading from a fast clock is kept, and counts once its time has come" {
-  with_server(() => {
-    _ = put_voyage("CF12", hour(100))
+  with_voyage(() => {
     (order, sender) = (add_order(box, hour(-3)), container(box))
     ahead = Reading { at: hour(0) + 5m, probe: 1, celsius: 9 }
     expect upload(sender, [Reading { ..ahead, at: hour(0) + 6m }]).text_at("rejected.0.reason")
@@ -65,8 +64,7 @@ test "a warm reading from a fast clock is kept, and counts once its time has com
 
 test "a container that logs each minute gets one verdict, whenever its warm readings arrive" {
   is_warm_last = each(true, false)
-  with_server(() => {
-    _ = put_voyage("CF12", hour(100))
+  with_voyage(() => {
     (order, sender) = (add_order(box, hour(-33)), container(box))
     _ = planner().patch(order, `{"terms":{"hours":20,"probes":[1,2,3,4]}}`)
 
@@ -93,8 +91,7 @@ fn fill_yesterday(sender: TestClient) {
 }
 
 test "an overfull day rejects its new readings, and gives no verdict" {
-  with_server(() => {
-    _ = put_voyage("CF12", hour(100))
+  with_voyage(() => {
     (order, sender) = (add_order(box, hour(-14)), container(box))
     _ = add_order("ABCU0000002", hour(-14))
     _ = upload(sender, hourly(-9, -5, 0))
@@ -265,8 +262,7 @@ test "no kind of bad entry keeps a good one out" {
 test "each entry is stored or named, and the report is the same however they're uploaded" (
   batches: Batches,
 ) {
-  with_server(() => {
-    _ = put_voyage("CF12", hour(100))
+  with_voyage(() => {
     (one, other) = (container(box), container("ABCU0000002"))
     orders = [add_order(one.name, hour(-9)), add_order(other.name, hour(-9))]
 

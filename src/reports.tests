@@ -4,7 +4,7 @@ import ./logbook
 import ./plan { Voyage }
 import ./scenes {
   add_order, container, hour, hourly, planner, put_voyage, sample_order, set_time, upload,
-  with_server,
+  with_server, with_voyage,
 }
 
 with scenarios
@@ -42,8 +42,7 @@ test "a report follows late readings and a new arrival time" {
 }
 
 test "each of a container's cargoes is judged by its own readings" {
-  with_server(() => {
-    _ = put_voyage("CF12", hour(100))
+  with_voyage(() => {
     _ = upload(container(box), hourly(-14, -6, 0))
     first = add_order(box, hour(-14))
     _ = set_time(first, "unloaded_at", hour(-11))
@@ -118,8 +117,7 @@ type Hour = Int where -14 <= it <= -5
 type Batches = List<List<(Hour, Bool)>> where it.size <= 4
 
 test "the same readings give the same report, however they're uploaded" (batches: Batches) {
-  with_server(() => {
-    _ = put_voyage("CF12", hour(100))
+  with_voyage(() => {
     (one, other) = (container(box), container("ABCU0000002"))
     orders = [add_order(one.name, hour(-14)), add_order(other.name, hour(-14))]
 
@@ -183,8 +181,7 @@ test "planners can list the containers that will miss their port or connection" 
 }
 
 test "planners can list the containers that have alerts, a page at a time" {
-  with_server(() => {
-    _ = put_voyage("CF12", hour(100))
+  with_voyage(() => {
     _ = put_voyage("CF13", hour(100))
     temperatures: List<treatment.Celsius> = [-6, 0, 8, 8, -6, 8]
     for i, celsius in temperatures {

@@ -32,22 +32,57 @@ pub fn put_voyage(id: Str, arrives_at: Moment) -> Reply {
   planner().put("/voyages/{id}", voyage.put("arrives_at", arrives_at).finish())
 }
 
-// Probes 1 and 2 have to stay below 1.11 °C for four hours. The order is on voyage CF12.
-pub fn order_json(container: Str, loaded_at: Moment) -> Text {
-  terms = `"terms":{"below_celsius":1.11,"hours":4,"max_gap_minutes":60,"probes":[1,2]}`
-  temperatures =
-    `"temperatures":{"damage_limit_celsius":-1,"treatment_celsius":0.5,"holding_celsius":4}`
-  cargo = "\"container\":\"{container}\",\"voyage\":\"CF12\",\"cargo\":\"oranges\""
-  "\{{cargo},{terms},{temperatures},\"loaded_at\":\"{loaded_at}\"}"
+// A scene in which voyage CF12 has been entered, and arrives at hour 100.
+pub fn with_voyage(scene: fn()) {
+  with_server(() => {
+    _ = put_voyage("CF12", hour(100))
+    scene()
+  })
 }
 
-pub fn sample_order() -> Order { json.decode<Order>(order_json("ABCU0000001", hour(0))) }
+// An order on voyage CF12, whose probes have to stay below 1.11 °C. It has none of the optional
+// fields, which a caller can `put`. It doesn't use `Order`, so that it checks the fields' names.
+pub fn order_body(
+  container: Str,
+  loaded_at: Moment,
+  hours: Int = 4,
+  probes: [Int] = [1, 2],
+  treatment_celsius: Celsius = 0.5,
+) -> json.Writer {
+  terms = json.object()
+    .raw("below_celsius", "1.11")
+    .put("hours", hours)
+    .put("max_gap_minutes", 60)
+    .ints("probes", probes)
+  temperatures = json.object()
+    .put("damage_limit_celsius", -1)
+    .put("treatment_celsius", treatment_celsius)
+    .put("holding_celsius", 4)
+
+  json.object()
+    .put("container", container)
+    .put("voyage", "CF12")
+    .put("cargo", "oranges")
+    .object("terms", terms)
+    .object("temperatures", temperatures)
+    .put("loaded_at", loaded_at)
+}
+
+pub fn sample_order() -> Order {
+  json.decode<Order>(order_body("ABCU0000001", hour(0)).finish())
+}
+
+pub fn post_order(take body: json.Writer) -> Reply { planner().post("/orders", body.finish()) }
 
 // Returns the new order's path.
-pub fn add_order(container: Str, loaded_at: Moment) -> Text {
-  reply = planner().post("/orders", order_json(container, loaded_at))
+pub fn enter_order(take body: json.Writer) -> Text {
+  reply = post_order(body)
   expect reply.status() == 201
   "/orders/{reply.text_at("id")}"
+}
+
+pub fn add_order(container: Str, loaded_at: Moment) -> Text {
+  enter_order(order_body(container, loaded_at))
 }
 
 pub fn set_time(order: Str, field: Str, time: Moment) -> Reply {
