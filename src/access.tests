@@ -4,10 +4,10 @@ import server/access_test { Customer }
 import server/request_search
 import server/scenarios { TestClient, anonymous }
 import server/two_worlds
-import ./alert_scenes { Shipment, acknowledgement_json, alert }
+import ./shipments { Shipment, acknowledgement_json, alert }
 import ./scenes {
-  add_order, container, enter_order, hour, hourly, order_body, planner, post_order, put_voyage,
-  set_time, upload, with_server, with_voyage,
+  add_order, container, enter_order, hour, hourly, instruction_for, order_body, planner, post_order,
+  put_voyage, set_time, upload, with_server, with_voyage,
 }
 
 with scenarios
@@ -25,7 +25,7 @@ fn set_up_container(name: Str) -> Customer {
   order = add_order(number, hour(-5))
   _ = planner().patch(order, json.object().put("cargo", "{name}'s oranges").finish())
   _ = upload(sender, hourly(-5, -1, 0))
-  _ = sender.get("/containers/{number}/instruction")
+  _ = instruction_for(sender)
   _ = planner().get("/containers/{number}/readings/2027-03-01")
 
   Customer {
@@ -73,7 +73,7 @@ test "no reply or refusal tells a container or a stranger about another's order 
     _ = put_voyage("CF12", hour(100))
     (owner, other) = (container("ABCU0000001"), container("ABCU0000002"))
     others_order = add_order(other.name, hour(-5))
-    _ = other.get("/containers/{other.name}/instruction")
+    _ = instruction_for(other)
     outsiders = [other, anonymous()]
     match secret {
       :order => {

@@ -1,6 +1,6 @@
 import tasks
 import server/scenarios { anonymous, power_loss, send_sigterm, start }
-import ./alert_scenes { acknowledgement_json, alert, at, set_clock, with_one_probe, with_shipment }
+import ./shipments { acknowledgement_json, alert, at, set_clock, with_shipment }
 import ./scenes { other_planner, planner, set_time, upload }
 import ./treatment { Reading }
 
@@ -17,7 +17,7 @@ test "an acknowledgement is answered with the report, and outlasts a restart" {
 
     if is_clean { send_sigterm() } else { power_loss() }
     start([])
-    expect planner().get(shipment.path).body == reply.body
+    expect shipment.report().body == reply.body
     expect shipment.is_listed("alerts=any") and not shipment.is_listed("alerts=new")
   })
 }
@@ -57,7 +57,7 @@ test "each probe's alert is acknowledged by itself, for 24 hours more of reading
 }
 
 test "a too_warm has to be acknowledged again once its probe has risen by more than 2 °C" {
-  with_one_probe(shipment => {
+  with_shipment(probes: [1], now: "18:10", shipment => {
     shipment.send(1, 25, at("08:00"))
     shipment.send(1, 8, at("09:00"))
     _ = shipment.acknowledge(shipment.alerts()[0])
@@ -78,7 +78,7 @@ test "a too_warm has to be acknowledged again once its probe has risen by more t
 }
 
 test "a rise counts from the acknowledged until, by the warmest reading at each time" {
-  with_one_probe(shipment => {
+  with_shipment(probes: [1], now: "18:10", shipment => {
     shipment.send(1, 25, at("08:00"))
     shipment.send(1, 2, at("09:00") - 1us)
     shipment.send(1, 8, at("09:00"))
@@ -137,7 +137,7 @@ test "an acknowledgement with any value wrong saves nothing" {
       Trouble { ..frozen, celsius: none },
     ] {
       expect shipment.acknowledge(wrong).text_at("error") == "alert_changed"
-      expect planner().get(shipment.path).body == before
+      expect shipment.report().body == before
     }
   })
 }
@@ -162,7 +162,7 @@ test "an acknowledgement replaces the last one, but a repeat under its idempoten
     first = retrying.post(path, body)
     expect other_planner().post(path, body).text_at("alerts.0.acknowledged.by") == "sam"
     expect retrying.post(path, body).body == first.body
-    expect planner().get(shipment.path).text_at("alerts.0.acknowledged.by") == "sam"
+    expect shipment.report().text_at("alerts.0.acknowledged.by") == "sam"
 
     shipment.send(2, -7, at("09:25"))
     expect retrying.post(path, body).body == first.body
@@ -202,11 +202,10 @@ test "an order that can't be judged can't be acknowledged, and is named in a sea
 test "an acknowledgement changes no verdict or instruction" {
   with_shipment(shipment => {
     frozen = shipment.treat_and_freeze()
-    instruction = "/containers/{shipment.sender.name}/instruction"
-    (report, told) = (planner().get(shipment.path), shipment.sender.get(instruction))
+    (report, told) = (shipment.report(), shipment.told())
     reply = shipment.acknowledge(frozen)
     expect reply.body.replace(reply.json_at("alerts.0.acknowledged"), "null") == report.body
-    expect shipment.sender.get(instruction).body == told.body and not told.contains("alert")
+    expect shipment.told().body == told.body and not told.contains("alert")
   })
 }
 

@@ -1,5 +1,5 @@
 import server/scenarios { power_loss, start }
-import ./alert_scenes { Shipment, at, set_clock, with_shipment }
+import ./shipments { Shipment, at, set_clock, with_shipment }
 import ./reports { Report }
 import ./scenes { hour, planner, set_time, upload }
 import ./treatment { Reading }
@@ -70,7 +70,7 @@ data Model { now: Moment, readings: List<Reading> = [], history: List<Acknowledg
 
 // Takes the action on the server and in the model.
 fn Model.act(edit self, shipment: Shipment, action: Action) {
-  report = json.decode<Report>(planner().get(shipment.path).body)
+  report = json.decode<Report>(shipment.report().body)
   match action {
     :send(samples) =>
       @send(shipment, samples.map(sample => sample.reading(@now.round_down(1h) - 6h)))
@@ -129,7 +129,7 @@ fn Model.note_for(self, current: Trouble, rises: Rises) -> Note? {
 }
 
 fn Model.check(self, shipment: Shipment) {
-  report = json.decode<Report>(planner().get(shipment.path).body)
+  report = json.decode<Report>(shipment.report().body)
   expected = trouble_model.findings(report.order, @readings, @now, report.completed_at)
   notes = expected.troubles.map(current => @note_for(current, expected.rises))
   expect report.latest == expected.latest

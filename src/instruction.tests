@@ -1,9 +1,9 @@
 import server/scenarios { Reply, TestClient, power_loss, send_sigterm, start, wait }
-import ./alert_scenes { Shipment, at, set_clock, with_shipment }
+import ./shipments { Shipment, at, set_clock, with_shipment }
 import ./plan { Temperatures }
 import ./scenes {
-  add_order, container, hour, hourly, planner, put_voyage, sample_order, set_time, upload,
-  with_server, with_voyage,
+  add_order, container, hour, hourly, instruction_for, planner, put_voyage, sample_order, set_time,
+  settings_in, upload, with_server, with_voyage,
 }
 
 with scenarios
@@ -13,17 +13,13 @@ const path = "/containers/ABCU0000001/instruction"
 
 fn settings_for(client: TestClient) -> Text { settings_in(client.get(path)) }
 
-fn settings_in(reply: Reply) -> Text {
-  "{reply.text_at("mode")} at {reply.json_at("setpoint_celsius")}"
-}
-
 test "a container treats, holds once it's done, and treats again if that's taken back" {
   with_voyage(() => {
     _ = add_order(box, hour(-4))
     sender = container(box)
     _ = upload(sender, hourly(-4, -1, 0))
     expect settings_for(sender) == "treatment at 0.50"
-    expect sender.get(path).int_at("log_every_seconds") == 1_800
+    expect instruction_for(sender).int_at("log_every_seconds") == 1_800
 
     _ = upload(sender, hourly(0, 0, 0))
     expect settings_for(sender) == "holding at 4.00"
@@ -39,18 +35,18 @@ test "a transfer keeps the setpoint, and logs on the battery" {
     transfers = [Transfer { from: hour(1), until: hour(3) }]
     _ = planner().patch(order, json.object().put("transfers", transfers).finish())
     expect settings_for(sender) == "treatment at 0.50"
-    expect sender.get(path).json_at("transfers") == json.encode(transfers)
-    expect sender.get(path).json_at("log_on_battery") == "false"
+    expect instruction_for(sender).json_at("transfers") == json.encode(transfers)
+    expect instruction_for(sender).json_at("log_on_battery") == "false"
 
     wait(1h)
     expect settings_for(sender) == "transfer at 0.50"
-    expect sender.get(path).json_at("log_on_battery") == "true"
+    expect instruction_for(sender).json_at("log_on_battery") == "true"
     _ = upload(sender, hourly(-4, 1, 0))
     expect settings_for(sender) == "transfer at 4.00"
 
     wait(2h)
     expect settings_for(sender) == "holding at 4.00"
-    expect sender.get(path).int_at("transfers.size") == 0
+    expect instruction_for(sender).int_at("transfers.size") == 0
   })
 }
 
@@ -59,7 +55,7 @@ test "an instruction is for the open order, and only for that container and the 
     (first, sender) = (add_order(box, hour(-9)), container(box))
     _ = upload(sender, hourly(-9, -5, 0))
     _ = set_time(first, "unloaded_at", hour(-5))
-    expect sender.get(path).text_at("error") == "no_open_order"
+    expect instruction_for(sender).text_at("error") == "no_open_order"
 
     _ = add_order(box, hour(5))
     expect settings_for(sender) == "treatment at 0.50"
@@ -74,7 +70,7 @@ test "a container that logs as it's told is treated, even if a reading is lost" 
     (order, sender) = (add_order(box, hour(-48)), container(box))
     terms = json.object().put("hours", 48).put("max_gap_minutes", minutes)
     _ = planner().patch(order, json.object().object("terms", terms).finish())
-    interval = 1s * sender.get(path).int_at("log_every_seconds")
+    interval = 1s * instruction_for(sender).int_at("log_every_seconds")
 
     var readings = List<Reading>()
     for count in 0..=48h.seconds().ceil_div(interval.seconds()) {
@@ -97,10 +93,6 @@ fn planned(from: Str, until: Str, precool_by_celsius: PrecoolAmount?) -> Transfe
 fn Shipment.plan(self, transfers: List<Transfer>) {
   expect planner().patch(@path, json.object().put("transfers", transfers).finish()).status() == 200
 }
-
-fn Shipment.told(self) -> Reply { @sender.get("/containers/{@sender.name}/instruction") }
-
-fn Shipment.settings(self) -> Text { settings_in(@told()) }
 
 fn Shipment.precool_setpoints(self) -> List<Celsius?> {
   shown = json.decode<List<ListedTransfer>>(@told().json_at("transfers"))
@@ -130,7 +122,7 @@ test "a container is told of a pre-cooling in advance, even after a restart" {
   is_clean = each(true, false)
   with_shipment(shipment => {
     shipment.plan([planned("18:00", "21:00", 1)])
-    (told, report) = (shipment.told(), planner().get(shipment.path))
+    (told, report) = (shipment.told(), shipment.report())
     expect told.json_at("transfers")
       == `[{"from":"2027-01-05T18:00:00.000Z","until":"2027-01-05T21:00:00.000Z",`
         + `"precool_from":"2027-01-05T12:00:00.000Z","precool_setpoint_celsius":-0.50}]`
@@ -138,7 +130,7 @@ test "a container is told of a pre-cooling in advance, even after a restart" {
 
     if is_clean { send_sigterm() } else { power_loss() }
     start([])
-    expect shipment.told().body == told.body and planner().get(shipment.path).body == report.body
+    expect shipment.told().body == told.body and shipment.report().body == report.body
   })
 }
 
@@ -234,15 +226,15 @@ test "entering or dropping a pre-cooling changes nothing in a report but its ord
     expect shipment.acknowledged() == [true, true]
     expect shipment.settings() == "treatment at 0.50"
     expect shipment.told().json_at("transfers") == "[{plain}}]"
-    before = planner().get(shipment.path)
+    before = shipment.report()
 
     shipment.plan([planned("14:00", "15:00", 0.01)])
     expect shipment.settings() == "treatment at 0.49"
-    after = planner().get(shipment.path)
+    after = shipment.report()
     expect after.body.replace(after.json_at("order"), before.json_at("order")) == before.body
 
     shipment.plan([planned("14:00", "15:00", none)])
     expect shipment.settings() == "treatment at 0.50"
-    expect planner().get(shipment.path).body == before.body
+    expect shipment.report().body == before.body
   })
 }

@@ -1,8 +1,8 @@
 import tasks
 import server/scenarios { Reply, TestClient, power_loss, start, wait }
 import ./scenes {
-  add_order, container, entry_json, hour, hourly, planner, put_voyage, set_time, upload,
-  upload_entries, with_server, with_voyage,
+  add_order, container, entry_json, hour, hourly, instruction_for, planner, put_voyage, set_time,
+  upload, upload_entries, with_server, with_voyage,
 }
 
 with scenarios
@@ -79,7 +79,7 @@ test "a container that logs each minute gets one verdict, whenever its warm read
     report = planner().get(order)
     expect report.text_at("phase") == "running"
     expect report.text_at("earliest_completion") == "{hour(-3) + 50m}"
-    expect sender.get("/containers/{box}/instruction").text_at("mode") == "treatment"
+    expect instruction_for(sender).text_at("mode") == "treatment"
     expect statuses.all(status => status == 200)
   })
 }
@@ -107,7 +107,7 @@ test "an overfull day rejects its new readings, and gives no verdict" {
     expect planner().get("/containers/{box}/readings/2027-02-28").int_at("readings.size") == 100_001
 
     expect planner().get(order).text_at("error") == "too_many_readings"
-    expect sender.get("/containers/{box}/instruction").text_at("mode") == "treatment"
+    expect instruction_for(sender).text_at("mode") == "treatment"
     page = planner().get("/orders")
     expect page.int_at("orders.size") == 0 and "/orders/{page.text_at("unjudged.0")}" == order
     expect planner().get("/orders?after={page.text_at("next")}").int_at("orders.size") == 1
@@ -167,7 +167,7 @@ fn after_fifteen_days(extra: fn(Moment) -> List<Text>) -> (Reply, Text) {
     _ = upload_entries(sender, cold + extra(at))
   }
 
-  (planner().get(order), sender.get("/containers/{box}/instruction").text_at("mode"))
+  (planner().get(order), instruction_for(sender).text_at("mode"))
 }
 
 test "a spare probe's error code doesn't hide a warm reading in its batch" {

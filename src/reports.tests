@@ -1,5 +1,5 @@
 import server/scenarios { wait }
-import ./alert_scenes { Shipment, at, with_one_probe }
+import ./shipments { Shipment, at, with_shipment }
 import ./logbook
 import ./plan { Voyage }
 import ./scenes {
@@ -55,17 +55,16 @@ test "each of a container's cargoes is judged by its own readings" {
 data Forecast is Json { phase: Phase, port: Outlook, earliest_completion: Moment? }
 
 fn forecast(shipment: Shipment) -> (Phase, Outlook, Moment?) {
-  shown = json.decode<Forecast>(planner().get(shipment.path).body)
+  shown = json.decode<Forecast>(shipment.report().body)
   (shown.phase, shown.port, shown.earliest_completion)
 }
 
 test "a stretch can't start until a microsecond after a warm last reading" {
-  with_one_probe(shipment => {
+  with_shipment(probes: [1], now: "18:10", shipment => {
     _ = put_voyage("CF12", at("11:00"))
     shipment.send(1, 9, at("09:00"))
     expect forecast(shipment) == (:waiting, :will_miss, some(at("11:00") + 1us))
-    expect planner().get(shipment.path).text_at("earliest_completion")
-      == "2027-01-05T11:00:00.000001Z"
+    expect shipment.report().text_at("earliest_completion") == "2027-01-05T11:00:00.000001Z"
     expect shipment.is_listed("outlook=will_miss")
 
     _ = put_voyage("CF12", at("12:00"))
@@ -76,7 +75,7 @@ test "a stretch can't start until a microsecond after a warm last reading" {
 }
 
 test "a stretch can start at a cold last reading" {
-  with_one_probe(shipment => {
+  with_shipment(probes: [1], now: "18:10", shipment => {
     shipment.send(1, 0.5, at("09:00"))
     for arrival in ["11:00", "12:00"] {
       _ = put_voyage("CF12", at(arrival))
@@ -89,18 +88,17 @@ test "a stretch can start at a cold last reading" {
 }
 
 test "a stretch that starts after one probe's warm reading can run into another's" {
-  with_one_probe(shipment => {
+  with_shipment(probes: [1, 2], now: "18:10", shipment => {
     _ = put_voyage("CF12", at("12:00"))
-    _ = planner().patch(shipment.path, `{"terms":{"probes":[1,2]}}`)
     shipment.send(1, 9, at("09:00"))
-    for clock in ["09:00", "10:00", "11:00"] { shipment.send(2, 0.5, at(clock)) }
+    shipment.send_cold_three(probe: 2)
     shipment.send(2, 9, at("11:30"))
     expect forecast(shipment) == (:waiting, :will_miss, some(at("13:30") + 1us))
   })
 }
 
 test "fruit that's unloaded before the reading that would confirm it stays unconfirmed" {
-  with_one_probe(shipment => {
+  with_shipment(probes: [1], now: "18:10", shipment => {
     for clock in ["09:00", "09:29", "09:59", "10:29", "10:59", "11:29"] {
       shipment.send(1, 0.5, at(clock))
     }
@@ -109,7 +107,7 @@ test "fruit that's unloaded before the reading that would confirm it stays uncon
     expect forecast(shipment) == (:running, :unconfirmed, some(at("11:00")))
     _ = set_time(shipment.path, "unloaded_at", at("11:29"))
     expect forecast(shipment) == (:complete, :on_track, some(at("11:00")))
-    expect planner().get(shipment.path).text_at("completed_at") == "{at("11:00")}"
+    expect shipment.report().text_at("completed_at") == "{at("11:00")}"
   })
 }
 

@@ -94,6 +94,15 @@ pub fn container(number: Str) -> TestClient {
   as_user(number).with_login(planner().post("/containers/{number}/key", ""), token_at: "key")
 }
 
+pub fn instruction_for(sender: TestClient) -> Reply {
+  sender.get("/containers/{sender.name}/instruction")
+}
+
+// An instruction's mode and setpoint, as in "holding at 4.00".
+pub fn settings_in(instruction: Reply) -> Text {
+  "{instruction.text_at("mode")} at {instruction.json_at("setpoint_celsius")}"
+}
+
 // A reading from probes 1 and 2 at each hour from `first` to `last`.
 pub fn hourly(first: Int, last: Int, celsius: Celsius) -> List<Reading> {
   var readings = List<Reading>()

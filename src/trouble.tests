@@ -1,5 +1,5 @@
 import server/scenarios { send_sigterm, start }
-import ./alert_scenes { alert, at, set_clock, with_one_probe, with_shipment }
+import ./shipments { alert, at, set_clock, with_shipment }
 import ./scenes { hour, planner, sample_order, set_time }
 import ./treatment { Terms }
 import ./trouble_model { Sample }
@@ -94,7 +94,7 @@ test "only a required probe's readings from loading up to now can be too cold" {
     shipment.send(1, -6, at("07:59"))
     shipment.send(1, -1, at("09:10"))
     shipment.send(1, -6, at("11:14"))
-    report = planner().get(shipment.path)
+    report = shipment.report()
     expect report.json_at("alerts") == "[]"
     expect report.json_at("latest")
       == `[{"at":"2027-01-05T11:00:00.000Z","probe":1,"celsius":0.50},`
@@ -108,10 +108,9 @@ test "only a required probe's readings from loading up to now can be too cold" {
 test "frozen fruit keeps its verdict, and its alert outlasts unloading" {
   with_shipment(shipment => {
     frozen = shipment.treat_and_freeze()
-    report = planner().get(shipment.path)
+    report = shipment.report()
     expect report.text_at("phase") == "complete" and report.text_at("port") == "on_track"
-    told = shipment.sender.get("/containers/{shipment.sender.name}/instruction")
-    expect told.text_at("mode") == "holding" and told.json_at("setpoint_celsius") == "4.00"
+    expect shipment.settings() == "holding at 4.00"
     expect shipment.alerts() == [frozen]
     expect shipment.is_listed("alerts=new")
     expect not shipment.is_listed("alerts=new&outlook=will_miss")
@@ -132,7 +131,7 @@ test "too_warm spans the final run of warm times, and a probe that lags is lost"
     shipment.send(1, 1.11, at("11:00"))
     shipment.send(2, 0.5, at("10:00"))
     expect shipment.alerts() == [alert(:too_warm, 1, at("09:30"), at("11:00"), 8)]
-    expect planner().get(shipment.path).json_at("latest.0.celsius") == "1.11"
+    expect shipment.report().json_at("latest.0.celsius") == "1.11"
 
     shipment.send(1, 0.5, at("10:00"))
     heat = alert(:overheated, 1, at("09:30"), at("09:30"), 8)
@@ -158,22 +157,21 @@ test "treated fruit may be 2 °C over holding, unless its completion is taken ba
 }
 
 test "fruit that overheated and cooled again keeps its verdict, and has an alert" {
-  with_one_probe(shipment => {
+  with_shipment(probes: [1], now: "18:10", shipment => {
     shipment.send_cold_three()
     shipment.send(1, 30, at("12:00"))
     shipment.send(1, 4, at("13:00"))
     shipment.send(1, 6.01, at("14:00"))
     shipment.send(1, 6, at("15:00"))
     shipment.send(1, 4, at("16:00"))
-    report = planner().get(shipment.path)
+    report = shipment.report()
     expect report.json_at("alerts")
       == `[{"kind":"overheated","probe":1,"since":"2027-01-05T12:00:00.000Z",`
         + `"until":"2027-01-05T14:00:00.000Z","celsius":30.00,"acknowledged":null}]`
     expect shipment.is_listed("alerts=new")
     expect report.text_at("phase") == "complete" and report.text_at("port") == "on_track"
     expect report.text_at("completed_at") == "{at("11:00")}"
-    told = shipment.sender.get("/containers/{shipment.sender.name}/instruction")
-    expect told.text_at("mode") == "holding" and told.json_at("setpoint_celsius") == "4.00"
+    expect shipment.settings() == "holding at 4.00"
 
     expect shipment.acknowledge(shipment.alerts()[0]).status() == 200
     expect shipment.is_listed("alerts=any") and not shipment.is_listed("alerts=new")
@@ -184,7 +182,7 @@ test "fruit that overheated and cooled again keeps its verdict, and has an alert
 }
 
 test "heat is overheated once it's no longer in a too_warm, as after unloading" {
-  with_one_probe(shipment => {
+  with_shipment(probes: [1], now: "18:10", shipment => {
     shipment.send_cold_three()
     shipment.send(1, 30, at("12:00"))
     expect shipment.alerts() == [alert(:too_warm, 1, at("12:00"), at("12:00"), 30)]
@@ -203,7 +201,7 @@ test "heat is overheated once it's no longer in a too_warm, as after unloading" 
 }
 
 test "heat during the treatment is overheated, but cooling down after loading isn't" {
-  with_one_probe(shipment => {
+  with_shipment(probes: [1], now: "18:10", shipment => {
     shipment.send(1, 25, at("08:00"))
     shipment.send(1, 0.5, at("09:00"))
     shipment.send(1, 3, at("09:30"))
@@ -213,7 +211,7 @@ test "heat during the treatment is overheated, but cooling down after loading is
     shipment.send(1, 20, at("10:30"))
     shipment.send(1, 0.5, at("11:00"))
     expect shipment.alerts() == [alert(:overheated, 1, at("10:30"), at("10:30"), 20)]
-    report = planner().get(shipment.path)
+    report = shipment.report()
     expect report.text_at("phase") == "waiting"
     expect report.text_at("earliest_completion") == "{at("13:00")}"
   })
@@ -233,18 +231,17 @@ test "a required probe that dies after the treatment is lost, until the order is
     ]
 
     expect shipment.is_listed("alerts=new")
-    expect planner().get(shipment.path).text_at("phase") == "complete"
-    told = shipment.sender.get("/containers/{shipment.sender.name}/instruction")
-    expect told.text_at("mode") == "holding" and told.json_at("setpoint_celsius") == "4.00"
+    expect shipment.report().text_at("phase") == "complete"
+    expect shipment.settings() == "holding at 4.00"
 
     expect set_time(shipment.path, "unloaded_at", at("12:05")).status() == 200
-    expect planner().get(shipment.path).json_at("alerts") == "[]"
+    expect shipment.report().json_at("alerts") == "[]"
   })
 }
 
 test "a container is silent after 24 hours, until any probe reports" {
   with_shipment(shipment => {
-    expect planner().get(shipment.path).json_at("latest") == "[]"
+    expect shipment.report().json_at("latest") == "[]"
     set_clock(at("08:00", day: 6) - 1s)
     expect shipment.alerts().is_empty()
 

@@ -1,10 +1,14 @@
-// Helpers for scenes about alerts, which are set in January 2027 with the order of README.md.
+// Helpers for scenes that follow one order in January 2027, through its uploads, reports, alerts
+// and instructions.
 import format { Flat }
 import json { Json }
 import time
 import server/scenarios { Reply, TestClient, checkpoint, move_clock }
 import ./alerts { Alert }
-import ./scenes { container, enter_order, order_body, planner, put_voyage, upload, with_server }
+import ./scenes {
+  container, enter_order, instruction_for, order_body, planner, put_voyage, settings_in, upload,
+  with_server,
+}
 import ./treatment { Celsius, Probe, Reading }
 import ./trouble { Kind, Trouble }
 
@@ -19,24 +23,23 @@ pub fn set_clock(now: Moment) { move_clock(now - Moment.from_ms(checkpoint().at)
 
 pub data Shipment { path: Text, sender: TestClient }
 
-// It was loaded at 08:00 on 5 January, and has to be cold for two hours. It's now 11:10.
-pub fn with_shipment(scene: fn(Shipment)) {
+// The order was loaded at 08:00 on 5 January, and `probes` have to be cold for two hours. With only
+// probe 1, it's README.md's order without its connection and its transfer. The default probes are
+// out of order, so that a report has to sort them.
+pub fn with_shipment(probes: [Int] = [2, 1], now: Str = "11:10", scene: fn(Shipment)) {
   with_server(() => {
-    set_clock(at("11:10"))
+    set_clock(at(now))
     _ = put_voyage("CF12", at("06:00", day: 20))
-    path = enter_order(order_body("ABCU1234560", at("08:00"), hours: 2, probes: [2, 1]))
+    path = enter_order(order_body("ABCU1234560", at("08:00"), hours: 2, probes: probes))
     scene(Shipment { path, sender: container("ABCU1234560") })
   })
 }
 
-// The same, but only probe 1 is required, and it's now 18:10.
-pub fn with_one_probe(scene: fn(Shipment)) {
-  with_shipment(shipment => {
-    set_clock(at("18:10"))
-    expect planner().patch(shipment.path, `{"terms":{"probes":[1]}}`).status() == 200
-    scene(shipment)
-  })
-}
+pub fn Shipment.report(self) -> Reply { planner().get(@path) }
+
+pub fn Shipment.told(self) -> Reply { instruction_for(@sender) }
+
+pub fn Shipment.settings(self) -> Text { settings_in(@told()) }
 
 pub fn Shipment.send(self, probe: Probe, celsius: Celsius, taken_at: Moment) {
   expect upload(@sender, [Reading { at: taken_at, probe, celsius }]).int_at("added") == 1
@@ -46,14 +49,17 @@ pub fn Shipment.send_both(self, celsius: Celsius, taken_at: Moment) {
   for probe in 1..=2 { @send(probe, celsius, taken_at) }
 }
 
-// These complete the treatment at 11:00.
-pub fn Shipment.send_cold_six(self) {
-  for clock in ["09:00", "10:00", "11:00"] { @send_both(0.5, at(clock)) }
+// Once each required probe has sent these, the treatment is complete at 11:00.
+pub fn cold_three(probe: Probe = 1) -> List<Reading> {
+  ["09:00", "10:00", "11:00"].map(clock => Reading { at: at(clock), probe, celsius: 0.5 })
 }
 
-// So do these, if only probe 1 is required.
-pub fn Shipment.send_cold_three(self) {
-  for clock in ["09:00", "10:00", "11:00"] { @send(1, 0.5, at(clock)) }
+pub fn Shipment.send_cold_three(self, probe: Probe = 1) {
+  for reading in cold_three(probe) { @send(probe, reading.celsius, reading.at) }
+}
+
+pub fn Shipment.send_cold_six(self) {
+  for probe in 1..=2 { @send_cold_three(probe) }
 }
 
 // Returns the one alert that these raise.
@@ -66,7 +72,7 @@ pub fn Shipment.treat_and_freeze(self) -> Trouble {
 }
 
 pub fn Shipment.alerts(self) -> List<Trouble> {
-  json.decode<List<Trouble>>(planner().get(@path).json_at("alerts"))
+  json.decode<List<Trouble>>(@report().json_at("alerts"))
 }
 
 pub fn Shipment.is_listed(self, query: Str) -> Bool {
@@ -76,7 +82,7 @@ pub fn Shipment.is_listed(self, query: Str) -> Bool {
 
 // Whether each of the order's alerts is acknowledged.
 pub fn Shipment.acknowledged(self) -> List<Bool> {
-  shown = json.decode<List<Alert>>(planner().get(@path).json_at("alerts"))
+  shown = json.decode<List<Alert>>(@report().json_at("alerts"))
   shown.map(each => each.acknowledged is not none)
 }
 
