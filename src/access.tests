@@ -4,11 +4,11 @@ import server/access_test { Customer }
 import server/request_search
 import server/scenarios { TestClient, anonymous }
 import server/two_worlds
-import ./shipments { Shipment, acknowledgement_json, alert }
 import ./scenes {
   add_order, container, enter_order, hour, hourly, instruction_for, order_body, planner, post_order,
   put_voyage, set_time, upload, with_server, with_voyage,
 }
+import ./shipments { Shipment, acknowledgement_json, alert }
 
 with scenarios
 

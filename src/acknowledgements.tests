@@ -1,8 +1,7 @@
 import tasks
 import server/scenarios { anonymous, power_loss, send_sigterm, start }
+import ./scenes { fill_day, other_planner, planner, set_time }
 import ./shipments { acknowledgement_json, alert, at, set_clock, with_shipment }
-import ./scenes { other_planner, planner, set_time, upload }
-import ./treatment { Reading }
 
 with scenarios
 
@@ -187,9 +186,7 @@ test "an acknowledgement needs a planner, an order and a note of 1 to 500 charac
 test "an order that can't be judged can't be acknowledged, and is named in a search for alerts" {
   with_shipment(shipment => {
     frozen = shipment.treat_and_freeze()
-    flood =
-      List.filled_by(100_000, i => Reading { at: at("08:00") + 1ms * i, probe: 3, celsius: 0 })
-    for batch in flood.chunks(10_000) { _ = upload(shipment.sender, copy batch) }
+    fill_day(shipment.sender, at("08:00"), 100_000, probe: 3)
     reply = shipment.acknowledge(frozen)
     expect reply.status() == 409 and reply.text_at("error") == "too_many_readings"
     for filter in ["new", "any"] {

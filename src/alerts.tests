@@ -1,7 +1,7 @@
 import server/scenarios { power_loss, start }
-import ./shipments { Shipment, at, set_clock, with_shipment }
 import ./reports { Report }
 import ./scenes { hour, planner, set_time, upload }
+import ./shipments { Shipment, at, set_clock, with_shipment }
 import ./treatment { Reading }
 import ./trouble_model { Sample }
 

@@ -1,10 +1,10 @@
 import server/scenarios { Reply, TestClient, power_loss, send_sigterm, start, wait }
-import ./shipments { Shipment, at, set_clock, with_shipment }
 import ./plan { Temperatures }
 import ./scenes {
-  add_order, container, hour, hourly, instruction_for, planner, put_voyage, sample_order, set_time,
-  settings_in, upload, with_server, with_voyage,
+  add_order, container, hour, hourly, instruction_for, planner, sample_order, set_time, settings_in,
+  upload, with_voyage,
 }
+import ./shipments { Shipment, at, set_clock, with_shipment }
 
 with scenarios
 

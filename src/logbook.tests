@@ -1,11 +1,6 @@
-import ./scenes { hour }
+import ./scenes { burst, hour }
 
 const box = "ABCU0000001"
-
-// Readings a millisecond apart, which are all in one day.
-fn burst(start: Moment, count: Size) -> List<Reading> {
-  List.filled_by(count, i => Reading { at: start + 1ms * i, probe: 1, celsius: 0 })
-}
 
 test "in any order of uploads, a day gives all of its readings or none" {
   (last_size, first) = (each(1, 2, 3), each(0..3))

@@ -1,8 +1,7 @@
 import tasks
 import server/scenarios
 import ./scenes {
-  add_order, enter_order, hour, order_body, planner, post_order, put_voyage, set_time, with_server,
-  with_voyage,
+  add_order, enter_order, hour, order_body, planner, post_order, set_time, with_voyage,
 }
 
 with scenarios

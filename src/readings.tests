@@ -1,8 +1,8 @@
 import tasks
 import server/scenarios { Reply, TestClient, power_loss, start, wait }
 import ./scenes {
-  add_order, container, entry_json, hour, hourly, instruction_for, planner, put_voyage, set_time,
-  upload, upload_entries, with_server, with_voyage,
+  add_order, container, entry_json, fill_day, hour, hourly, instruction_for, planner, put_voyage,
+  report_without_order, set_time, upload, upload_entries, with_server, with_voyage,
 }
 
 with scenarios
@@ -84,18 +84,12 @@ test "a container that logs each minute gets one verdict, whenever its warm read
   })
 }
 
-// Yesterday's 100,000 readings, from a probe that the order doesn't need.
-fn fill_yesterday(sender: TestClient) {
-  full = List.filled_by(100_000, i => Reading { at: hour(-33) + 500ms * i, probe: 3, celsius: 0 })
-  for batch in full.chunks(10_000) { expect upload(sender, copy batch).int_at("added") == 10_000 }
-}
-
 test "an overfull day rejects its new readings, and gives no verdict" {
   with_voyage(() => {
     (order, sender) = (add_order(box, hour(-14)), container(box))
     _ = add_order("ABCU0000002", hour(-14))
     _ = upload(sender, hourly(-9, -5, 0))
-    fill_yesterday(sender)
+    fill_day(sender, hour(-33), 100_000, probe: 3)
     expect planner().get(order).text_at("phase") == "complete"
 
     extra = Reading { at: hour(-12), probe: 1, celsius: 0 }
@@ -272,9 +266,6 @@ test "each entry is stored or named, and the report is the same however they're 
     check_uploads(one, [cold] + batches)
     check_uploads(other, (all + all).reversed().chunks(all.size / 2 + 1).map(part => copy part))
 
-    (first, second) = (planner().get(orders[0]), planner().get(orders[1]))
-    for field in ["phase", "stretch", "last_break", "completed_at", "earliest_completion", "port"] {
-      expect first.json_at(field) == second.json_at(field)
-    }
+    expect report_without_order(orders[0]) == report_without_order(orders[1])
   })
 }

@@ -1,7 +1,7 @@
 // Uploads for an order that needs probe 1 to be cold for two hours.
 import json
 import server/scenarios { Reply, send_sigterm, start }
-import ./scenes { entry_json, planner, upload, upload_entries }
+import ./scenes { entry_json, fill_day, planner, upload_entries }
 import ./shipments { Shipment, at, cold_three, with_shipment }
 
 with scenarios
@@ -157,10 +157,7 @@ test "an entry is rejected for the first reason that applies" {
 test "an overfull day rejects neither a repeat nor another day's readings" {
   with_shipment(probes: [1], shipment => {
     midnight = at("00:00") - 24h
-    full = List.filled_by(100_001, i => Reading { at: midnight + 500ms * i, probe: 1, celsius: 0 })
-    for batch in full.chunks(10_000) {
-      expect_receipt(upload(shipment.sender, copy batch), batch.size, batch.size)
-    }
+    fill_day(shipment.sender, midnight, 100_001, probe: 1)
 
     sent = [entry_json(midnight, 1, "3"), entry_json(midnight, 1, "0")] + cold_entries()
     expect_receipt(shipment.send_entries(sent), 5, 3, [(0, :day_full)])

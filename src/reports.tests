@@ -1,11 +1,11 @@
 import server/scenarios { wait }
-import ./shipments { Shipment, at, with_shipment }
 import ./logbook
 import ./plan { Voyage }
 import ./scenes {
-  add_order, container, hour, hourly, planner, put_voyage, sample_order, set_time, upload,
-  with_server, with_voyage,
+  add_order, container, hour, hourly, planner, put_voyage, report_without_order, sample_order,
+  set_time, upload, with_server, with_voyage,
 }
+import ./shipments { Shipment, at, with_shipment }
 
 with scenarios
 
@@ -131,13 +131,7 @@ test "the same readings give the same report, however they're uploaded" (batches
       expect upload(other, copy batch).status() == 200
     }
 
-    (first, second) = (planner().get(orders[0]), planner().get(orders[1]))
-    for field in [
-      "phase", "stretch", "last_break", "completed_at", "earliest_completion", "port", "latest",
-      "alerts",
-    ] {
-      expect first.json_at(field) == second.json_at(field)
-    }
+    expect report_without_order(orders[0]) == report_without_order(orders[1])
   })
 }
 

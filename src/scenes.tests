@@ -3,7 +3,7 @@ import json
 import server/scenarios { Reply, TestClient, as_user }
 import ./main
 import ./plan { Order }
-import ./treatment { Celsius, Reading }
+import ./treatment { Celsius, Probe, Reading }
 
 const planner_token = "a-planner-token-for-tests"
 const other_planner_token = "another-planner-token-for-tests"
@@ -120,6 +120,20 @@ pub fn upload(sender: TestClient, readings: List<Reading>) -> Reply {
   )
 }
 
+// Cold readings that are a millisecond apart, so that 100,000 of them take under two minutes.
+pub fn burst(start: Moment, count: Size, probe: Probe = 1) -> List<Reading> {
+  List.filled_by(count, i => Reading { at: start + 1ms * i, probe, celsius: 0 })
+}
+
+// Uploads a burst in the largest batches that are allowed, and expects all of it to be new.
+pub fn fill_day(sender: TestClient, start: Moment, count: Size, probe: Probe) {
+  for batch in burst(start, count, probe).chunks(10_000) {
+    receipt = upload(sender, copy batch)
+    expect receipt.status() == 200
+    expect receipt.body == "\{\"received\":{batch.size},\"added\":{batch.size},\"rejected\":[]}"
+  }
+}
+
 // An entry of a batch, with any JSON for its temperature.
 pub fn entry_json(at: Moment, probe: Int, celsius: Str) -> Text {
   "\{\"at\":\"{at}\",\"probe\":{probe},\"celsius\":{celsius}}"
@@ -127,4 +141,11 @@ pub fn entry_json(at: Moment, probe: Int, celsius: Str) -> Text {
 
 pub fn upload_entries(sender: TestClient, entries: [Text]) -> Reply {
   sender.post("/containers/{sender.name}/readings", "\{\"readings\":[{entries.join(",")}]}")
+}
+
+// All of a report but the fields that say whose it is, so that two orders' can be compared.
+pub fn report_without_order(order: Str) -> Text {
+  var report = json.decode<json.Tree>(planner().get(order).body)
+  for field in ["id", "order"] { expect report.remove(field) is not none }
+  report.json()
 }

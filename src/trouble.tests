@@ -1,6 +1,6 @@
 import server/scenarios { send_sigterm, start }
+import ./scenes { hour, sample_order, set_time }
 import ./shipments { alert, at, set_clock, with_shipment }
-import ./scenes { hour, planner, sample_order, set_time }
 import ./treatment { Terms }
 import ./trouble_model { Sample }
 
