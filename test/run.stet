@@ -31,11 +31,14 @@ const most_judged = 2_000_000
 
 const voyage = `{"vessel":"Cape Flora","port":"USPHL","arrives_at":"2025-01-05T00:00:00Z"}`
 
-const order = """
-  \{"container":"ABCU0000001","voyage":"CF12","cargo":"oranges","loaded_at":"2024-01-01T00:00:00Z",
-  "terms":\{"below_celsius":1.11,"hours":8760,"max_gap_minutes":5,"probes":[1,2,3,4,5,6,7,8]},
-  "temperatures":\{"damage_limit_celsius":-1,"treatment_celsius":0,"holding_celsius":4}}
+fn order_json(container: Str) -> Text {
   """
+    \{"container":"{container}","voyage":"CF12","cargo":"oranges",
+    "loaded_at":"2024-01-01T00:00:00Z",
+    "terms":\{"below_celsius":1.11,"hours":8760,"max_gap_minutes":5,"probes":[1,2,3,4,5,6,7,8]},
+    "temperatures":\{"damage_limit_celsius":-1,"treatment_celsius":0,"holding_celsius":4}}
+    """
+}
 
 // Starts the server, and waits until it says that it's ready.
 fn start() -> exec.Child {
@@ -129,27 +132,34 @@ fn check_most_precoolings(planner: web.Client, id: Str) {
   }
 }
 
-fn check_forgotten_order(url: Url, planner: web.Client, treated: Report) {
-  id = planner.post_json<Saved>("/orders", order.replace("ABCU0000001", "ABCU0000002")).id
-  key = planner.post_json<Issued>("/containers/ABCU0000002/key", "\{}").key
-  unit = web.Client { site: web.site(url), auth: web.bearer_from_secret(copy key, url) }
-  for number in 0..300 {
-    _ = unit.post_json<Receipt>("/containers/ABCU0000002/readings", json.encode(warm_batch(number)))
-    if (number + 1) * batch_size == most_judged { check_longest_alert(planner, id) }
-  }
+// Enters an order for the container, and returns its id and a client with the container's key.
+fn book(url: Url, planner: web.Client, container: Str) -> (Text, web.Client) {
+  id = planner.post_json<Saved>("/orders", order_json(container)).id
+  key = planner.post_json<Issued>("/containers/{container}/key", "\{}").key
+  (id, web.Client { site: web.site(url), auth: web.bearer_from_secret(copy key, url) })
+}
 
+fn upload_warm_batches(unit: web.Client, from: Int, until: Int) {
+  for number in from..until {
+    _ = unit.post_json<Receipt>("/containers/ABCU0000002/readings", json.encode(warm_batch(number)))
+  }
+}
+
+// An order with too many readings is named, and holds up neither the list nor its container.
+fn check_forgotten_order(planner: web.Client, unit: web.Client, id: Str, treated: Report) {
   page = planner.get_json<Page>("/orders?outlook=on_track")
   if page.orders != [treated] { panic("the other order isn't listed") }
   if page.unjudged != [id] { panic("it's left out in silence") }
 
   instruction = unit.get_json<Instruction>("/containers/ABCU0000002/instruction")
   if instruction.mode != "treatment" { panic("it isn't told to treat") }
+}
 
-  // Closed after 400 days, it has exactly the most readings that can be judged.
+// Closed after 400 days, it has exactly the most readings that can be judged.
+fn check_closing(planner: web.Client, id: Str) {
   closing = json.object().put("unloaded_at", loaded_at + 24h * 400 - 1s).finish()
   _ = planner.request("/orders/{id}", web.Request { method: "PATCH", body: :json(closing) })
   if planner.get_json<Report>("/orders/{id}").completed_at is not none { panic("it has passed") }
-  check_longest_overheating(planner, id)
 }
 
 fn main() {
@@ -157,10 +167,8 @@ fn main() {
   var server = start()
   planner = web.Client { site: web.site(url), auth: web.bearer_from_secret(planner_token, url) }
   _ = planner.request("/voyages/CF12", web.Request { method: "PUT", body: :json(voyage) })
-  id = planner.post_json<Saved>("/orders", order).id
-  key = planner.post_json<Issued>("/containers/ABCU0000001/key", "\{}").key
 
-  unit = web.Client { site: web.site(url), auth: web.bearer_from_secret(copy key, url) }
+  (id, unit) = book(url, planner, "ABCU0000001")
   for number in reverse 0..batch_count {
     receipt =
       unit.post_json<Receipt>("/containers/ABCU0000001/readings", json.encode(batch(number)))
@@ -182,6 +190,15 @@ fn main() {
   if instruction.mode != "holding" { panic("it isn't told to hold") }
 
   check_most_precoolings(planner, id)
-  check_forgotten_order(url, planner, report)
+
+  // The second order reaches the most readings that can be judged, and then goes far past that.
+  (forgotten_id, warm_unit) = book(url, planner, "ABCU0000002")
+  upload_warm_batches(warm_unit, 0, most_judged / batch_size)
+  check_longest_alert(planner, forgotten_id)
+  upload_warm_batches(warm_unit, most_judged / batch_size, 300)
+  check_forgotten_order(planner, warm_unit, forgotten_id, report)
+  check_closing(planner, forgotten_id)
+  check_longest_overheating(planner, forgotten_id)
+
   if exec.stop(server, :term, 10s) is not :exited(0) { panic("the server didn't stop cleanly") }
 }
