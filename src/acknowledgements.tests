@@ -107,6 +107,37 @@ test "a rise only ends its own probe's too_warm acknowledgement, in a reply too"
   })
 }
 
+test "an acknowledged too_warm that cools again leaves an overheated that's new" {
+  with_shipment(probes: [1], now: "18:10", shipment => {
+    shipment.send_cold_three()
+    shipment.send(1, 30, at("12:00"))
+    expect shipment.acknowledge(alert(:too_warm, 1, at("12:00"), at("12:00"), 30)).status() == 200
+    expect not shipment.is_listed("alerts=new")
+
+    shipment.send(1, 4, at("13:00"))
+    expect shipment.alerts() == [alert(:overheated, 1, at("12:00"), at("12:00"), 30)]
+    expect shipment.acknowledged() == [false] and shipment.is_listed("alerts=new")
+  })
+}
+
+test "an overheated stays acknowledged through a second spell, unless that's hotter" {
+  with_shipment(probes: [1], now: "18:10", shipment => {
+    shipment.send_cold_three()
+    shipment.send(1, 30, at("12:00"))
+    shipment.send(1, 4, at("13:00"))
+    _ = shipment.acknowledge(alert(:overheated, 1, at("12:00"), at("12:00"), 30))
+    shipment.send(1, 30, at("14:00"))
+    shipment.send(1, 4, at("15:00"))
+    expect shipment.alerts() == [alert(:overheated, 1, at("12:00"), at("14:00"), 30)]
+    expect shipment.acknowledged() == [true]
+
+    shipment.send(1, 30.01, at("16:00"))
+    shipment.send(1, 4, at("17:00"))
+    expect shipment.alerts() == [alert(:overheated, 1, at("12:00"), at("16:00"), 30.01)]
+    expect shipment.acknowledged() == [false]
+  })
+}
+
 test "silence is acknowledged for 24 hours, with or without its nulls" {
   nulls = each("", `"probe":null,"until":null,"celsius":null,`)
   with_shipment(shipment => {

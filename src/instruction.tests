@@ -134,6 +134,19 @@ test "a container is told of a pre-cooling in advance, even after a restart" {
   })
 }
 
+test "a container is pre-cooled even before its order is loaded" {
+  with_shipment(probes: [1], now: "18:10", shipment => {
+    _ = set_time(shipment.path, "loaded_at", at("20:00"))
+    shipment.plan([planned("22:00", "23:00", 1)])
+    expect shipment.settings() == "treatment at -0.50"
+
+    report = shipment.report()
+    expect report.text_at("phase") == "waiting" and report.text_at("port") == "on_track"
+    expect report.text_at("earliest_completion") == "{at("22:00")}"
+    expect report.json_at("alerts") == "[]"
+  })
+}
+
 test "pre-cooling starts and ends to the microsecond" {
   transfers = [Transfer { from: hour(7), until: hour(8), precool_by_celsius: 1 }]
   order = Order { ..sample_order(), transfers }

@@ -183,6 +183,23 @@ test "a body that isn't a batch, or is too large, is refused whole" {
   })
 }
 
+test "a body that isn't UTF-8 is refused whole, and counts once it's sent again" {
+  with_shipment(probes: [1], now: "18:10", shipment => {
+    shipment.send_cold_three()
+    (before, after) =
+      (`{"readings":[{"at":"2027-01-05T10:15:00Z","probe":1,"celsius":9,"unit":"`, `C"}]}`)
+    path = "/containers/{box}/readings"
+    latin_1_degree: List<u8> = [0xB0]
+    refused = shipment.sender.call_with_bytes("POST", path, concat([before, latin_1_degree, after]))
+    expect refused.status() == 400
+    expect_complete(shipment)
+
+    expect_receipt(shipment.sender.call_with_bytes("POST", path, "{before}°{after}"), 1, 1)
+    expect shipment.report().text_at("phase") == "waiting"
+    expect shipment.report().text_at("earliest_completion") == "{at("13:00")}"
+  })
+}
+
 // Taking one list of the two would drop the other in silence.
 test "a body has one list of readings, and nothing else" {
   with_shipment(probes: [1], shipment => {

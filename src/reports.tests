@@ -2,8 +2,8 @@ import server/scenarios { wait }
 import ./logbook
 import ./plan { Voyage }
 import ./scenes {
-  add_order, container, hour, hourly, planner, put_voyage, report_without_order, sample_order,
-  set_time, upload, with_server, with_voyage,
+  add_order, container, fill_day, hour, hourly, planner, put_voyage, report_without_order,
+  sample_order, set_time, upload, with_server, with_voyage,
 }
 import ./shipments { Shipment, at, with_shipment }
 
@@ -108,6 +108,38 @@ test "fruit that's unloaded before the reading that would confirm it stays uncon
     _ = set_time(shipment.path, "unloaded_at", at("11:29"))
     expect forecast(shipment) == (:complete, :on_track, some(at("11:00")))
     expect shipment.report().text_at("completed_at") == "{at("11:00")}"
+  })
+}
+
+test "a late warm reading takes back a completion if it's the first at or after the stretch's end" {
+  with_shipment(probes: [1], now: "18:10", shipment => {
+    for clock in ["09:00", "10:00", "10:30", "11:30"] { shipment.send(1, 0.5, at(clock)) }
+    shipment.send(1, 3, at("11:40"))
+    expect shipment.report().text_at("phase") == "complete"
+    expect shipment.report().text_at("completed_at") == "{at("11:00")}"
+    expect shipment.alerts().is_empty() and shipment.settings() == "holding at 4.00"
+
+    shipment.send(1, 0.5, at("12:00"))
+    shipment.send(1, 3, at("11:10"))
+    expect forecast(shipment) == (:waiting, :on_track, some(at("14:00")))
+    expect shipment.settings() == "treatment at 0.50"
+  })
+}
+
+test "a day that overfills after unloading takes away a finished order's report" {
+  with_shipment(probes: [1], now: "18:10", shipment => {
+    shipment.send_cold_three()
+    _ = set_time(shipment.path, "unloaded_at", at("11:30"))
+    for probe in 5..=7 { fill_day(shipment.sender, at("12:00"), 25_000, probe) }
+    fill_day(shipment.sender, at("12:00"), 24_997, probe: 8)
+    expect shipment.report().text_at("phase") == "complete"
+
+    shipment.send(8, 0, at("18:00"))
+    refused = shipment.report()
+    expect refused.status() == 409 and refused.text_at("error") == "too_many_readings"
+    page = planner().get("/orders?status=unloaded")
+    expect page.int_at("orders.size") == 0
+    expect "/orders/{page.text_at("unjudged.0")}" == shipment.path
   })
 }
 

@@ -217,6 +217,19 @@ test "heat during the treatment is overheated, but cooling down after loading is
   })
 }
 
+test "a probe that has never been cold has no alert once it's unloaded" {
+  with_shipment(probes: [1], now: "18:10", shipment => {
+    shipment.send(1, 25, at("08:00"))
+    shipment.send(1, 30, at("09:00"))
+    expect shipment.alerts() == [alert(:too_warm, 1, at("08:00"), at("09:00"), 30)]
+
+    _ = set_time(shipment.path, "unloaded_at", at("10:00"))
+    report = shipment.report()
+    expect report.json_at("alerts") == "[]"
+    expect report.text_at("phase") == "failed" and report.text_at("port") == "will_miss"
+  })
+}
+
 test "a required probe that dies after the treatment is lost, until the order is unloaded" {
   with_shipment(shipment => {
     set_clock(at("12:10"))
