@@ -6,7 +6,7 @@ import server/http { Request, Response }
 import server/verbs { Verbs }
 import ./access { Planner }
 import ./alerts { Acknowledgement, Note, Signoff }
-import ./reports { Report }
+import ./reports { Judgment, Report }
 import ./state { change_plans, database, State }
 import ./trouble { Trouble }
 
@@ -26,44 +26,45 @@ fn acknowledge(planner: Planner, request: Request, id: Str, sent: NewAcknowledge
   earlier = database.read(request, state => some(reports.judge(state, id, now)) catch _ { none })
 
   change_plans(request, planner, (state, tx) => {
-    report = if earlier is some(judgment) and judgment.still_holds(state) {
-      judgment.report
+    judgment = if earlier is some(kept) and kept.still_holds(state) {
+      kept
     } else {
-      reports.judge(state, id, now).report
+      reports.judge(state, id, now)
     }
 
     signoff = Signoff { by: tx.user_id, at: tx.now, note: sent.note }
     made = Acknowledgement { seen: sent.seen.value, signoff }
-    http.json_of(200, save(edit state, report, made, now))
+    http.json_of(200, save(edit state, judgment, made, now))
   })
 }
 
 // Returns the report with the acknowledgement in it.
-fn save(edit state: State, report: Report, made: Acknowledgement, now: Moment) -> Report {
-  claim succeeds == any alert in report.alerts { alert.trouble.value == made.seen }
+fn save(edit state: State, judgment: Judgment, made: Acknowledgement, now: Moment) -> Report {
+  spec id = judgment.report.id
+  claim succeeds == any alert in judgment.report.alerts { alert.trouble.value == made.seen }
   claim if fails { identical(state, old state) }
   claim if succeeds {
-    state.acknowledgements.row(report.id) is some(kept) and every each: Acknowledgement {
+    state.acknowledgements.row(id) is some(kept) and every each: Acknowledgement {
       kept.has(each)
         == if (each.seen.kind, each.seen.probe) == (made.seen.kind, made.seen.probe) {
           each == made
         } else {
-          (old state).acknowledgements.row(report.id) is some(before) and before.has(each)
+          (old state).acknowledgements.row(id) is some(before) and before.has(each)
         }
     }
   }
 
   // Nothing changes that a verdict or an instruction is made from.
   claim identical(state, State { ..old state, acknowledgements: state.acknowledgements })
-  claim state.acknowledgements.differs_only_at(old state.acknowledgements, report.id)
+  claim state.acknowledgements.differs_only_at(old state.acknowledgements, id)
 
-  troubles = report.alerts.map(alert => alert.trouble.value)
-  if not troubles.has(made.seen) {
+  report = judgment.report
+  if not report.alerts.any(alert => alert.trouble.value == made.seen) {
     fail error.conflict("The order has no alert with those values now.", code: "alert_changed")
   }
 
   earlier = state.acknowledgements.get(report.id) else []
   saved = earlier.filter(each => not each.is_about(made.seen)) + [made]
   state.acknowledgements.put(report.id, saved)
-  Report { ..report, alerts: alerts.for_troubles(troubles, report.rises, saved, now) }
+  Report { ..report, alerts: alerts.for_findings(judgment.findings, saved, now) }
 }

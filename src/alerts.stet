@@ -1,9 +1,7 @@
 // Decides which of an order's troubles a planner has already seen.
 import format { Flat }
 import json { Json }
-import ./treatment { Reading }
-import ./trouble { Rises, Trouble }
-import ./trouble_spec { are_rises, has_risen }
+import ./trouble { Finding, Trouble }
 
 // How much longer a trouble may run before planners are asked about it again.
 const grace = 24h
@@ -18,30 +16,19 @@ pub data Acknowledgement { seen: Trouble, signoff: Signoff }
 pub data Alert { trouble: Flat<Trouble>, acknowledged: Signoff? }
 pub Alert is Json { writes_null = true }
 
-pub fn for_troubles(
-  troubles: [Trouble],
-  rises: Rises,
-  saved: [Acknowledgement],
-  now: Moment,
-) -> List<Alert> {
-  claim every aboard: List<Reading> {
-    if are_rises(aboard, troubles, rises) { shows(result, troubles, saved, aboard, now) }
-  }
+pub fn for_findings(findings: [Finding], saved: [Acknowledgement], now: Moment) -> List<Alert> {
+  claim shows(result, findings, saved, now)
 
-  troubles.map(current => Alert {
-    trouble: Flat(current),
-    acknowledged: saved.first_where(each => each.applies_to(current, rises, now))?.signoff,
+  findings.map(found => Alert {
+    trouble: Flat(found.trouble),
+    acknowledged: saved.first_where(each => each.applies_to(found, now))?.signoff,
   })
 }
 
-fn Acknowledgement.applies_to(self, current: Trouble, rises: Rises, now: Moment) -> Bool {
-  claim every aboard: List<Reading> {
-    every troubles: List<Trouble> {
-      if troubles.has(current) and are_rises(aboard, troubles, rises) {
-        result == covers(self, current, aboard, now)
-      }
-    }
-  }
+fn Acknowledgement.applies_to(self, found: Finding, now: Moment) -> Bool {
+  claim result == covers(self, found, now)
+
+  current = found.trouble
 
   // Silence has no `until`, so it runs on by the clock.
   run_on = if current.kind is :silent {
@@ -51,9 +38,9 @@ fn Acknowledgement.applies_to(self, current: Trouble, rises: Rises, now: Moment)
   }
 
   has_warmed_up = current.kind is :too_warm
-    and current.probe is some(probe)
+    and found.rose_from is some(from)
     and @seen.until is some(seen_until)
-    and rises.has_one_since(probe, seen_until)
+    and from >= seen_until
 
   @is_about(current)
     and current.since == @seen.since
@@ -66,13 +53,8 @@ pub fn Acknowledgement.is_about(self, current: Trouble) -> Bool {
   @seen.kind == current.kind and @seen.probe == current.probe
 }
 
-pub spec fn covers(
-  made: Acknowledgement,
-  current: Trouble,
-  aboard: [Reading],
-  now: Moment,
-) -> Bool {
-  seen = made.seen
+pub spec fn covers(made: Acknowledgement, found: Finding, now: Moment) -> Bool {
+  (seen, current) = (made.seen, found.trouble)
   (seen.kind, seen.probe, seen.since, seen.celsius)
       == (current.kind, current.probe, current.since, current.celsius)
     and if seen.kind is :silent {
@@ -81,27 +63,24 @@ pub spec fn covers(
       seen.until is some(then)
         and current.until is some(until)
         and until - then <= 24h
-        and not (seen.kind is :too_warm
-          and seen.probe is some(probe)
-          and has_risen(aboard, probe, then))
+        and not (seen.kind is :too_warm and found.rose_from is some(from) and then <= from)
     }
 }
 
-// There's an alert for each trouble. It has the signoff of an acknowledgement that covers it, if
+// There's an alert for each finding. It has the signoff of an acknowledgement that covers it, if
 // any does.
 pub spec fn shows(
   alerts: [Alert],
-  troubles: [Trouble],
+  findings: [Finding],
   saved: [Acknowledgement],
-  aboard: [Reading],
   now: Moment,
 ) -> Bool {
-  alerts.size == troubles.size and every i in 0..alerts.size {
-    alerts[i].trouble.value == troubles[i] and match alerts[i].acknowledged {
+  alerts.size == findings.size and every i in 0..alerts.size {
+    alerts[i].trouble.value == findings[i].trouble and match alerts[i].acknowledged {
       some(signoff) => any made in saved {
-        covers(made, troubles[i], aboard, now) and made.signoff == signoff
+        covers(made, findings[i], now) and made.signoff == signoff
       }
-      none => every made in saved { not covers(made, troubles[i], aboard, now) }
+      none => every made in saved { not covers(made, findings[i], now) }
     }
   }
 }

@@ -16,7 +16,7 @@ fn silence() -> Trouble { Trouble { kind: :silent, since: hour(0) } }
 // The alert for `current`, after `seen` was acknowledged at hour 30.
 fn alert_after(seen: Trouble, current: Trouble, now: Moment = hour(99)) -> Alert {
   signoff = Signoff { by: "pat", at: hour(30), note: "Told the ship" }
-  for_troubles([current], Rises {}, [Acknowledgement { seen, signoff }], now)[0]
+  for_findings([Finding { trouble: current }], [Acknowledgement { seen, signoff }], now)[0]
 }
 
 test "an acknowledgement applies until its trouble has run on for over 24 hours" {
@@ -107,7 +107,8 @@ fn Model.acknowledge(edit self, shipment: Shipment, alert: Alert) {
   @history.push(Acknowledgement { seen: alert.trouble.value, signoff })
 }
 
-fn Model.note_for(self, current: Trouble, rises: Rises) -> Note? {
+fn Model.note_for(self, found: Finding) -> Note? {
+  current = found.trouble
   last = try @history.last_where(
     each => (each.seen.kind, each.seen.probe) == (current.kind, current.probe)
   )
@@ -117,9 +118,8 @@ fn Model.note_for(self, current: Trouble, rises: Rises) -> Note? {
     return none
   }
 
-  rose_from = rises.last_from[(current.probe else 1) - 1]
   if current.kind is :too_warm
-      and rose_from is some(from)
+      and found.rose_from is some(from)
       and last.seen.until is some(then)
       and then <= from {
     return none
@@ -130,10 +130,11 @@ fn Model.note_for(self, current: Trouble, rises: Rises) -> Note? {
 
 fn Model.check(self, shipment: Shipment) {
   report = json.decode<Report>(shipment.report().body)
-  expected = trouble_model.findings(report.order, @readings, @now, report.completed_at)
-  notes = expected.troubles.map(current => @note_for(current, expected.rises))
+  expected = trouble_model.inspection(report.order, @readings, @now, report.completed_at)
+  notes = expected.findings.map(found => @note_for(found))
   expect report.latest == expected.latest
-  expect report.alerts.map(alert => alert.trouble.value) == expected.troubles
+  expect report.alerts.map(alert => alert.trouble.value)
+    == expected.findings.map(found => found.trouble)
   expect report.alerts.map(alert => alert.acknowledged?.note) == notes
 
   status = report.order.status().name

@@ -16,8 +16,8 @@ import ./state { database, State }
 import ./state_spec { has_too_many_readings, is_history, is_valid }
 import ./treatment { Break, Reading }
 import ./treatment_spec
-import ./trouble { Rises, Trouble }
-import ./trouble_spec { has_risen, is_trouble, taken_aboard }
+import ./trouble { Finding, Trouble }
+import ./trouble_spec { has_its_rise, has_risen, is_trouble, taken_aboard }
 
 // The limits for a route that judges up to `logbook.max_per_order` readings at a time.
 pub const judging = http.Options { cpu: 5s, memory: 512 << 20 }
@@ -44,32 +44,29 @@ pub data Report {
   connection: Outlook?,
   latest: List<Reading>,
   alerts: List<Alert>,
-  // This isn't shown, but acknowledging needs it to make the alerts again.
-  rises: Rises = Rises {},
 }
 
-pub Report is Json {
-  writes_null = true
-  skip rises
-}
+pub Report is Json { writes_null = true }
 
 fn show(_: Planner, request: Request, id: Str) -> Report {
   now = Clock.now()
   database.read(request, state => judge(state, id, now).report)
 }
 
-pub type Judgment { pub readonly report: Report, at: Moment, reading_count: Int }
+pub type Judgment {
+  pub readonly report: Report,
+  pub readonly findings: List<Finding>,
+  at: Moment,
+  reading_count: Int,
+}
 
 pub fn judge(state: State, id: Str, now: Moment) -> Judgment {
   order = error.found(state.orders.get(id))
   readings = state.readings_for(order, now)
     else fail error.conflict("The order has too many readings to judge.", code: "too_many_readings")
 
-  Judgment {
-    report: report(state, id, order, readings, now),
-    at: now,
-    reading_count: readings.size,
-  }
+  (shown, findings) = report(state, id, order, readings, now)
+  Judgment { report: shown, findings, at: now, reading_count: readings.size }
 }
 
 // Whether a later state would give the same report for that time, apart from its acknowledgements.
@@ -179,7 +176,7 @@ fn find_page(state: State, search: Search, now: Moment, max_readings: Int) -> Pa
     }
 
     if state.readings_for(order, now) is some(readings) {
-      found = report(state, id, order, readings, now)
+      (found, _) = report(state, id, order, readings, now)
       prove search.wants_outlook(found) == has_outlook(state, search, order, readings, now)
       proof alerts_decide(state, search, found, readings, now)
       prove if is_valid(state) {
@@ -283,57 +280,59 @@ proof fn alerts_decide(
 ) {
   require alerts.shows(
     found.alerts,
-    trouble.inspect(found.order, readings, now, found.completed_at).troubles,
+    trouble.inspect(found.order, readings, now, found.completed_at).findings,
     acknowledged(state, found.id),
-    taken_aboard(found.order, readings, now),
     now,
   )
   claim search.wants_alerts(found)
     == has_alerts(state, search, found.id, found.order, readings, now, found.completed_at)
 }
 
-fn report(state: State, id: Str, order: Order, readings: [Reading], now: Moment) -> Report {
+// Returns the report, and the findings that its alerts were made from.
+fn report(
+  state: State,
+  id: Str,
+  order: Order,
+  readings: [Reading],
+  now: Moment,
+) -> (Report, List<Finding>) {
   // So whichever route asks, the claims below are about the stored order and its stored readings.
   proved require state.orders.row(id) == order
   proved require if is_valid(state) { is_history(state, order, readings, now) }
 
-  claim result.id == id and result.order == order
-  claim (result.phase is :complete) == treatment_spec.is_treated(order, readings, now)
-  claim (result.completed_at is not none) == (result.phase is :complete)
-  claim if result.phase is :complete { result.completed_at == result.earliest_completion }
-  claim if result.completed_at is some(done) {
-    result.stretch is some(shown)
-      and shown.until == done
-      and shown.from == progress.assess(order, readings, now).stretch.start
+  spec shown = result.0
+  claim shown.id == id and shown.order == order
+  claim (shown.phase is :complete) == treatment_spec.is_treated(order, readings, now)
+  claim (shown.completed_at is not none) == (shown.phase is :complete)
+  claim if shown.phase is :complete { shown.completed_at == shown.earliest_completion }
+  claim if shown.completed_at is some(done) {
+    shown.stretch is some(stretch)
+      and stretch.until == done
+      and stretch.from == progress.assess(order, readings, now).stretch.start
   }
 
-  claim result.earliest_completion == progress.assess(order, readings, now).earliest_completion
-  claim state.voyages.row(order.voyage)?.arrives_at == result.arrives_at
-  claim (result.port is not :will_miss)
-    == (result.earliest_completion is some(done) and done <= result.arrives_at)
+  claim shown.earliest_completion == progress.assess(order, readings, now).earliest_completion
+  claim state.voyages.row(order.voyage)?.arrives_at == shown.arrives_at
+  claim (shown.port is not :will_miss)
+    == (shown.earliest_completion is some(done) and done <= shown.arrives_at)
   claim if order.connection_leaves_at is some(leaves_at) {
-    result.connection is some(outlook)
+    shown.connection is some(outlook)
       and (outlook is not :will_miss)
-        == (result.arrives_at <= leaves_at
-          and result.earliest_completion is some(done)
+        == (shown.arrives_at <= leaves_at
+          and shown.earliest_completion is some(done)
           and done <= leaves_at)
   }
 
-  claim result.port == port_outlook(state, order, readings, now)
-  claim result.connection == connection_outlook(state, order, readings, now)
+  claim shown.port == port_outlook(state, order, readings, now)
+  claim shown.connection == connection_outlook(state, order, readings, now)
 
-  claim treatment_spec.is_completion(order, readings, now, result.completed_at)
-  claim result.latest == trouble.inspect(order, readings, now, result.completed_at).latest
-  claim alerts.shows(
-    result.alerts,
-    trouble.inspect(order, readings, now, result.completed_at).troubles,
-    acknowledged(state, id),
-    taken_aboard(order, readings, now),
-    now,
-  )
+  claim treatment_spec.is_completion(order, readings, now, shown.completed_at)
+  claim shown.latest == trouble.inspect(order, readings, now, shown.completed_at).latest
+  claim result.1 == trouble.inspect(order, readings, now, shown.completed_at).findings
+  claim alerts.shows(shown.alerts, result.1, acknowledged(state, id), now)
 
   // No acknowledgement hides a probe that has warmed up since the last reading that it was about.
-  claim every alert in result.alerts {
+  claim every alert in shown.alerts {
     if alert.trouble.value is Trouble { kind: :too_warm, probe: some(probe), .. }
         and alert.acknowledged is some(signoff) {
       any made in acknowledged(state, id) {
@@ -349,7 +348,7 @@ fn report(state: State, id: Str, order: Order, readings: [Reading], now: Moment)
   stretch = assessed.stretch
   completed_at = stretch.completed_at(order.terms)
   until = completed_at else stretch.heard_until
-  findings = trouble.inspect(order, readings, now, completed_at)
+  inspection = trouble.inspect(order, readings, now, completed_at)
   saved = state.acknowledgements.get(id) else []
 
   // For each deadline, the earliest completion decides `will_miss`, and the cautious one
@@ -360,7 +359,7 @@ fn report(state: State, id: Str, order: Order, readings: [Reading], now: Moment)
   proof progress.cautious_means_on_track(order, readings, now, voyage.arrives_at)
   proof progress.cautious_means_on_track(order, readings, now, leaves_at)
 
-  Report {
+  made = Report {
     id,
     order,
     phase: assessed.phase,
@@ -371,8 +370,9 @@ fn report(state: State, id: Str, order: Order, readings: [Reading], now: Moment)
     arrives_at: voyage.arrives_at,
     port: assessed.for_port(voyage),
     connection: order.connection_leaves_at.map(leaves => assessed.for_connection(voyage, leaves)),
-    latest: findings.latest,
-    alerts: alerts.for_troubles(findings.troubles, findings.rises, saved, now),
-    rises: findings.rises,
+    latest: inspection.latest,
+    alerts: alerts.for_findings(inspection.findings, saved, now),
   }
+
+  (made, inspection.findings)
 }

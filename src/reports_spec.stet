@@ -58,10 +58,11 @@ spec fn has_alerts(
 ) -> Bool {
   opaque
   aboard = taken_aboard(order, readings, now)
-  search.alerts is none or any current: Trouble {
-    is_trouble(order, aboard, now, completed_at, current)
+  search.alerts is none or any found: Finding {
+    is_trouble(order, aboard, now, completed_at, found.trouble)
+      and has_its_rise(aboard, found)
       and (search.alerts is some(:any)
-        or every made in acknowledged(state, id) { not alerts.covers(made, current, aboard, now) })
+        or every made in acknowledged(state, id) { not alerts.covers(made, found, now) })
   }
 }
 

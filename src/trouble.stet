@@ -8,9 +8,9 @@ import ./state_spec { is_aboard }
 import ./treatment { Celsius, Probe, Reading }
 import ./trouble_lemmas as lemmas
 import ./trouble_spec {
-  are_rises, has_risen, has_trouble, is_damage, is_in_order, is_in_too_warm, is_last_heard,
-  is_latest, is_overheating, is_past_heat, is_trouble, is_warm_run, is_warmest, lists_latest, rank,
-  starts_final_run, taken_aboard, was_cold, was_warm,
+  has_its_rise, has_trouble, is_among, is_damage, is_in_order, is_in_too_warm, is_last_heard,
+  is_last_rise, is_latest, is_overheating, is_past_heat, is_trouble, is_warm_run, is_warmest,
+  lists_findings, lists_latest, rank, starts_final_run, taken_aboard, was_cold, was_warm,
 }
 
 // How far above its holding temperature fruit may go.
@@ -36,32 +36,31 @@ pub data Trouble {
 
 pub Trouble is Json { writes_null = true }
 
-// For each probe that has `too_warm`, the last time from which it has risen by more than
-// `max_rise`. Probe 1's is first.
-pub data Rises { last_from: [Moment?; 8] = [none; 8] }
-
-pub fn Rises.has_one_since(self, probe: Probe, since: Moment) -> Bool {
-  @last_from[probe - 1] is some(from) and from >= since
+// A trouble, with what else an acknowledgement has to be checked against. Only the trouble is shown
+// or saved.
+pub data Finding {
+  trouble: Trouble,
+  // For `too_warm`, the last time from which its probe has risen by more than `max_rise`.
+  rose_from: Moment? = none,
 }
 
-pub data Findings {
+pub data Inspection {
   // Each required probe's last reading, if it has one, by probe number.
   latest: List<Reading>,
   // By kind, and then by probe number.
-  troubles: List<Trouble>,
-  rises: Rises,
+  findings: List<Finding>,
 }
 
 // The readings may be in any order, and may repeat or contradict each other.
-pub fn inspect(order: Order, readings: [Reading], now: Moment, completed_at: Moment?) -> Findings {
+pub fn inspect(
+  order: Order,
+  readings: [Reading],
+  now: Moment,
+  completed_at: Moment?,
+) -> Inspection {
   spec aboard = taken_aboard(order, readings, now)
   claim lists_latest(order, aboard, result.latest)
-  claim is_in_order(result.troubles)
-  claim every found: Trouble {
-    result.troubles.has(found) == is_trouble(order, aboard, now, completed_at, found)
-  }
-
-  claim are_rises(aboard, result.troubles, result.rises)
+  claim lists_findings(order, aboard, now, completed_at, result.findings)
 
   lasts = last_readings(order, readings, now)
 
@@ -77,8 +76,7 @@ pub fn inspect(order: Order, readings: [Reading], now: Moment, completed_at: Mom
     if last is some(reading) and order.terms.probes.has(reading.probe) { latest.push(reading) }
   }
 
-  troubles = find_troubles(order, readings, now, completed_at, lasts)
-  Findings { latest, troubles, rises: find_rises(order, readings, now, troubles) }
+  Inspection { latest, findings: find_troubles(order, readings, now, completed_at, lasts) }
 }
 
 fn find_troubles(
@@ -87,13 +85,10 @@ fn find_troubles(
   now: Moment,
   completed_at: Moment?,
   lasts: [Reading?; 8],
-) -> List<Trouble> {
+) -> List<Finding> {
   spec aboard = taken_aboard(order, readings, now)
   proved require are_lasts(aboard, lasts)
-  claim is_in_order(result)
-  claim every found: Trouble {
-    result.has(found) == is_trouble(order, aboard, now, completed_at, found)
-  }
+  claim lists_findings(order, aboard, now, completed_at, result)
 
   is_open = order.status() is :open
   limit = order.temperatures.damage_limit_celsius
@@ -109,17 +104,18 @@ fn find_troubles(
   prove every reading in aboard { order.loaded_at <= reading.at }
   prove every at: Moment { is_last_heard(order, aboard, none, at) == (at == heard_at) }
 
-  var troubles = List<Trouble>()
+  var findings = List<Finding>()
   for done, kind in probe_kinds {
     invariant every each: Trouble {
-      troubles.has(each)
+      is_among(findings, each)
         == (rank(each) < 10 * done and is_trouble(order, aboard, now, completed_at, each))
     }
 
     for probe in 1..9 {
-      invariant is_in_order(troubles)
+      invariant is_in_order(findings)
+      invariant every each in findings { has_its_rise(aboard, each) }
       invariant every each: Trouble {
-        troubles.has(each)
+        is_among(findings, each)
           == (rank(each) < 10 * done + probe and is_trouble(order, aboard, now, completed_at, each))
       }
 
@@ -129,34 +125,38 @@ fn find_troubles(
         is_last_heard(order, aboard, probe, at) == (at == (last?.at else order.loaded_at))
       }
 
-      found: Trouble? = match kind {
-        :too_cold => too_cold(order, damaging, probe)
+      found: Finding? = match kind {
+        :too_cold => too_cold(order, damaging, probe).map(trouble => Finding { trouble })
         :too_warm if is_open and last is some(reading) =>
           too_warm(order, readings, now, completed_at, reading)
         :overheated => {
-          run = troubles.first_where(each => each.kind is :too_warm and each.probe == probe)
-          overheated(order, readings, now, proof_only(completed_at), probe, run?.since)
+          run = findings.first_where(
+            it => it.trouble.kind is :too_warm and it.trouble.probe == probe
+          )
+          overheated(order, readings, now, proof_only(completed_at), probe, run?.trouble.since)
+            .map(trouble => Finding { trouble })
         }
-        :probe_lost if is_open => probe_lost(order, probe, last, heard_at)
+        :probe_lost if is_open =>
+          probe_lost(order, probe, last, heard_at).map(trouble => Finding { trouble })
         else => none
       }
 
       prove every each: Trouble {
-        (found == each)
+        (found?.trouble == each)
           == (each.kind == kind
             and each.probe == probe
             and is_trouble(order, aboard, now, completed_at, each))
       }
 
-      if found is some(trouble) { troubles.push(trouble) }
+      if found is some(finding) { findings.push(finding) }
     }
   }
 
   if is_open and now - heard_at > max_silence {
-    troubles.push(Trouble { kind: :silent, since: heard_at })
+    findings.push(Finding { trouble: Trouble { kind: :silent, since: heard_at } })
   }
 
-  troubles
+  findings
 }
 
 fn counts(order: Order, reading: Reading, now: Moment) -> Bool {
@@ -242,12 +242,13 @@ fn too_warm(
   now: Moment,
   completed_at: Moment?,
   last: Reading,
-) -> Trouble? {
+) -> Finding? {
   spec aboard = taken_aboard(order, readings, now)
   proved require is_latest(aboard, last)
   claim (result is not none) == was_warm(order, completed_at, aboard, last.probe, last.at)
+  claim if result is some(found) { has_its_rise(aboard, found) }
   claim every found: Trouble {
-    (result == found)
+    (result?.trouble == found)
       == (found.kind is :too_warm
         and found.probe == last.probe
         and is_warm_run(order, completed_at, aboard, found))
@@ -293,7 +294,7 @@ fn too_warm(
     }
   }
 
-  run
+  Finding { trouble: run, rose_from: last_rise(order, readings, now, last.probe) }
 }
 
 fn is_too_warm(order: Order, completed_at: Moment?, reading: Reading) -> Bool {
@@ -407,34 +408,9 @@ fn probe_lost(order: Order, probe: Probe, last: Reading?, heard_at: Moment) -> T
   Trouble { kind: :probe_lost, probe, since, until: heard_at }
 }
 
-fn find_rises(order: Order, readings: [Reading], now: Moment, troubles: [Trouble]) -> Rises {
-  spec aboard = taken_aboard(order, readings, now)
-  claim are_rises(aboard, troubles, result)
-
-  var rises = Rises {}
-  for probe in 1..9 {
-    invariant every each: Probe {
-      every since: Moment {
-        rises.has_one_since(each, since)
-          == (each < probe
-            and has_trouble(troubles, :too_warm, each)
-            and has_risen(aboard, each, since))
-      }
-    }
-
-    if troubles.any(each => each.kind is :too_warm and each.probe == probe) {
-      rises.last_from[probe - 1] = last_rise(order, readings, now, probe)
-    }
-  }
-
-  rises
-}
-
 fn last_rise(order: Order, readings: [Reading], now: Moment, probe: Probe) -> Moment? {
   spec aboard = taken_aboard(order, readings, now)
-  claim every since: Moment {
-    (result is some(from) and from >= since) == has_risen(aboard, probe, since)
-  }
+  claim is_last_rise(aboard, probe, result)
 
   own = sorted_readings(order, readings, now, probe)
   last = try own.last()

@@ -10,6 +10,8 @@ fn reading(at: Int, probe: Probe, celsius: Celsius) -> Reading {
   Reading { at: hour(at), probe, celsius }
 }
 
+fn Inspection.troubles(self) -> List<Trouble> { @findings.map(found => found.trouble) }
+
 test "the latest readings are the required probes' last and warmest, by probe number" {
   order = Order { ..sample_order(), terms: Terms { ..sample_order().terms, probes: [3, 2, 1] } }
   readings = [
@@ -32,9 +34,9 @@ test "the latest readings are from loading up to now, or to unloading" {
 }
 
 test "a reading at the moment of completion is still held to the agreed temperature" {
-  expect inspect(sample_order(), [reading(5, 1, 3)], hour(5), hour(4)).troubles
+  expect inspect(sample_order(), [reading(5, 1, 3)], hour(5), hour(4)).troubles()
     == [alert(:probe_lost, 2, hour(0), hour(5), none)]
-  expect inspect(sample_order(), [reading(4, 1, 3)], hour(5), hour(4)).troubles
+  expect inspect(sample_order(), [reading(4, 1, 3)], hour(5), hour(4)).troubles()
     == [alert(:too_warm, 1, hour(4), hour(4), 3), alert(:probe_lost, 2, hour(0), hour(4), none)]
 }
 
@@ -46,17 +48,17 @@ test "a probe hasn't been cold at a time when it also read warm" {
     reading(2, 1, 0),
     reading(2, 2, 0),
   ]
-  expect inspect(sample_order(), readings, hour(2), none).troubles.is_empty()
+  expect inspect(sample_order(), readings, hour(2), none).troubles().is_empty()
 }
 
 test "an order that isn't loaded yet is in no trouble" {
-  findings = inspect(sample_order(), [reading(-90, 1, -6), reading(-60, 2, 9)], hour(-30), none)
-  expect findings == Findings { latest: [], troubles: [], rises: Rises {} }
+  inspection = inspect(sample_order(), [reading(-90, 1, -6), reading(-60, 2, 9)], hour(-30), none)
+  expect inspection == Inspection { latest: [], findings: [] }
 }
 
 test "exactly 24 hours of silence are allowed" {
-  expect inspect(sample_order(), [], hour(24), none).troubles.is_empty()
-  expect inspect(sample_order(), [], hour(24) + 1us, none).troubles
+  expect inspect(sample_order(), [], hour(24), none).troubles().is_empty()
+  expect inspect(sample_order(), [], hour(24) + 1us, none).troubles()
     == [Trouble { kind: :silent, since: hour(0) }]
 }
 
@@ -82,7 +84,7 @@ test "findings agree with a plain model, in any order and with repeats" (
   readings = samples.map(sample => sample.reading(hour(0)))
   now = hour(if is_next_day { asked + 24 } else { asked })
   completed_at = completed.map(count => hour(count))
-  expected = trouble_model.findings(order, readings, now, completed_at)
+  expected = trouble_model.inspection(order, readings, now, completed_at)
   expect inspect(order, readings, now, completed_at) == expected
   expect inspect(order, readings.reversed() + readings, now, completed_at) == expected
 }

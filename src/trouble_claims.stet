@@ -31,8 +31,12 @@ pub proof fn same_readings_aboard_give_same_findings(
   (in_one, in_other) =
     (inspect(order, one, now, completed_at), inspect(order, other, now, completed_at))
   same_members_sorted(in_one.latest, in_other.latest, (a, b) => a.probe < b.probe)
-  same_members_sorted(in_one.troubles, in_other.troubles, (a, b) => rank(a) < rank(b))
-  lemmas.same_rises(first, second, in_one.troubles, in_one.rises, in_other.rises)
+  lemmas.same_findings(first, second, in_one.findings, in_other.findings)
+  same_members_sorted(
+    in_one.findings,
+    in_other.findings,
+    (a, b) => rank(a.trouble) < rank(b.trouble),
+  )
 }
 
 // Findings ignore an order's transfers, and so their pre-cooling.
@@ -58,11 +62,11 @@ pub proof fn no_trouble_is_missed(
   require order.terms.probes.has(probe)
 
   spec aboard = taken_aboard(order, readings, now)
-  spec troubles = inspect(order, readings, now, completed_at).troubles
+  spec findings = inspect(order, readings, now, completed_at).findings
   spec is_open = order.unloaded_at is none
   claim every reading in aboard {
     if reading.probe == probe and reading.celsius < order.temperatures.damage_limit_celsius {
-      has_trouble(troubles, :too_cold, probe)
+      has_trouble(findings, :too_cold, probe)
     }
   }
 
@@ -71,7 +75,7 @@ pub proof fn no_trouble_is_missed(
         and last.probe == probe
         and is_latest(aboard, last)
         and was_warm(order, completed_at, aboard, probe, last.at) {
-      has_trouble(troubles, :too_warm, probe)
+      has_trouble(findings, :too_warm, probe)
     }
   }
 
@@ -81,36 +85,40 @@ pub proof fn no_trouble_is_missed(
         and (every own in aboard {
           own.probe != probe or other.at - own.at > 1m * order.terms.max_gap_minutes
         }) {
-      has_trouble(troubles, :probe_lost, probe)
+      has_trouble(findings, :probe_lost, probe)
     }
   }
 
   claim if is_open
       and now - order.loaded_at > 24h
       and (every reading in aboard { now - reading.at > 24h }) {
-    has_trouble(troubles, :silent, none)
+    has_trouble(findings, :silent, none)
   }
 
   // These name the troubles that the claims say exist.
   damaging = aboard.filter(reading => reading.celsius < order.temperatures.damage_limit_celsius)
   if too_cold(order, damaging, probe) is some(found) {
     lemmas.only_cold_readings_damage(order, aboard, damaging, found)
-    prove troubles.has(found)
+    prove is_among(findings, found)
   }
 
   if is_open {
     own_last = last_readings(order, readings, now)[probe - 1]
     if own_last is some(reading)
         and too_warm(order, readings, now, completed_at, reading) is some(found) {
-      prove troubles.has(found)
+      prove is_among(findings, found.trouble)
     }
 
     heard_at = aboard.map(reading => reading.at).max() else order.loaded_at
     prove is_last_heard(order, aboard, none, heard_at)
     prove is_last_heard(order, aboard, probe, own_last?.at else order.loaded_at)
-    if probe_lost(order, probe, own_last, heard_at) is some(found) { prove troubles.has(found) }
+    if probe_lost(order, probe, own_last, heard_at) is some(found) {
+      prove is_among(findings, found)
+    }
 
-    prove if now - heard_at > 24h { troubles.has(Trouble { kind: :silent, since: heard_at }) }
+    prove if now - heard_at > 24h {
+      is_among(findings, Trouble { kind: :silent, since: heard_at })
+    }
   }
 }
 
@@ -131,10 +139,10 @@ pub proof fn no_heat_is_forgotten(
   require hot.celsius >= order.terms.below_celsius
   require hot.celsius - order.temperatures.holding_celsius > 2
 
-  claim any found in inspect(order, readings, now, completed_at).troubles {
-    found.probe == hot.probe
-      and (found.until is some(until) and found.since <= hot.at <= until)
-      and (found.celsius is some(highest) and highest >= hot.celsius)
+  claim any finding in inspect(order, readings, now, completed_at).findings {
+    finding.trouble.probe == hot.probe
+      and (finding.trouble.until is some(until) and finding.trouble.since <= hot.at <= until)
+      and (finding.trouble.celsius is some(highest) and highest >= hot.celsius)
   }
 
   // This names the trouble that the claim says exists, if `too_warm` doesn't have the reading.

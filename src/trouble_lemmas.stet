@@ -1,9 +1,9 @@
 // Consequences of the definitions in trouble_spec.stet, for the proofs in trouble.stet.
 import ./plan { Order }
 import ./treatment { Reading }
-import ./trouble { Rises, Trouble }
+import ./trouble { Finding, Trouble }
 import ./trouble_spec {
-  are_rises, has_risen, is_damage, is_in_too_warm, is_past_heat, is_trouble, is_warm_run, was_cold,
+  has_its_rise, has_risen, is_among, is_damage, is_in_too_warm, is_past_heat, is_trouble,
 }
 
 pub proof fn only_cold_readings_damage(
@@ -61,16 +61,35 @@ proof fn same_too_warm(
   }
 }
 
-pub proof fn same_rises(
+pub proof fn same_findings(
   one: [Reading],
   other: [Reading],
-  troubles: [Trouble],
-  in_one: Rises,
-  in_other: Rises,
+  in_one: [Finding],
+  in_other: [Finding],
 ) {
   require every reading in one { other.has(reading) }, every reading in other { one.has(reading) }
-  require are_rises(one, troubles, in_one), are_rises(other, troubles, in_other)
-  claim in_one == in_other
+  require every found in in_one { has_its_rise(one, found) }
+  require every found in in_other { has_its_rise(other, found) }
+  require every trouble: Trouble { is_among(in_one, trouble) == is_among(in_other, trouble) }
+  claim every found: Finding { in_one.has(found) == in_other.has(found) }
+
+  prove every a in in_one {
+    every b in in_other {
+      if a.trouble == b.trouble { a == b }
+    }
+  } by {
+    same_rise(one, other, a, b)
+  }
+}
+
+// A trouble only has one rise, whichever list of the same readings it's found from.
+pub proof fn same_rise(one: [Reading], other: [Reading], in_one: Finding, in_other: Finding) {
+  require every reading in one { other.has(reading) }, every reading in other { one.has(reading) }
+  claim if in_one.trouble == in_other.trouble
+      and has_its_rise(one, in_one)
+      and has_its_rise(other, in_other) {
+    in_one == in_other
+  }
 
   prove every probe: Int {
     every since: Moment {

@@ -1,7 +1,7 @@
 // A slow, plain model of an order's troubles, which shares no code with trouble.stet.
 import ./plan { Order }
 import ./treatment { Celsius, Probe, Reading }
-import ./trouble { Findings, Rises, Trouble }
+import ./trouble { Finding, Inspection, Trouble }
 
 // These are at and around the limits of `scenes.sample_order`.
 pub table Level     | celsius: Celsius {
@@ -25,12 +25,17 @@ pub fn Sample.reading(self, start: Moment) -> Reading {
   Reading { at: start + 1h * @hours, probe: @probe, celsius: @level.celsius }
 }
 
-pub fn findings(order: Order, readings: [Reading], now: Moment, completed_at: Moment?) -> Findings {
+pub fn inspection(
+  order: Order,
+  readings: [Reading],
+  now: Moment,
+  completed_at: Moment?,
+) -> Inspection {
   aboard = readings
     .filter(each => order.loaded_at <= each.at <= now and each.at <= (order.unloaded_at else now))
     .sorted_by(each => each.at)
 
-  var latest = List<Reading>(), troubles = List<Trouble>(), rises = Rises {}
+  var latest = List<Reading>(), troubles = List<Trouble>(), rises = Map<Int, Moment>()
   for probe in order.terms.probes {
     own = aboard.filter(each => each.probe == probe)
     cold = own.filter(each => each.celsius < order.temperatures.damage_limit_celsius)
@@ -46,7 +51,7 @@ pub fn findings(order: Order, readings: [Reading], now: Moment, completed_at: Mo
     run = warmest[last_fine + 1..]
     if run.map(each => each.celsius).max() is some(highest) {
       troubles.push(spanning(:too_warm, probe, run, highest))
-      if order.unloaded_at is none { rises.last_from[probe - 1] = last_rise(warmest) }
+      if last_rise(warmest) is some(from) { rises[probe] = from }
     }
 
     first_cold =
@@ -74,11 +79,12 @@ pub fn findings(order: Order, readings: [Reading], now: Moment, completed_at: Mo
     troubles.retain(each => each.kind is :too_cold | :overheated)
   }
 
-  Findings {
-    latest: latest.sorted_by(each => each.probe),
-    troubles: troubles.sorted_by(each => (Int(each.kind), each.probe else 1)),
-    rises,
-  }
+  findings = troubles.sorted_by(each => (Int(each.kind), each.probe else 1)).map(each => Finding {
+    trouble: each,
+    rose_from: if each.kind is :too_warm { rises.get(each.probe else 1) } else { none },
+  })
+
+  Inspection { latest: latest.sorted_by(each => each.probe), findings }
 }
 
 fn last_rise(warmest: [Reading]) -> Moment? {

@@ -3,7 +3,7 @@
 import ./plan { Order }
 import ./state_spec { is_aboard }
 import ./treatment { Probe, Reading }
-import ./trouble { Kind, Rises, Trouble }
+import ./trouble { Finding, Kind, Trouble }
 
 pub spec fn taken_aboard(order: Order, readings: [Reading], now: Moment) -> [Reading] {
   readings.filter(reading => is_aboard(order, reading.at) and reading.at <= now)
@@ -27,6 +27,25 @@ pub spec fn lists_latest(order: Order, aboard: [Reading], latest: [Reading]) -> 
     }
 }
 
+// `findings` has each of the order's troubles and no other, in order, and each with its rise.
+pub spec fn lists_findings(
+  order: Order,
+  aboard: [Reading],
+  now: Moment,
+  completed_at: Moment?,
+  findings: [Finding],
+) -> Bool {
+  is_in_order(findings)
+    and (every found in findings { has_its_rise(aboard, found) })
+    and every trouble: Trouble {
+      is_among(findings, trouble) == is_trouble(order, aboard, now, completed_at, trouble)
+    }
+}
+
+pub spec fn is_among(findings: [Finding], trouble: Trouble) -> Bool {
+  any found in findings { found.trouble == trouble }
+}
+
 pub spec fn is_trouble(
   order: Order,
   aboard: [Reading],
@@ -45,8 +64,8 @@ pub spec fn is_trouble(
   }
 }
 
-pub spec fn has_trouble(troubles: [Trouble], kind: Kind, probe: Probe?) -> Bool {
-  any found in troubles { found.kind == kind and found.probe == probe }
+pub spec fn has_trouble(findings: [Finding], kind: Kind, probe: Probe?) -> Bool {
+  any found in findings { found.trouble.kind == kind and found.trouble.probe == probe }
 }
 
 pub spec fn is_required(order: Order, found: Trouble) -> Bool {
@@ -54,9 +73,9 @@ pub spec fn is_required(order: Order, found: Trouble) -> Bool {
 }
 
 // By kind and then by probe number, with no two the same in both.
-pub spec fn is_in_order(troubles: [Trouble]) -> Bool {
-  every j in 0..troubles.size {
-    every i in 0..j { rank(troubles[i]) < rank(troubles[j]) }
+pub spec fn is_in_order(findings: [Finding]) -> Bool {
+  every j in 0..findings.size {
+    every i in 0..j { rank(findings[i].trouble) < rank(findings[j].trouble) }
   }
 }
 
@@ -222,12 +241,20 @@ pub spec fn was_cold(order: Order, aboard: [Reading], probe: Int, at: Moment) ->
     }
 }
 
-pub spec fn are_rises(aboard: [Reading], troubles: [Trouble], rises: Rises) -> Bool {
-  every probe: Probe {
-    every since: Moment {
-      (rises.last_from[probe - 1] is some(from) and from >= since)
-        == (has_trouble(troubles, :too_warm, probe) and has_risen(aboard, probe, since))
-    }
+// Only a `too_warm` has a rise.
+pub spec fn has_its_rise(aboard: [Reading], found: Finding) -> Bool {
+  opaque
+  if found.trouble.kind is :too_warm and found.trouble.probe is some(probe) {
+    is_last_rise(aboard, probe, found.rose_from)
+  } else {
+    found.rose_from is none
+  }
+}
+
+// `rose_from` is the last time from which the probe has risen, or none if it never has.
+pub spec fn is_last_rise(aboard: [Reading], probe: Int, rose_from: Moment?) -> Bool {
+  every since: Moment {
+    (rose_from is some(from) and from >= since) == has_risen(aboard, probe, since)
   }
 }
 
