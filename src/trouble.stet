@@ -9,7 +9,7 @@ import ./treatment { Celsius, Probe, Reading }
 import ./trouble_lemmas as lemmas
 import ./trouble_spec {
   has_its_rise, has_trouble, is_among, is_damage, is_in_order, is_in_too_warm, is_last_heard,
-  is_last_rise, is_latest, is_overheating, is_past_heat, is_trouble, is_warm_run, is_warmest,
+  is_latest, is_newest_first, is_overheating, is_past_heat, is_trouble, is_warm_run, is_warmest,
   lists_findings, lists_latest, rank, starts_final_run, taken_aboard, was_cold, was_warm,
 }
 
@@ -104,11 +104,14 @@ fn find_troubles(
   prove every reading in aboard { order.loaded_at <= reading.at }
   prove every at: Moment { is_last_heard(order, aboard, none, at) == (at == heard_at) }
 
+  // These are found first, since `overheated` leaves out the readings that are in one.
+  warm_runs = find_warm_runs(order, readings, now, completed_at, lasts)
+
   var findings = List<Finding>()
   for done, kind in probe_kinds {
     invariant every each: Trouble {
       is_among(findings, each)
-        == (rank(each) < 10 * done and is_trouble(order, aboard, now, completed_at, each))
+        == (rank(each).0 < done and is_trouble(order, aboard, now, completed_at, each))
     }
 
     for probe in 1..9 {
@@ -116,26 +119,26 @@ fn find_troubles(
       invariant every each in findings { has_its_rise(aboard, each) }
       invariant every each: Trouble {
         is_among(findings, each)
-          == (rank(each) < 10 * done + probe and is_trouble(order, aboard, now, completed_at, each))
+          == (rank(each) < (done, probe) and is_trouble(order, aboard, now, completed_at, each))
       }
 
       if not order.terms.probes.has(probe) { continue }
-      last = lasts[probe - 1]
+      (last, warm_run) = (lasts[probe - 1], warm_runs[probe - 1])
       prove every at: Moment {
         is_last_heard(order, aboard, probe, at) == (at == (last?.at else order.loaded_at))
       }
 
       found: Finding? = match kind {
         :too_cold => too_cold(order, damaging, probe).map(trouble => Finding { trouble })
-        :too_warm if is_open and last is some(reading) =>
-          too_warm(order, readings, now, completed_at, reading)
-        :overheated => {
-          run = findings.first_where(
-            it => it.trouble.kind is :too_warm and it.trouble.probe == probe
-          )
-          overheated(order, readings, now, proof_only(completed_at), probe, run?.trouble.since)
-            .map(trouble => Finding { trouble })
-        }
+        :too_warm => warm_run
+        :overheated => overheated(
+          order,
+          readings,
+          now,
+          proof_only(completed_at),
+          probe,
+          warm_run?.trouble.since,
+        ).map(trouble => Finding { trouble })
         :probe_lost if is_open =>
           probe_lost(order, probe, last, heard_at).map(trouble => Finding { trouble })
         else => none
@@ -196,22 +199,43 @@ spec fn are_lasts(aboard: [Reading], lasts: [Reading?; 8]) -> Bool {
   }
 }
 
-// One probe's readings, by time and then by temperature.
-fn sorted_readings(order: Order, readings: [Reading], now: Moment, probe: Probe) -> List<Reading> {
+// One probe's readings from `until` backward, with one for each time. Where the probe has several
+// at one time, the warmest stands for that time.
+fn timeline(
+  order: Order,
+  readings: [Reading],
+  now: Moment,
+  probe: Probe,
+  until: Moment,
+) -> List<Reading> {
   spec aboard = taken_aboard(order, readings, now)
-  claim every each in result { aboard.has(each) and each.probe == probe }
-  claim every each in aboard {
-    if each.probe == probe { result.has(each) }
+  claim is_newest_first(result)
+  claim every kept in result {
+    aboard.has(kept) and kept.probe == probe and kept.at <= until and is_warmest(aboard, kept)
   }
 
-  claim every j in 0..result.size {
-    every i in 0..j {
-      (result[i].at, result[i].celsius) <= (result[j].at, result[j].celsius)
+  claim every each in aboard {
+    if each.probe == probe and each.at <= until {
+      any kept in result { kept.at == each.at and kept.celsius >= each.celsius }
     }
   }
 
-  var own = readings.filter(reading => reading.probe == probe and counts(order, reading, now))
+  var own = readings.filter(reading => {
+    reading.at <= until and reading.probe == probe and counts(order, reading, now)
+  })
+
   own.sort_by(reading => (reading.at, reading.celsius))
+  own.reverse()
+  prove every each in own {
+    aboard.has(each) and each.probe == probe and each.at <= until
+  }
+
+  prove every each in aboard {
+    if each.probe == probe and each.at <= until { own.has(each) }
+  }
+
+  proof lemmas.dedup_keeps_the_warmest(own)
+  own.dedup_by(reading => reading.at)
   own
 }
 
@@ -236,6 +260,52 @@ fn too_cold(order: Order, damaging: [Reading], probe: Probe) -> Trouble? {
   }
 }
 
+// Each probe's `too_warm`, if it has one. Probe 1's is first.
+fn find_warm_runs(
+  order: Order,
+  readings: [Reading],
+  now: Moment,
+  completed_at: Moment?,
+  lasts: [Reading?; 8],
+) -> [Finding?; 8] {
+  spec aboard = taken_aboard(order, readings, now)
+  proved require are_lasts(aboard, lasts)
+  claim every i in 0..8 {
+    is_too_warm_of(order, aboard, now, completed_at, i + 1, result[i])
+  }
+
+  var runs: [Finding?; 8] = [none; 8]
+  for done, last in lasts {
+    invariant every i in 0..done {
+      is_too_warm_of(order, aboard, now, completed_at, i + 1, runs[i])
+    }
+
+    invariant every i in done..8 { runs[i] is none }
+
+    if order.status() is :open and last is some(reading) and order.terms.probes.has(reading.probe) {
+      runs[done] = too_warm(order, readings, now, completed_at, reading)
+    }
+  }
+
+  runs
+}
+
+spec fn is_too_warm_of(
+  order: Order,
+  aboard: [Reading],
+  now: Moment,
+  completed_at: Moment?,
+  probe: Int,
+  run: Finding?,
+) -> Bool {
+  (run is none or (run is some(found) and has_its_rise(aboard, found))) and every each: Trouble {
+    (run?.trouble == each)
+      == (each.kind is :too_warm
+        and each.probe == probe
+        and is_trouble(order, aboard, now, completed_at, each))
+  }
+}
+
 fn too_warm(
   order: Order,
   readings: [Reading],
@@ -256,13 +326,12 @@ fn too_warm(
 
   if not is_too_warm(order, completed_at, last) { return none }
 
-  own = sorted_readings(order, readings, now, last.probe)
-
-  // Going backward, each time's warmest reading comes first, and stands for the rest.
+  own = timeline(order, readings, now, last.probe, last.at)
   var since = last.at, highest = last.celsius
-  for left, reading in reverse own {
-    invariant every each in own[..left] { each.at <= since }
-    invariant every each in own[left..] { each.at >= since }
+  for done, reading in own {
+    invariant every each in own[done..] { each.at < since or done == 0 }
+    invariant every each in own[..done] { each.at >= since }
+    invariant since <= last.at
     invariant was_warm(order, completed_at, aboard, last.probe, since)
     invariant any each in aboard {
       each.probe == last.probe and each.at >= since and each.celsius == highest
@@ -274,9 +343,10 @@ fn too_warm(
       }
     }
 
-    if reading.at == since { continue }
-    prove every each in own {
-      if each.at < since { (each.at, each.celsius) <= (reading.at, reading.celsius) }
+    prove every each in aboard {
+      if each.probe == last.probe and each.at < since {
+        (each.at, each.celsius) <= (reading.at, reading.celsius)
+      }
     }
 
     if not is_too_warm(order, completed_at, reading) { break }
@@ -294,12 +364,40 @@ fn too_warm(
     }
   }
 
-  Finding { trouble: run, rose_from: last_rise(order, readings, now, last.probe) }
+  Finding { trouble: run, rose_from: last_rise(own) }
 }
 
+// The last time in a probe's timeline from which it has risen by more than `max_rise`.
+fn last_rise(own: [Reading]) -> Moment? {
+  proved require is_newest_first(own)
+  claim every since: Moment {
+    (result is some(from) and from >= since) == any low in own {
+      low.at >= since and any high in own { high.at > low.at and high.celsius - low.celsius > 2 }
+    }
+  }
+
+  var highest = try own.first()?.celsius
+  for done, reading in own {
+    invariant any each in own[..max(done, 1)] { each.celsius == highest }
+    invariant every each in own[..done] { each.celsius <= highest }
+    invariant every low in own[..done] {
+      every high in own {
+        if high.at > low.at { high.celsius - low.celsius <= 2 }
+      }
+    }
+
+    if highest - reading.celsius > max_rise { return reading.at }
+    highest = max(highest, reading.celsius)
+  }
+
+  none
+}
+
+// Fruit is held to one limit at a time. That's the agreed temperature until its treatment is
+// complete, and then its holding temperature.
 fn is_too_warm(order: Order, completed_at: Moment?, reading: Reading) -> Bool {
   if completed_at is some(done) and reading.at > done {
-    reading.celsius > order.temperatures.holding_celsius + holding_margin
+    is_over_holding(order, reading)
   } else {
     reading.celsius >= order.terms.below_celsius
   }
@@ -358,13 +456,17 @@ fn overheated(
   spell
 }
 
+// A hot reading is over both of the limits that `is_too_warm` chooses between. So it would be too
+// warm at any stage of the voyage, and it's worth an alert even after the fruit has cooled.
 fn is_hot(order: Order, reading: Reading) -> Bool {
-  reading.celsius >= order.terms.below_celsius
-    and reading.celsius > order.temperatures.holding_celsius + holding_margin
+  reading.celsius >= order.terms.below_celsius and is_over_holding(order, reading)
 }
 
-// A time is only cold if its warmest reading is. This looks no further than `until`, since most
-// fruit is only hot in its first hours aboard.
+fn is_over_holding(order: Order, reading: Reading) -> Bool {
+  reading.celsius > order.temperatures.holding_celsius + holding_margin
+}
+
+// This looks no further than `until`, since most fruit is only hot in its first hours aboard.
 fn first_cold_time(
   order: Order,
   readings: [Reading],
@@ -380,24 +482,8 @@ fn first_cold_time(
     }
   }
 
-  own = readings.filter(reading => {
-    reading.at < until and reading.probe == probe and counts(order, reading, now)
-  })
-
-  warm = own.filter(reading => reading.celsius >= order.terms.below_celsius)
-  warm_times = Set.of(warm.map(reading => reading.at))
-  prove every reading in own { aboard.has(reading) }
-  prove every reading in aboard {
-    if reading.at < until and reading.probe == probe { own.has(reading) }
-  }
-
-  prove every reading in own {
-    if warm_times.has(reading.at) {
-      any other in warm { other.at == reading.at }
-    }
-  }
-
-  own.map(reading => reading.at).filter(at => not warm_times.has(at)).min()
+  own = timeline(order, readings, now, probe, until)
+  own.last_where(reading => reading.celsius < order.terms.below_celsius)?.at
 }
 
 // `heard_at` is the time of the last reading from any probe. Comparing with that, and not with the
@@ -406,43 +492,4 @@ fn probe_lost(order: Order, probe: Probe, last: Reading?, heard_at: Moment) -> T
   since = last?.at else order.loaded_at
   if heard_at - since <= order.terms.max_gap() { return none }
   Trouble { kind: :probe_lost, probe, since, until: heard_at }
-}
-
-fn last_rise(order: Order, readings: [Reading], now: Moment, probe: Probe) -> Moment? {
-  spec aboard = taken_aboard(order, readings, now)
-  claim is_last_rise(aboard, probe, result)
-
-  own = sorted_readings(order, readings, now, probe)
-  last = try own.last()
-
-  // Going backward, each time's warmest reading comes first, and stands for the rest.
-  var reached = last.at, highest = last.celsius
-  for left, reading in reverse own {
-    invariant every each in own[..left] { each.at <= reached }
-    invariant every each in own[left..] { each.at >= reached }
-    invariant any each in own { each.at >= reached and each.celsius == highest }
-    invariant every each in own {
-      if each.at >= reached { each.celsius <= highest }
-    }
-
-    invariant every low in own {
-      every high in own {
-        if reached <= low.at < high.at and is_warmest(aboard, low) {
-          high.celsius - low.celsius <= 2
-        }
-      }
-    }
-
-    if reading.at == reached { continue }
-    prove every each in own {
-      if each.at < reached { (each.at, each.celsius) <= (reading.at, reading.celsius) }
-    }
-
-    prove aboard.has(reading) and is_warmest(aboard, reading)
-    if highest - reading.celsius > max_rise { return reading.at }
-    reached = reading.at
-    highest = max(highest, reading.celsius)
-  }
-
-  none
 }

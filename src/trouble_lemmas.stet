@@ -3,7 +3,8 @@ import ./plan { Order }
 import ./treatment { Reading }
 import ./trouble { Finding, Trouble }
 import ./trouble_spec {
-  has_its_rise, has_risen, is_among, is_damage, is_in_too_warm, is_past_heat, is_trouble,
+  has_its_rise, has_risen, is_among, is_damage, is_in_too_warm, is_newest_first, is_past_heat,
+  is_trouble,
 }
 
 pub proof fn only_cold_readings_damage(
@@ -21,6 +22,24 @@ pub proof fn only_cold_readings_damage(
   }
 
   claim is_damage(order, cold, found) == is_damage(order, aboard, found)
+}
+
+pub proof fn dedup_keeps_the_warmest(sorted: [Reading]) {
+  decreases sorted.size
+  require every j in 0..sorted.size {
+    every i in 0..j {
+      (sorted[i].at, sorted[i].celsius) >= (sorted[j].at, sorted[j].celsius)
+    }
+  }
+
+  spec left = sorted.deduped_by(reading => reading.at)
+  claim is_newest_first(left)
+  claim every kept in left { sorted.has(kept) }
+  claim every each in sorted {
+    any kept in left { kept.at == each.at and kept.celsius >= each.celsius }
+  }
+
+  if sorted.size > 0 { dedup_keeps_the_warmest(sorted[..sorted.size - 1]) }
 }
 
 pub proof fn same_trouble(

@@ -79,16 +79,17 @@ pub spec fn is_in_order(findings: [Finding]) -> Bool {
   }
 }
 
-pub spec fn rank(found: Trouble) -> Int {
-  tens = match found.kind {
+// Where the trouble's kind comes in a list, counting from 0, and then its probe.
+pub spec fn rank(found: Trouble) -> (Int, Int) {
+  place = match found.kind {
     :too_cold => 0
-    :too_warm => 10
-    :overheated => 20
-    :probe_lost => 30
-    :silent => 40
+    :too_warm => 1
+    :overheated => 2
+    :probe_lost => 3
+    :silent => 4
   }
 
-  tens + (found.probe else 1)
+  (place, found.probe else 1)
 }
 
 pub spec fn is_damage(order: Order, aboard: [Reading], found: Trouble) -> Bool {
@@ -271,6 +272,12 @@ pub spec fn has_risen(aboard: [Reading], probe: Int, since: Moment) -> Bool {
 pub spec fn is_warmest(aboard: [Reading], reading: Reading) -> Bool {
   every other in aboard {
     if other.probe == reading.probe and other.at == reading.at { other.celsius <= reading.celsius }
+  }
+}
+
+pub spec fn is_newest_first(readings: [Reading]) -> Bool {
+  every j in 0..readings.size {
+    every i in 0..j { readings[i].at > readings[j].at }
   }
 }
 
