@@ -15,6 +15,7 @@ import ./instruction
 import ./orders
 import ./readings
 import ./reports
+import ./search
 import ./state { database }
 import ./voyages
 
@@ -24,6 +25,7 @@ fn add_routes(edit router: http.Router<Text>) {
   container_keys.add_routes(edit router)
   readings.add_routes(edit router)
   reports.add_routes(edit router)
+  search.add_routes(edit router)
   acknowledgements.add_routes(edit router)
   instruction.add_routes(edit router)
   router.health("/healthz", () => true)

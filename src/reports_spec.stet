@@ -1,5 +1,5 @@
-// What a report's outlooks should be, and which orders a search should find. Only claims use this,
-// and it calls none of the code that it judges.
+// What a report's outlooks should be. Only claims use this, and it calls none of the code that it
+// judges.
 part of reports
 
 spec fn outlook_by(order: Order, readings: [Reading], now: Moment, deadline: Moment) -> Outlook {
@@ -7,12 +7,12 @@ spec fn outlook_by(order: Order, readings: [Reading], now: Moment, deadline: Mom
   if treatment_spec.is_on_track(order, readings, now, deadline) { :on_track } else { :unconfirmed }
 }
 
-spec fn port_outlook(state: State, order: Order, readings: [Reading], now: Moment) -> Outlook? {
+pub spec fn port_outlook(state: State, order: Order, readings: [Reading], now: Moment) -> Outlook? {
   voyage = state.voyages.row(order.voyage) else return none
   outlook_by(order, readings, now, voyage.arrives_at)
 }
 
-spec fn connection_outlook(
+pub spec fn connection_outlook(
   state: State,
   order: Order,
   readings: [Reading],
@@ -27,86 +27,6 @@ spec fn connection_outlook(
   }
 }
 
-spec fn is_in_scope(search: Search, order: Order) -> Bool {
-  (order.unloaded_at is none) == (search.status is :open)
-    and order.voyage == (search.voyage else order.voyage)
-    and order.container == (search.container else order.container)
-}
-
-spec fn has_outlook(
-  state: State,
-  search: Search,
-  order: Order,
-  readings: [Reading],
-  now: Moment,
-) -> Bool {
-  opaque
-  search.outlook.is_empty() or any outlook in search.outlook {
-    outlook == port_outlook(state, order, readings, now)
-      or outlook == connection_outlook(state, order, readings, now)
-  }
-}
-
-spec fn has_alerts(
-  state: State,
-  search: Search,
-  id: Str,
-  order: Order,
-  readings: [Reading],
-  now: Moment,
-  completed_at: Moment?,
-) -> Bool {
-  opaque
-  aboard = taken_aboard(order, readings, now)
-  search.alerts is none or any found: Finding {
-    is_trouble(order, aboard, now, completed_at, found.trouble)
-      and has_its_rise(aboard, found)
-      and (search.alerts is some(:any)
-        or every made in acknowledged(state, id) { not alerts.covers(made, found, now) })
-  }
-}
-
-spec fn acknowledged(state: State, id: Str) -> [alerts.Acknowledgement] {
+pub spec fn acknowledged(state: State, id: Str) -> [alerts.Acknowledgement] {
   state.acknowledgements.row(id) else []
-}
-
-// Whether it's right that the order is listed, or that it's left out, by its stored readings.
-spec fn is_right_choice(
-  state: State,
-  search: Search,
-  id: Str,
-  order: Order,
-  now: Moment,
-  is_listed: Bool,
-) -> Bool {
-  opaque
-  any readings: List<Reading> {
-    is_history(state, order, readings, now) and any completed_at: Moment? {
-      treatment_spec.is_completion(order, readings, now, completed_at)
-        and is_listed
-          == (has_outlook(state, search, order, readings, now)
-            and has_alerts(state, search, id, order, readings, now, completed_at))
-    }
-  }
-}
-
-spec fn is_unjudged(state: State, search: Search, id: Str, now: Moment) -> Bool {
-  state.orders.row(id) is some(order)
-    and is_in_scope(search, order)
-    and has_too_many_readings(state, order, now)
-}
-
-spec fn lists(reports: [Report], id: Str) -> Bool {
-  any found in reports { found.id == id }
-}
-
-spec fn is_in_order(reports: [Report]) -> Bool {
-  every j in 0..reports.size {
-    every i in 0..j { reports[i].id < reports[j].id }
-  }
-}
-
-// A page is for the ids after the cursor that it was given, up to the one that it returns.
-spec fn is_in_range(id: Str, after: Str, next: Text?) -> Bool {
-  after < id and not (next is some(last) and last < id)
 }
