@@ -6,9 +6,9 @@ import server/http { Request, Response }
 import server/verbs { Verbs }
 import ./access { Planner }
 import ./alerts { Acknowledgement, Note, Signoff }
-import ./reports { Judgment, Report }
+import ./reports { Report }
 import ./state { change_plans, database, State }
-import ./trouble { Trouble }
+import ./trouble { Finding, Trouble }
 
 pub fn add_routes(edit router: http.Router<Text>) {
   router.with(
@@ -23,19 +23,37 @@ fn acknowledge(planner: Planner, request: Request, id: Str, sent: NewAcknowledge
   // Judging the largest order takes about as long as a change may, and would hold up every upload,
   // so it's done first. Refusing is left to the change, so that a repeat gets its first reply.
   now = Clock.now()
-  earlier = database.read(request, state => some(reports.judge(state, id, now)) catch _ { none })
+  earlier = database.read(request, state => some(judge(state, id, now)) catch _ { none })
 
   change_plans(request, planner, (state, tx) => {
     judgment = if earlier is some(kept) and kept.still_holds(state) {
       kept
     } else {
-      reports.judge(state, id, now)
+      judge(state, id, now)
     }
 
     signoff = Signoff { by: tx.user_id, at: tx.now, note: sent.note }
     made = Acknowledgement { seen: sent.seen.value, signoff }
     http.json_of(200, save(edit state, judgment, made, now))
   })
+}
+
+// A report that was made ahead of a change, with what it takes to make its alerts again, and to
+// tell whether it's out of date.
+data Judgment { report: Report, findings: List<Finding>, at: Moment, reading_count: Int }
+
+fn judge(state: State, id: Str, now: Moment) -> Judgment {
+  (order, readings) = reports.look_up(state, id, now)
+  (report, findings) = reports.report(state, id, order, readings, now)
+  Judgment { report, findings, at: now, reading_count: readings.size }
+}
+
+// Whether a later state would give the same report for that time, apart from its acknowledgements.
+// Readings are never lost or changed, so the same number of them means the same ones.
+fn Judgment.still_holds(self, later: State) -> Bool {
+  later.orders.get(@report.id) == @report.order
+    and later.voyages.get(@report.order.voyage)?.arrives_at == @report.arrives_at
+    and later.readings_for(@report.order, @at)?.size == @reading_count
 }
 
 // Returns the report with the acknowledgement in it.

@@ -1,6 +1,8 @@
 import tasks
 import server/scenarios { anonymous, power_loss, send_sigterm, start }
-import ./scenes { fill_day, other_planner, planner, set_time }
+import ./logbook
+import ./plan { Order, Voyage }
+import ./scenes { fill_day, hour, hourly, other_planner, planner, sample_order, set_time }
 import ./shipments { acknowledgement_json, alert, at, set_clock, with_shipment }
 
 with scenarios
@@ -299,4 +301,29 @@ test "an acknowledgement that races a new damage limit is never saved after it" 
     _ = planner().patch(shipment.path, `{"temperatures":{"damage_limit_celsius":-1}}`)
     expect shipment.acknowledged() == [false]
   })
+}
+
+test "a judgment holds until its order, its arrival time or its readings change" {
+  var state = State {}
+  voyage = Voyage { vessel: "Cape Flora", port: "USPHL", arrives_at: hour(5) }
+  state.voyages.put("CF12", voyage)
+  state.orders.put("first", sample_order())
+  _ = logbook.record(edit state.logbook, "ABCU0000001", hourly(0, 2, 0))
+  judgment = judge(state, "first", hour(4))
+
+  for number in ["ABCU0000001", "ABCU0000002"] {
+    _ = logbook.record(edit state.logbook, number, hourly(0, 2, 0))
+  }
+
+  expect judgment.still_holds(state)
+
+  match each("order", "voyage", "readings") {
+    "order" => state.orders.put("first", Order { ..sample_order(), loaded_at: hour(1) })
+    "voyage" => state.voyages.put("CF12", Voyage { ..voyage, arrives_at: hour(6) })
+    else => {
+      _ = logbook.record(edit state.logbook, "ABCU0000001", hourly(1, 1, 9))
+    }
+  }
+
+  expect not judgment.still_holds(state)
 }

@@ -45,31 +45,19 @@ pub Report is Json { writes_null = true }
 
 fn show(_: Planner, request: Request, id: Str) -> Report {
   now = Clock.now()
-  database.read(request, state => judge(state, id, now).report)
+  database.read(request, state => {
+    (order, readings) = look_up(state, id, now)
+    report(state, id, order, readings, now).0
+  })
 }
 
-pub type Judgment {
-  pub readonly report: Report,
-  pub readonly findings: List<Finding>,
-  at: Moment,
-  reading_count: Int,
-}
-
-pub fn judge(state: State, id: Str, now: Moment) -> Judgment {
+// An order and its readings. This fails as a route should if it can't have a report.
+pub fn look_up(state: State, id: Str, now: Moment) -> (Order, List<Reading>) {
   order = error.found(state.orders.get(id))
   readings = state.readings_for(order, now)
     else fail error.conflict("The order has too many readings to judge.", code: "too_many_readings")
 
-  (shown, findings) = report(state, id, order, readings, now)
-  Judgment { report: shown, findings, at: now, reading_count: readings.size }
-}
-
-// Whether a later state would give the same report for that time, apart from its acknowledgements.
-// Readings are never lost or changed, so the same number of them means the same ones.
-pub fn Judgment.still_holds(self, later: State) -> Bool {
-  later.orders.get(@report.id) == @report.order
-    and later.voyages.get(@report.order.voyage)?.arrives_at == @report.arrives_at
-    and later.readings_for(@report.order, @at)?.size == @reading_count
+  (order, readings)
 }
 
 // Returns the report, and the findings that its alerts were made from.

@@ -1,9 +1,7 @@
 import server/scenarios { wait }
-import ./logbook
-import ./plan { Voyage }
 import ./scenes {
-  add_order, container, fill_day, hour, hourly, planner, put_voyage, report_without_order,
-  sample_order, set_time, upload, with_server, with_voyage,
+  add_order, container, fill_day, hour, hourly, planner, put_voyage, report_without_order, set_time,
+  upload, with_server, with_voyage,
 }
 import ./shipments { Shipment, at, with_shipment }
 
@@ -165,27 +163,4 @@ test "the same readings give the same report, however they're uploaded" (batches
 
     expect report_without_order(orders[0]) == report_without_order(orders[1])
   })
-}
-
-test "a judgment holds until its order, its arrival time or its readings change" {
-  var state = State {}
-  voyage = Voyage { vessel: "Cape Flora", port: "USPHL", arrives_at: hour(5) }
-  state.voyages.put("CF12", voyage)
-  state.orders.put("first", sample_order())
-  _ = logbook.record(edit state.logbook, box, hourly(0, 2, 0))
-  judgment = judge(state, "first", hour(4))
-
-  for number in [box, "ABCU0000002"] {
-    _ = logbook.record(edit state.logbook, number, hourly(0, 2, 0))
-  }
-
-  expect judgment.still_holds(state)
-
-  match each("order", "voyage", "readings") {
-    "order" => state.orders.put("first", Order { ..sample_order(), loaded_at: hour(1) })
-    "voyage" => state.voyages.put("CF12", Voyage { ..voyage, arrives_at: hour(6) })
-    else => { _ = logbook.record(edit state.logbook, box, hourly(1, 1, 9)) }
-  }
-
-  expect not judgment.still_holds(state)
 }
