@@ -74,36 +74,30 @@ pub fn report(
 
   spec shown = result.0
   claim shown.id == id and shown.order == order
+
+  // The verdict, and the stretch that it rests on.
   claim (shown.phase is :complete) == treatment_spec.is_treated(order, readings, now)
-  claim (shown.completed_at is not none) == (shown.phase is :complete)
-  claim if shown.phase is :complete { shown.completed_at == shown.earliest_completion }
+  claim treatment_spec.is_completion(order, readings, now, shown.completed_at)
   claim if shown.completed_at is some(done) {
     shown.stretch is some(stretch)
       and stretch.until == done
       and stretch.from == progress.assess(order, readings, now).stretch.start
   }
 
+  // The forecast. `progress.earliest_means_can_finish` ties `will_miss` to the earliest completion.
   claim shown.earliest_completion == progress.assess(order, readings, now).earliest_completion
+  claim if shown.phase is :complete { shown.completed_at == shown.earliest_completion }
   claim state.voyages.row(order.voyage)?.arrives_at == shown.arrives_at
-  claim (shown.port is not :will_miss)
-    == (shown.earliest_completion is some(done) and done <= shown.arrives_at)
-  claim if order.connection_leaves_at is some(leaves_at) {
-    shown.connection is some(outlook)
-      and (outlook is not :will_miss)
-        == (shown.arrives_at <= leaves_at
-          and shown.earliest_completion is some(done)
-          and done <= leaves_at)
-  }
-
   claim shown.port == port_outlook(state, order, readings, now)
   claim shown.connection == connection_outlook(state, order, readings, now)
 
-  claim treatment_spec.is_completion(order, readings, now, shown.completed_at)
+  // The latest readings and the alerts.
   claim shown.latest == trouble.inspect(order, readings, now, shown.completed_at).latest
   claim result.1 == trouble.inspect(order, readings, now, shown.completed_at).findings
   claim alerts.shows(shown.alerts, result.1, acknowledged(state, id), now)
 
   // No acknowledgement hides a probe that has warmed up since the last reading that it was about.
+  // This follows from `shows`, but states the harm by itself, in case that rule is ever wrong.
   claim every alert in shown.alerts {
     if alert.trouble.value is Trouble { kind: :too_warm, probe: some(probe), .. }
         and alert.acknowledged is some(signoff) {
