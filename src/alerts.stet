@@ -26,7 +26,7 @@ pub fn for_findings(findings: [Finding], saved: [Acknowledgement], now: Moment) 
 }
 
 fn Acknowledgement.applies_to(self, found: Finding, now: Moment) -> Bool {
-  claim result == covers(self, found, now)
+  claim result == still_applies(self, found, now)
 
   current = found.trouble
 
@@ -53,7 +53,7 @@ pub fn Acknowledgement.is_about(self, current: Trouble) -> Bool {
   @seen.kind == current.kind and @seen.probe == current.probe
 }
 
-pub spec fn covers(made: Acknowledgement, found: Finding, now: Moment) -> Bool {
+pub spec fn still_applies(made: Acknowledgement, found: Finding, now: Moment) -> Bool {
   (seen, current) = (made.seen, found.trouble)
   (seen.kind, seen.probe, seen.since, seen.celsius)
       == (current.kind, current.probe, current.since, current.celsius)
@@ -67,8 +67,8 @@ pub spec fn covers(made: Acknowledgement, found: Finding, now: Moment) -> Bool {
     }
 }
 
-// There's an alert for each finding. It has the signoff of an acknowledgement that covers it, if
-// any does.
+// There's an alert for each finding. It has the signoff of an acknowledgement that still applies,
+// if any does.
 pub spec fn shows(
   alerts: [Alert],
   findings: [Finding],
@@ -78,9 +78,9 @@ pub spec fn shows(
   alerts.size == findings.size and every i in 0..alerts.size {
     alerts[i].trouble.value == findings[i].trouble and match alerts[i].acknowledged {
       some(signoff) => any made in saved {
-        covers(made, findings[i], now) and made.signoff == signoff
+        still_applies(made, findings[i], now) and made.signoff == signoff
       }
-      none => every made in saved { not covers(made, findings[i], now) }
+      none => every made in saved { not still_applies(made, findings[i], now) }
     }
   }
 }

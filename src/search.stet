@@ -56,7 +56,7 @@ fn find_page(state: State, search: Search, now: Moment, max_readings: Int) -> Pa
 
   // Each page takes up where the last one ended, so no order is on two of them.
   claim if result.next is some(last) { search.after < last and state.orders.row(last) is not none }
-  claim result.orders.size <= search.limit and is_in_order(result.orders)
+  claim result.orders.size <= search.limit and is_sorted_by_id(result.orders)
   claim every found in result.orders {
     is_in_range(found.id, search.after, result.next)
       and state.orders.row(found.id) == found.order
@@ -85,7 +85,7 @@ fn find_page(state: State, search: Search, now: Moment, max_readings: Int) -> Pa
       search.after < last and state.orders.row(last) is not none
     }
 
-    invariant orders.size <= search.limit and is_in_order(orders)
+    invariant orders.size <= search.limit and is_sorted_by_id(orders)
     invariant every found in orders {
       is_in_range(found.id, search.after, last_id)
         and state.orders.row(found.id) == found.order
@@ -115,7 +115,7 @@ fn find_page(state: State, search: Search, now: Moment, max_readings: Int) -> Pa
     }
 
     (id, order) = (row.key(), row.value())
-    if not search.covers(order) { continue }
+    if not search.wants_order(order) { continue }
     if orders.size == search.limit or judged >= max_readings {
       return Page { orders, unjudged, next: last_id }
     }
@@ -193,7 +193,7 @@ fn Search.candidates(self, state: State) -> OrderWalk {
   walk
 }
 
-fn Search.covers(self, order: Order) -> Bool {
+fn Search.wants_order(self, order: Order) -> Bool {
   claim result == is_in_scope(self, order)
 
   order.status() == @status

@@ -37,7 +37,7 @@ spec fn has_alerts(
     is_trouble(order, aboard, now, completed_at, found.trouble)
       and has_its_rise(aboard, found)
       and (search.alerts is some(:any)
-        or every made in acknowledged(state, id) { not alerts.covers(made, found, now) })
+        or every made in acknowledged(state, id) { not alerts.still_applies(made, found, now) })
   }
 }
 
@@ -71,7 +71,7 @@ spec fn lists(reports: [Report], id: Str) -> Bool {
   any found in reports { found.id == id }
 }
 
-spec fn is_in_order(reports: [Report]) -> Bool {
+spec fn is_sorted_by_id(reports: [Report]) -> Bool {
   every j in 0..reports.size {
     every i in 0..j { reports[i].id < reports[j].id }
   }

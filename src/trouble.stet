@@ -8,7 +8,7 @@ import ./state_spec { is_aboard }
 import ./treatment { Celsius, Probe, Reading }
 import ./trouble_lemmas as lemmas
 import ./trouble_spec {
-  has_its_rise, has_trouble, is_among, is_damage, is_in_order, is_in_too_warm, is_last_heard,
+  has_its_rise, has_trouble, is_among, is_damage, is_sorted_by_rank, is_in_too_warm, is_last_heard,
   is_latest, is_newest_first, is_overheating, is_past_heat, is_trouble, is_warm_run, is_warmest,
   lists_findings, lists_latest, rank, starts_final_run, taken_aboard, was_cold, was_warm,
 }
@@ -115,7 +115,7 @@ fn find_troubles(
     }
 
     for probe in 1..9 {
-      invariant is_in_order(findings)
+      invariant is_sorted_by_rank(findings)
       invariant every each in findings { has_its_rise(aboard, each) }
       invariant every each: Trouble {
         is_among(findings, each)

@@ -35,7 +35,7 @@ pub spec fn lists_findings(
   completed_at: Moment?,
   findings: [Finding],
 ) -> Bool {
-  is_in_order(findings)
+  is_sorted_by_rank(findings)
     and (every found in findings { has_its_rise(aboard, found) })
     and every trouble: Trouble {
       is_among(findings, trouble) == is_trouble(order, aboard, now, completed_at, trouble)
@@ -73,7 +73,7 @@ pub spec fn is_required(order: Order, found: Trouble) -> Bool {
 }
 
 // By kind and then by probe number, with no two the same in both.
-pub spec fn is_in_order(findings: [Finding]) -> Bool {
+pub spec fn is_sorted_by_rank(findings: [Finding]) -> Bool {
   every j in 0..findings.size {
     every i in 0..j { rank(findings[i].trouble) < rank(findings[j].trouble) }
   }
