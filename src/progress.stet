@@ -24,6 +24,11 @@ pub data Progress {
 // Readings that are dated after this don't count. So an empty container can't finish a treatment.
 pub fn counts_until(order: Order, now: Moment) -> Moment { min(order.unloaded_at else now, now) }
 
+// Verdicts and alerts are both made from just the readings that count.
+pub fn counts(order: Order, reading: Reading, now: Moment) -> Bool {
+  order.loaded_at <= reading.at <= counts_until(order, now)
+}
+
 pub fn assess(order: Order, readings: [Reading], now: Moment) -> Progress {
   claim (result.phase is :complete) == is_treated(order, readings, now)
   claim if result.phase is :complete {
@@ -49,8 +54,7 @@ pub fn assess(order: Order, readings: [Reading], now: Moment) -> Progress {
   }
 
   terms = order.terms
-  cutoff = counts_until(order, now)
-  aboard = readings.filter(reading => reading.at <= cutoff)
+  aboard = readings.filter(reading => counts(order, reading, now))
   stretch = treatment.find_stretch(terms, order.loaded_at, aboard)
   prove aboard == counted(order, readings, now)
   prove every start: Moment {
@@ -92,7 +96,7 @@ pub fn assess(order: Order, readings: [Reading], now: Moment) -> Progress {
 
 fn soonest_restart(terms: Terms, readings: [Reading], now: Moment) -> Moment {
   is_warm_now = readings.any(reading => {
-    reading.at == now and reading.celsius >= terms.below_celsius and terms.probes.has(reading.probe)
+    reading.at == now and terms.is_warm(reading) and terms.probes.has(reading.probe)
   })
 
   if is_warm_now { now + 1us } else { now }

@@ -72,6 +72,13 @@ test "readings from after unloading, or from a clock that's ahead, don't complet
   expect assess(sample_order(), hourly(0, 4, 0), hour(4) - 1m).phase == :running
 }
 
+test "warm readings from before loading do no harm, and cold ones don't count" {
+  warm = Reading { at: hour(0) - 1m, probe: 1, celsius: 1.11 }
+  treated = assess(sample_order(), hourly(0, 4, 1.1) + [warm], hour(9))
+  expect treated.stretch.completed_at(sample_order().terms) == hour(4)
+  expect assess(sample_order(), hourly(-1, 3, 1.1), hour(9)).phase == :running
+}
+
 test "late readings can still complete an order that has been unloaded" {
   order = Order { ..sample_order(), unloaded_at: hour(4) }
   expect assess(order, hourly(0, 3, 0), hour(4)).for_port(ship(100)) == :unconfirmed

@@ -13,9 +13,9 @@ import ./progress { Outlook, Phase }
 import ./state { database, State }
 import ./state_spec { is_history, is_valid }
 import ./treatment { Break, Reading }
-import ./treatment_spec
+import ./treatment_spec { counted }
 import ./trouble { Finding, Trouble }
-import ./trouble_spec { has_risen, taken_aboard }
+import ./trouble_spec { has_risen }
 
 // The limits for a route that judges up to `logbook.max_per_order` readings at a time.
 pub const judging = http.Options { cpu: 5s, memory: 512 << 20 }
@@ -104,7 +104,7 @@ pub fn report(
       any made in acknowledged(state, id) {
         made.signoff == signoff
           and made.seen.until is some(seen_until)
-          and not has_risen(taken_aboard(order, readings, now), probe, seen_until)
+          and not has_risen(counted(order, readings, now), probe, seen_until)
       }
     }
   }

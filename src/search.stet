@@ -14,9 +14,9 @@ import ./reports { Report, acknowledged, connection_outlook, port_outlook }
 import ./state { database, State }
 import ./state_spec { has_too_many_readings, is_history, is_valid }
 import ./treatment { Reading }
-import ./treatment_spec
+import ./treatment_spec { counted }
 import ./trouble { Finding }
-import ./trouble_spec { has_its_rise, is_trouble, taken_aboard }
+import ./trouble_spec { has_its_rise, is_trouble }
 
 pub fn add_routes(edit router: http.Router<Text>) {
   router.with(reports.judging, group => group.read("GET /orders", list))

@@ -32,7 +32,7 @@ spec fn has_alerts(
   completed_at: Moment?,
 ) -> Bool {
   opaque
-  aboard = taken_aboard(order, readings, now)
+  aboard = counted(order, readings, now)
   search.alerts is none or any found: Finding {
     is_trouble(order, aboard, now, completed_at, found.trouble)
       and has_its_rise(aboard, found)

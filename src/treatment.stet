@@ -24,6 +24,8 @@ pub fn Terms.length(self) -> Duration { 1h * @hours }
 
 pub fn Terms.max_gap(self) -> Duration { 1m * @max_gap_minutes }
 
+pub fn Terms.is_warm(self, reading: Reading) -> Bool { reading.celsius >= @below_celsius }
+
 // `loading` is the wait for a probe's first reading.
 pub type Cause = loading | warm | gap
 
@@ -39,8 +41,10 @@ pub data Stretch {
   follows: Break?,
 }
 
-// The readings may be in any order, and may repeat or contradict each other.
+// This takes the readings that count. They may be in any order, and may repeat or contradict each
+// other.
 pub fn find_stretch(terms: Terms, loaded_at: Moment, readings: [Reading]) -> Stretch {
+  proved require every reading in readings { reading.at >= loaded_at }
   claim is_found(terms, loaded_at, readings, result)
 
   var breaks = List<Break>(), heard_until: Moment? = none
@@ -86,6 +90,7 @@ fn breaks_of(
   readings: [Reading],
   probe: Probe,
 ) -> (List<Break>, Moment) {
+  proved require every reading in readings { reading.at >= loaded_at }
   claim result.1 >= loaded_at
   claim every each in result.0 { each.from < each.until }
   claim every time: Moment {
@@ -98,9 +103,9 @@ fn breaks_of(
     }
   }
 
-  own = readings.filter(reading => reading.probe == probe and reading.at >= loaded_at)
+  own = readings.filter(reading => reading.probe == probe)
   times = own.map(reading => reading.at).sorted()
-  warm = own.filter(reading => reading.celsius >= terms.below_celsius)
+  warm = own.filter(reading => terms.is_warm(reading))
   warm_times = Set.of(warm.map(reading => reading.at))
 
   var breaks = List<Break>(), from = loaded_at

@@ -66,15 +66,10 @@ test "probes needn't report at the same moments" {
   expect completion(hourly(1, "cccccc") + hourly(2, "ccccc", 20)) == minute(260)
 }
 
-test "warmth on another probe, before loading or after completion does no harm" {
+test "warmth on another probe or after completion does no harm" {
   cold = hourly(1, "ccccc") + hourly(2, "ccccc")
   expect completion(cold + hourly(3, "wwwww")) == minute(240)
-  expect completion(cold + hourly(1, "w", -1)) == minute(240)
   expect completion(cold + hourly(1, "w", 241)) == minute(240)
-}
-
-test "cold readings from before loading don't count" {
-  expect completion(hourly(1, "ccccc", -60) + hourly(2, "ccccc", -60)) is none
 }
 
 test "of two readings for one probe and time, the warm one counts" {

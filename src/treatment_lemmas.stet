@@ -1,8 +1,7 @@
 // Consequences of the definitions in treatment_spec.stet, for the proofs in progress.stet.
 import ./treatment { Probe, Reading, Stretch, Terms }
 import ./treatment_spec {
-  could_qualify, goes_on_cold, is_broken, is_cold, is_during, is_found, is_under_way, is_unheard,
-  qualifies,
+  could_qualify, goes_on_cold, is_broken, is_cold, is_during, is_found, is_under_way, qualifies,
 }
 
 pub proof fn heard_if_any_qualifies(
@@ -67,11 +66,6 @@ pub proof fn under_way_if_heard_lately(
     == (stretch.heard_until > start and now - stretch.heard_until <= 1m * terms.max_gap_minutes)
 }
 
-spec fn agree_from(loaded_at: Moment, one: [Reading], other: [Reading]) -> Bool {
-  (every reading in one { reading.at < loaded_at or other.has(reading) })
-    and every reading in other { reading.at < loaded_at or one.has(reading) }
-}
-
 // With its arguments swapped too, this shows that the two stretches are the same.
 pub proof fn found_no_later(
   terms: Terms,
@@ -81,7 +75,7 @@ pub proof fn found_no_later(
   in_one: Stretch,
   in_other: Stretch,
 ) {
-  require agree_from(loaded_at, one, other)
+  require every reading in one { other.has(reading) }, every reading in other { one.has(reading) }
   require is_found(terms, loaded_at, one, in_one), is_found(terms, loaded_at, other, in_other)
   claim in_one.start <= in_other.start and in_one.heard_until <= in_other.heard_until
 }

@@ -1,6 +1,7 @@
 // What it means for fruit to have been treated. Only claims use this, and it calls none of the code
 // that it judges. It only asks which readings exist, so their order can't matter.
 import ./plan { Order }
+import ./state_spec { is_aboard }
 import ./treatment { Reading, Stretch, Terms }
 
 pub spec fn is_treated(order: Order, readings: [Reading], now: Moment) -> Bool {
@@ -62,9 +63,9 @@ pub spec fn is_under_way(terms: Terms, readings: [Reading], now: Moment, start: 
   }
 }
 
-// The readings that aren't dated in the future, or after the cargo was unloaded.
+// The readings that count are those that have been taken by now, with the cargo aboard.
 pub spec fn counted(order: Order, readings: [Reading], now: Moment) -> [Reading] {
-  readings.filter(reading => reading.at <= now and reading.at <= (order.unloaded_at else now))
+  readings.filter(reading => is_aboard(order, reading.at) and reading.at <= now)
 }
 
 // Every required probe is cold for the whole of the agreed time from `start`.

@@ -3,14 +3,15 @@ part trouble_claims
 
 import json { Json }
 import ./plan { Order, Transfers }
-import ./progress
+import ./progress { counts }
 import ./state_spec { is_aboard }
 import ./treatment { Celsius, Probe, Reading }
+import ./treatment_spec { counted }
 import ./trouble_lemmas as lemmas
 import ./trouble_spec {
   has_its_rise, has_trouble, is_among, is_damage, is_sorted_by_rank, is_in_too_warm, is_last_heard,
   is_latest, is_newest_first, is_overheating, is_past_heat, is_trouble, is_warm_run, is_warmest,
-  lists_findings, lists_latest, rank, starts_final_run, taken_aboard, was_cold, was_warm,
+  lists_findings, lists_latest, rank, starts_final_run, was_cold, was_warm,
 }
 
 // How far above its holding temperature fruit may go.
@@ -58,7 +59,7 @@ pub fn inspect(
   now: Moment,
   completed_at: Moment?,
 ) -> Inspection {
-  spec aboard = taken_aboard(order, readings, now)
+  spec aboard = counted(order, readings, now)
   claim lists_latest(order, aboard, result.latest)
   claim lists_findings(order, aboard, now, completed_at, result.findings)
 
@@ -86,7 +87,7 @@ fn find_troubles(
   completed_at: Moment?,
   lasts: [Reading?; 8],
 ) -> List<Finding> {
-  spec aboard = taken_aboard(order, readings, now)
+  spec aboard = counted(order, readings, now)
   proved require are_lasts(aboard, lasts)
   claim lists_findings(order, aboard, now, completed_at, result)
 
@@ -162,13 +163,9 @@ fn find_troubles(
   findings
 }
 
-fn counts(order: Order, reading: Reading, now: Moment) -> Bool {
-  order.loaded_at <= reading.at <= progress.counts_until(order, now)
-}
-
 // Each probe's last reading, or its warmest if it has several at that time. Probe 1's is first.
 fn last_readings(order: Order, readings: [Reading], now: Moment) -> [Reading?; 8] {
-  spec aboard = taken_aboard(order, readings, now)
+  spec aboard = counted(order, readings, now)
   claim are_lasts(aboard, result)
 
   var lasts: [Reading?; 8] = [none; 8]
@@ -208,7 +205,7 @@ fn timeline(
   probe: Probe,
   until: Moment,
 ) -> List<Reading> {
-  spec aboard = taken_aboard(order, readings, now)
+  spec aboard = counted(order, readings, now)
   claim is_newest_first(result)
   claim every kept in result {
     aboard.has(kept) and kept.probe == probe and kept.at <= until and is_warmest(aboard, kept)
@@ -268,7 +265,7 @@ fn find_warm_runs(
   completed_at: Moment?,
   lasts: [Reading?; 8],
 ) -> [Finding?; 8] {
-  spec aboard = taken_aboard(order, readings, now)
+  spec aboard = counted(order, readings, now)
   proved require are_lasts(aboard, lasts)
   claim every i in 0..8 {
     is_too_warm_of(order, aboard, now, completed_at, i + 1, result[i])
@@ -313,7 +310,7 @@ fn too_warm(
   completed_at: Moment?,
   last: Reading,
 ) -> Finding? {
-  spec aboard = taken_aboard(order, readings, now)
+  spec aboard = counted(order, readings, now)
   proved require is_latest(aboard, last)
   claim (result is not none) == was_warm(order, completed_at, aboard, last.probe, last.at)
   claim if result is some(found) { has_its_rise(aboard, found) }
@@ -399,7 +396,7 @@ fn is_too_warm(order: Order, completed_at: Moment?, reading: Reading) -> Bool {
   if completed_at is some(done) and reading.at > done {
     is_over_holding(order, reading)
   } else {
-    reading.celsius >= order.terms.below_celsius
+    order.terms.is_warm(reading)
   }
 }
 
@@ -412,7 +409,7 @@ fn overheated(
   probe: Probe,
   warm_since: Moment?,
 ) -> Trouble? {
-  spec aboard = taken_aboard(order, readings, now)
+  spec aboard = counted(order, readings, now)
   proved require every at: Moment {
     (warm_since is some(since) and since <= at)
       == is_in_too_warm(order, completed_at, aboard, probe, at)
@@ -459,7 +456,7 @@ fn overheated(
 // A hot reading is over both of the limits that `is_too_warm` chooses between. So it would be too
 // warm at any stage of the voyage, and it's worth an alert even after the fruit has cooled.
 fn is_hot(order: Order, reading: Reading) -> Bool {
-  reading.celsius >= order.terms.below_celsius and is_over_holding(order, reading)
+  order.terms.is_warm(reading) and is_over_holding(order, reading)
 }
 
 fn is_over_holding(order: Order, reading: Reading) -> Bool {
@@ -474,7 +471,7 @@ fn first_cold_time(
   probe: Probe,
   until: Moment,
 ) -> Moment? {
-  spec aboard = taken_aboard(order, readings, now)
+  spec aboard = counted(order, readings, now)
   claim if result is some(first) { was_cold(order, aboard, probe, first) }
   claim every reading in aboard {
     if reading.at < until and was_cold(order, aboard, probe, reading.at) {
@@ -483,7 +480,7 @@ fn first_cold_time(
   }
 
   own = timeline(order, readings, now, probe, until)
-  own.last_where(reading => reading.celsius < order.terms.below_celsius)?.at
+  own.last_where(reading => not order.terms.is_warm(reading))?.at
 }
 
 // `heard_at` is the time of the last reading from any probe. Comparing with that, and not with the

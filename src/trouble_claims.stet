@@ -18,7 +18,7 @@ pub proof fn same_readings_aboard_give_same_findings(
   claim inspect(order, one, now, completed_at) == inspect(order, other, now, completed_at)
 
   progress.same_readings_aboard_give_same_verdict(order, one, other, now)
-  (first, second) = (taken_aboard(order, one, now), taken_aboard(order, other, now))
+  (first, second) = (counted(order, one, now), counted(order, other, now))
   prove every reading: Reading { first.has(reading) == second.has(reading) }
   prove every found: Trouble {
     is_trouble(order, first, now, completed_at, found)
@@ -61,7 +61,7 @@ pub proof fn no_trouble_is_missed(
 ) {
   require order.terms.probes.has(probe)
 
-  spec aboard = taken_aboard(order, readings, now)
+  spec aboard = counted(order, readings, now)
   spec findings = inspect(order, readings, now, completed_at).findings
   spec is_open = order.unloaded_at is none
   claim every reading in aboard {
@@ -132,7 +132,7 @@ pub proof fn no_heat_is_forgotten(
   cold_at: Moment,
   hot: Reading,
 ) {
-  spec aboard = taken_aboard(order, readings, now)
+  spec aboard = counted(order, readings, now)
 
   require aboard.has(hot), order.terms.probes.has(hot.probe)
   require was_cold(order, aboard, hot.probe, cold_at), cold_at < hot.at

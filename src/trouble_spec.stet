@@ -1,13 +1,8 @@
 // What it means for an order to be in trouble. Only claims use this, and it calls none of the code
 // that it judges. It only asks which readings exist, so their order can't matter.
 import ./plan { Order }
-import ./state_spec { is_aboard }
 import ./treatment { Probe, Reading }
 import ./trouble { Finding, Kind, Trouble }
-
-pub spec fn taken_aboard(order: Order, readings: [Reading], now: Moment) -> [Reading] {
-  readings.filter(reading => is_aboard(order, reading.at) and reading.at <= now)
-}
 
 pub spec fn is_latest(aboard: [Reading], reading: Reading) -> Bool {
   aboard.has(reading) and every other in aboard {
