@@ -17,7 +17,8 @@ pub data Progress {
   // When it was completed, or else when it will be if all readings still to come are cold. It's
   // none once it can't be.
   earliest_completion: Moment?,
-  // The same, but unless a stretch is under way and up to date, this supposes that one starts now.
+  // The same, but unless a stretch is under way and up to date, this supposes that one starts no
+  // sooner than `soonest_restart`. It's none for an unloaded order that isn't complete.
   cautious_completion: Moment?,
 }
 
@@ -94,12 +95,13 @@ pub fn assess(order: Order, readings: [Reading], now: Moment) -> Progress {
   }
 }
 
+// A new stretch could start now, unless a required probe has a warm reading at this very moment.
 fn soonest_restart(terms: Terms, readings: [Reading], now: Moment) -> Moment {
   is_warm_now = readings.any(reading => {
     reading.at == now and terms.is_warm(reading) and terms.probes.has(reading.probe)
   })
 
-  if is_warm_now { now + 1us } else { now }
+  if is_warm_now { treatment.just_after(now) } else { now }
 }
 
 // Fruit is never passed on a stretch that has a warm reading in it, even at one of its ends.

@@ -26,6 +26,10 @@ pub fn Terms.max_gap(self) -> Duration { 1m * @max_gap_minutes }
 
 pub fn Terms.is_warm(self, reading: Reading) -> Bool { reading.celsius >= @below_celsius }
 
+// The soonest that a stretch can start after a warm reading. It can't start at the reading itself,
+// and times are kept to the microsecond.
+pub fn just_after(warm_at: Moment) -> Moment { warm_at + 1us }
+
 // `loading` is the wait for a probe's first reading.
 pub type Cause = loading | warm | gap
 
@@ -104,34 +108,41 @@ fn breaks_of(
   }
 
   own = readings.filter(reading => reading.probe == probe)
-  times = own.map(reading => reading.at).sorted()
   warm = own.filter(reading => terms.is_warm(reading))
   warm_times = Set.of(warm.map(reading => reading.at))
+  var times = own.map(reading => reading.at).sorted()
+  times.dedup()
 
   var breaks = List<Break>(), from = loaded_at
-  for index, until in times {
+  for index, at in times {
     invariant from == if index == 0 { loaded_at } else { times[index - 1] }
-    invariant every each in breaks { each.from < each.until <= from }
-    invariant if warm_times.has(from) and breaks.last() is some(last) { last.until == from }
+    invariant every each in breaks { each.from < each.until }
     invariant every time: Moment {
       if loaded_at <= time < from {
         is_in_break(breaks, time) == not is_cold(terms, loaded_at, readings, probe, time)
       }
     }
 
-    cause: Cause? = if warm_times.has(from) or warm_times.has(until) {
+    invariant every time: Moment {
+      if time >= from {
+        is_in_break(breaks, time)
+          == (index == times.size and warm_times.has(from) and time < just_after(from))
+      }
+    }
+
+    cause: Cause? = if warm_times.has(from) or warm_times.has(at) {
       :warm
     } else if index == 0 {
       :loading
-    } else if until - from > terms.max_gap() {
+    } else if at - from > terms.max_gap() {
       :gap
     } else {
       none
     }
 
     // No reading lies between two neighbors, so they alone decide whether that time was cold.
-    prove every reading in own { reading.at <= from or reading.at >= until }
-    prove any reading in own { reading.at == until }
+    prove every reading in own { reading.at <= from or reading.at >= at }
+    prove any reading in own { reading.at == at }
     prove if index > 0 {
       any reading in own { reading.at == from }
     }
@@ -141,24 +152,19 @@ fn breaks_of(
     }
 
     prove every time: Moment {
-      if from <= time < until and cause is none { is_cold(terms, loaded_at, readings, probe, time) }
+      if from <= time < at and cause is none { is_cold(terms, loaded_at, readings, probe, time) }
     }
 
     prove every time: Moment {
-      if from <= time < until and cause is not none {
+      if from <= time < at and cause is not none {
         not is_cold(terms, loaded_at, readings, probe, time)
       }
     }
 
+    // A warm reading is inside the break that follows it. The last has none, so it's in this one.
+    until = if index == times.size - 1 and warm_times.has(at) { just_after(at) } else { at }
     if from < until and cause is some(why) { breaks.push(Break { probe, cause: why, from, until }) }
-    from = until
-  }
-
-  // No stretch can start at a warm last reading, so the break that leads up to it ends just after.
-  just_after = from + 1us  // This is clamped at the last Moment, and a break can't be empty.
-  if from < just_after and warm_times.has(from) {
-    since = breaks.pop()?.from else from
-    breaks.push(Break { probe, cause: :warm, from: since, until: just_after })
+    from = at
   }
 
   (breaks, from)

@@ -37,6 +37,8 @@ test "a warm reading restarts the stretch at the next cold one" {
 test "a warm last reading's break ends a microsecond after it" {
   expect stretch_of(hourly(1, "ccw")).follows
     == Break { probe: 1, cause: :warm, from: minute(60), until: minute(120) + 1us }
+  expect stretch_of(hourly(1, "ccw") + hourly(1, "..c")).follows
+    == Break { probe: 1, cause: :warm, from: minute(60), until: minute(120) + 1us }
   expect stretch_of(hourly(1, "w") + hourly(1, "c")).follows
     == Break { probe: 1, cause: :warm, from: minute(0), until: minute(0) + 1us }
 }
