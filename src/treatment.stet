@@ -1,6 +1,7 @@
 // Finds the stretch of readings that a cold treatment rests on.
 import json { Json }
-import ./treatment_spec { is_broken, is_cold, is_found, is_unheard }
+import ./treatment_lemmas as lemmas
+import ./treatment_spec { could_qualify, is_broken, is_cold, is_during, is_found, is_unheard }
 
 pub type Celsius = Decimal(2) where -100 <= it <= 100
 pub type Probe = Int where 1 <= it <= 8
@@ -73,7 +74,18 @@ pub fn find_stretch(terms: Terms, loaded_at: Moment, readings: [Reading]) -> Str
     heard_until = min(heard_until else last_heard, last_heard)
   }
 
-  follows = last_break_before_room(breaks.sorted_by(each => each.from), loaded_at, terms.length())
+  sorted = breaks.sorted_by(each => each.from)
+  prove every start: Moment {
+    if could_qualify(terms, loaded_at, readings, start) {
+      has_room(sorted, loaded_at, start, terms.length())
+    }
+  } by {
+    prove every each in sorted {
+      not (is_during(terms, start, max(start, each.from)) and max(start, each.from) < each.until)
+    }
+  }
+
+  follows = last_break_before_room(sorted, loaded_at, terms.length())
   Stretch {
     start: follows?.until else loaded_at,
     heard_until: heard_until else panic("terms have a probe"),
@@ -143,22 +155,18 @@ fn breaks_of(
     // No reading lies between two neighbors, so they alone decide whether that time was cold.
     prove every reading in own { reading.at <= from or reading.at >= at }
     prove any reading in own { reading.at == at }
-    prove if index > 0 {
-      any reading in own { reading.at == from }
-    }
-
-    prove every reading in own {
-      if reading.celsius >= terms.below_celsius { warm_times.has(reading.at) }
-    }
-
-    prove every time: Moment {
-      if from <= time < at and cause is none { is_cold(terms, loaded_at, readings, probe, time) }
+    prove (index > 0) == any reading in own { reading.at == from and from < at }
+    prove every end in [from, at] {
+      warm_times.has(end)
+        == any reading in own { reading.at == end and reading.celsius >= terms.below_celsius }
     }
 
     prove every time: Moment {
-      if from <= time < at and cause is not none {
-        not is_cold(terms, loaded_at, readings, probe, time)
+      if from <= time < at {
+        is_cold(terms, loaded_at, readings, probe, time) == (cause is none)
       }
+    } by {
+      lemmas.neighbors_decide(terms, loaded_at, readings, probe, own, from, at, time)
     }
 
     // A warm reading is inside the break that follows it. The last has none, so it's in this one.

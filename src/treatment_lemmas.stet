@@ -1,7 +1,34 @@
-// Consequences of the definitions in treatment_spec.stet, for the proofs in progress.stet.
+// Consequences of the definitions in treatment_spec.stet, for the proofs in treatment.stet and
+// progress.stet.
 import ./treatment { Probe, Reading, Stretch, Terms }
 import ./treatment_spec {
   could_qualify, goes_on_cold, is_broken, is_cold, is_during, is_found, is_under_way, qualifies,
+}
+
+// `own` is the probe's readings, and none of them is between `from` and `until`.
+pub proof fn neighbors_decide(
+  terms: Terms,
+  loaded_at: Moment,
+  readings: [Reading],
+  probe: Probe,
+  own: [Reading],
+  from: Moment,
+  until: Moment,
+  time: Moment,
+) {
+  require every reading in own { readings.has(reading) and reading.probe == probe }
+  require every reading in readings { reading.probe != probe or own.has(reading) }
+  require every reading in own { reading.at <= from or reading.at >= until }
+  require any reading in own { reading.at == until }
+  require from == loaded_at or (from > loaded_at and any reading in own { reading.at == from })
+  claim if from <= time < until {
+    is_cold(terms, loaded_at, readings, probe, time)
+      == (until - from <= 1m * terms.max_gap_minutes
+        and (any reading in own { reading.at == from })
+        and every reading in own {
+          if reading.at == from or reading.at == until { reading.celsius < terms.below_celsius }
+        })
+  }
 }
 
 pub proof fn heard_if_any_qualifies(
