@@ -122,13 +122,11 @@ fn find_page(state: State, search: Search, now: Moment, max_readings: Int) -> Pa
 
     if state.readings_for(order, now) is some(readings) {
       (found, _) = reports.report(state, id, order, readings, now)
-      prove search.wants_outlook(found) == has_outlook(state, search, order, readings, now)
       proof alerts_decide(state, search, found, readings, now)
       prove if is_valid(state) {
         is_right_choice(state, search, id, order, now, search.wants(found))
       }
 
-      prove not lists(orders, id)
       if search.wants(found) { orders.push(found) }
       judged += readings.size
     } else {

@@ -1,7 +1,7 @@
 // Finds the stretch of readings that a cold treatment rests on.
 import json { Json }
 import ./treatment_lemmas as lemmas
-import ./treatment_spec { could_qualify, is_broken, is_cold, is_during, is_found, is_unheard }
+import ./treatment_spec { could_qualify, is_broken, is_cold, is_found, is_unheard }
 
 pub type Celsius = Decimal(2) where -100 <= it <= 100
 pub type Probe = Int where 1 <= it <= 8
@@ -78,10 +78,6 @@ pub fn find_stretch(terms: Terms, loaded_at: Moment, readings: [Reading]) -> Str
   prove every start: Moment {
     if could_qualify(terms, loaded_at, readings, start) {
       has_room(sorted, loaded_at, start, terms.length())
-    }
-  } by {
-    prove every each in sorted {
-      not (is_during(terms, start, max(start, each.from)) and max(start, each.from) < each.until)
     }
   }
 

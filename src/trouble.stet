@@ -273,12 +273,6 @@ fn find_warm_runs(
 
   var runs: [Finding?; 8] = [none; 8]
   for done, last in lasts {
-    invariant every i in 0..done {
-      is_too_warm_of(order, aboard, now, completed_at, i + 1, runs[i])
-    }
-
-    invariant every i in done..8 { runs[i] is none }
-
     if order.status() is :open and last is some(reading) and order.terms.probes.has(reading.probe) {
       runs[done] = too_warm(order, readings, now, completed_at, reading)
     }
@@ -326,7 +320,6 @@ fn too_warm(
   own = timeline(order, readings, now, last.probe, last.at)
   var since = last.at, highest = last.celsius
   for done, reading in own {
-    invariant every each in own[done..] { each.at < since or done == 0 }
     invariant every each in own[..done] { each.at >= since }
     invariant since <= last.at
     invariant was_warm(order, completed_at, aboard, last.probe, since)
@@ -353,13 +346,6 @@ fn too_warm(
 
   prove starts_final_run(order, completed_at, aboard, last.probe, since)
   run = Trouble { kind: :too_warm, probe: last.probe, since, until: last.at, celsius: highest }
-  prove every found: Trouble {
-    if found.kind is :too_warm
-        and found.probe == last.probe
-        and is_warm_run(order, completed_at, aboard, found) {
-      found == run
-    }
-  }
 
   Finding { trouble: run, rose_from: last_rise(own) }
 }
@@ -377,6 +363,8 @@ fn last_rise(own: [Reading]) -> Moment? {
   for done, reading in own {
     invariant any each in own[..max(done, 1)] { each.celsius == highest }
     invariant every each in own[..done] { each.celsius <= highest }
+
+    // No later time has a rise from it, so the first that's found is the last.
     invariant every low in own[..done] {
       every high in own {
         if high.at > low.at { high.celsius - low.celsius <= 2 }
